@@ -4,7 +4,18 @@ pub module
 
 import ./src/geometry
 import ./src/play_area
+import ./src/room
+import ./src/solids
 
 pub type Vec3 = geometry.Vec3
 pub type Pose = geometry.Pose
 pub type Origin = play_area.Origin
+
+pub type Room = room.Room
+pub type BadRoom = room.BadRoom
+pub type Triangle = solids.Triangle
+pub type Block = solids.Block
+pub type Obstacle = solids.Obstacle
+
+// Returns the two triangles of a flat, convex shape whose corners are given in order.
+pub fn quad(a: Vec3, b: Vec3, c: Vec3, d: Vec3) -> List<Triangle> { solids.quad(a, b, c, d) }

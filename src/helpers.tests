@@ -1,6 +1,7 @@
 import vectors { vec3 }
 import extra/space
 import ./geometry { Pose, Vec3, wrapped }
+import ./solids { Block, Obstacle, Triangle }
 
 // Generated tests draw these, since most floats are far larger than any room.
 pub type Degrees = Int where -180 <= it <= 180
@@ -18,4 +19,15 @@ pub fn is_near(a: Vec3, b: Vec3, tolerance: F64 = 1e-9) -> Bool { (a - b).length
 
 pub fn is_heading(heading: F64, degrees: Int) -> Bool {
   wrapped(heading - radians(degrees)).abs() <= 1e-9
+}
+
+// A level rectangle, from x to x and from z to z.
+pub fn floor(x: (F64, F64), z: (F64, F64), y: F64 = 0.0) -> List<Triangle> {
+  Block.between(vec3(x.0, y, z.0), vec3(x.1, y, z.1)).top()
+}
+
+pub fn wide_floor() -> List<Triangle> { floor((-50.0, 50.0), (-50.0, 50.0)) }
+
+pub fn block(x: (F64, F64), y: (F64, F64), z: (F64, F64)) -> Obstacle {
+  :block(Block.between(vec3(x.0, y.0, z.0), vec3(x.1, y.1, z.1)))
 }

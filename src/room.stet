@@ -1,0 +1,78 @@
+// The virtual room, indexed so that a search looks only at the shapes that are near it.
+
+import extra/space/bvh
+import extra/space/shapes { Ray }
+import ./geometry { Vec3 }
+import ./solids { Obstacle, Triangle }
+
+// Surfaces that are this near each other count as touching. That lets a walkable surface lie on top
+// of an obstacle, even if the two were rounded differently.
+pub const skin = 0.001
+
+pub type Room {
+  surfaces: List<Surface>,
+  surface_tree: bvh.Tree,
+  obstacles: List<Obstacle>,
+  obstacle_tree: bvh.Tree,
+}
+
+data Surface { triangle: Triangle, normal: Vec3 }
+
+// Says which item has a number that's out of range, by its position in its list.
+pub type BadRoom = walkable(Int) | obstacle(Int)
+
+BadRoom is Shown {
+  fn text(self) -> Text {
+    match self {
+      :walkable(at) => "walkable triangle {at} has a number that's out of range"
+      :obstacle(at) => "obstacle {at} has a number that's out of range"
+    }
+  }
+}
+
+// A point on a walkable surface. The normal is on the side that it was reached from.
+pub data Ground { point: Vec3, normal: Vec3 }
+
+pub type Hit = ground(Ground) | obstacle(Vec3)
+
+pub fn Hit.point(self) -> Vec3 {
+  match self {
+    :ground(ground) => ground.point
+    :obstacle(point) => point
+  }
+}
+
+// Builds a room. Every number has to be finite, every coordinate within 1,000 km of 0, and every
+// size from 0 to 1,000 km.
+pub fn Room.new(walkable: [Triangle], obstacles: [Obstacle] = []) -> Room fails BadRoom {
+  if walkable.find_where(each => not each.is_in_range()) is some(at) { fail :walkable(at) }
+  if obstacles.find_where(each => not each.is_in_range()) is some(at) { fail :obstacle(at) }
+
+  // Exported meshes often have a few triangles with no area, which nobody can stand on.
+  surfaces = walkable.filter_map(triangle => Surface { triangle, normal: try triangle.normal() })
+  Room {
+    surface_tree: bvh.new(surfaces.map(surface => surface.triangle.bounds())),
+    surfaces,
+    obstacle_tree: bvh.new(obstacles.map(obstacle => obstacle.bounds())),
+    obstacles,
+  }
+}
+
+// Returns the first thing on the straight line between two points.
+internal fn Room.first_hit(self, from: Vec3, to: Vec3) -> Hit? {
+  ray = try Ray.new(from, try (to - from).normalize())
+  length = (to - from).length()
+  obstacle = @obstacle_tree.cast_ray(ray, length, at => @obstacles[at].distance_along(ray))
+  reach = if obstacle is some(hit) { hit.t + skin } else { length }
+  if @first_ground(ray, reach) is some(ground) { return :ground(ground) }
+  :obstacle(ray.at(try obstacle?.t))
+}
+
+fn Room.first_ground(self, ray: Ray, reach: F64) -> Ground? {
+  hit = try @surface_tree.cast_ray(ray, reach, at => @surfaces[at].triangle.distance_along(ray))
+  normal = @surfaces[hit.item].normal
+  Ground {
+    point: ray.at(hit.t),
+    normal: if normal.dot(ray.direction) > 0.0 { -normal } else { normal },
+  }
+}

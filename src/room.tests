@@ -1,0 +1,51 @@
+import vectors { vec3 }
+import ./geometry { up }
+import ./helpers { Degrees, block, is_near, radians, wide_floor }
+import ./solids { Block }
+
+test "a line stops at the nearest thing, and only if it reaches it" {
+  room = Room.new(wide_floor(), [block((2.0, 3.0), (0.0, 2.0), (-1.0, 1.0))])
+  expect room.first_hit(up, vec3(1.9, 1.0, 0.0)) is none
+  expect room.first_hit(up, vec3(8.0, -1.0, 0.0)) is some(:obstacle(point))
+    and is_near(point, vec3(2.0, 0.5, 0.0))
+
+  expect room.first_hit(up, vec3(2.0, -1.0, 0.0)) is some(:ground(ground))
+    and is_near(ground.point, vec3(1.0, 0.0, 0.0))
+    and ground.normal == up
+}
+
+test "a floor that's hit from below faces down" {
+  expect Room.new(wide_floor()).first_hit(-up, up) is some(:ground(ground)) and ground.normal == -up
+}
+
+test "a block is solid" {
+  room = Room.new([], [block((-5.0, 5.0), (-5.0, 5.0), (-5.0, 5.0))])
+  expect room.first_hit(up, -up) == :obstacle(up)
+}
+
+test "a turned block is hit where it lies" {
+  plank = Block { center: up, size: vec3(4.0, 1.0, 0.2), yaw: radians(45) }
+  room = Room.new([], [:block(plank)])
+  expect room.first_hit(vec3(1.0, 3.0, -1.0), vec3(1.0, 0.0, -1.0)) is not none
+  expect room.first_hit(vec3(1.0, 3.0, 1.0), vec3(1.0, 0.0, 1.0)) is none
+}
+
+test "a walkable top wins over the block beneath it" (yaw: Degrees) {
+  crate = Block { center: vec3(0.1, 0.35, 0.3), size: vec3(1.3, 0.7, 1.1), yaw: radians(yaw) }
+  room = Room.new(crate.top(), [:block(crate)])
+  expect room.first_hit(vec3(3.0, 2.7, 1.0), vec3(-1.5, -0.3, -0.5)) is some(:ground(_))
+}
+
+test "a bad number is refused, with its item's position" {
+  bad = vec3(0.0, each(F64.nan(), F64.infinity(), 2e6), 0.0)
+  triangle = Triangle { a: up, b: -up, c: bad }
+  expect Room.new(wide_floor() + [triangle]) fails :walkable(2)
+  expect Room.new([], [:triangle(triangle)]) fails :obstacle(0)
+  expect Room.new([], [:block(Block { center: bad, size: up })]) fails :obstacle(0)
+  expect Room.new([], [:block(Block { center: up, size: each(bad, -up) })]) fails :obstacle(0)
+}
+
+test "a triangle with no area is never hit" {
+  room = Room.new([Triangle { a: up, b: up, c: up }])
+  expect room.first_hit(up * 2.0, -up) is none
+}
