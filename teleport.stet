@@ -5,11 +5,15 @@ pub module
 import ./src/geometry
 import ./src/play_area
 import ./src/room
+import ./src/settings
 import ./src/solids
+
+pub type Distance = settings.Distance
 
 pub type Vec3 = geometry.Vec3
 pub type Pose = geometry.Pose
 pub type Origin = play_area.Origin
+pub type Settings = settings.Settings
 
 pub type Room = room.Room
 pub type BadRoom = room.BadRoom

@@ -1,0 +1,37 @@
+// The curved pointer, which is the path of a thrown ball.
+
+import ./geometry { Vec3, up }
+import ./room { Hit, Room, skin }
+import ./settings { Settings }
+
+// Time is in units of the ball's speed over gravity, so that the range alone sets the arc's size.
+// With this step, a straight piece strays from the curve by at most 1/8192 of the range.
+const time_step = 1.0 / 32.0
+
+// The points run from the hand to the hit, or to where the arc gave up.
+pub data Arc { points: List<Vec3>, hit: Hit? }
+
+// `direction` is a unit vector.
+pub fn trace_arc(room: Room, hand: Vec3, direction: Vec3, settings: Settings) -> Arc {
+  rise = direction.y
+  flight = rise + (rise * rise + 2.0 * settings.max_drop / settings.range).sqrt()
+  pieces = (flight / time_step).ceil().to_int() else panic("the direction is a unit vector")
+
+  var points: List<Vec3> = [hand], from = hand
+  for piece in 1..=pieces {
+    time = min(F64(piece) * time_step, flight)
+    to = hand + (direction * time - up * (time * time / 2.0)) * settings.range
+
+    // The pieces overlap, or rounding could let the arc slip through a floor where two of them
+    // meet.
+    if room.first_hit(from, to + (to - from).normalize_or_zero() * skin) is some(hit) {
+      points.push(hit.point())
+      return Arc { points, hit }
+    }
+
+    points.push(to)
+    from = to
+  }
+
+  Arc { points, hit: none }
+}
