@@ -4,15 +4,21 @@ pub module
 
 import ./src/geometry
 import ./src/play_area
+import ./src/refusal
 import ./src/room
 import ./src/settings
 import ./src/solids
+
+pub type BodyLength = settings.BodyLength
+
+pub type SlopeDegrees = settings.SlopeDegrees
 
 pub type Distance = settings.Distance
 
 pub type Vec3 = geometry.Vec3
 pub type Pose = geometry.Pose
 pub type Origin = play_area.Origin
+pub type Refusal = refusal.Refusal
 pub type Settings = settings.Settings
 
 pub type Room = room.Room

@@ -1,7 +1,8 @@
 import vectors { vec3 }
 import extra/space
 import ./geometry { Pose, Vec3, wrapped }
-import ./solids { Block, Obstacle, Triangle }
+import ./room { Room }
+import ./solids { Block, Obstacle, Triangle, quad }
 
 // Generated tests draw these, since most floats are far larger than any room.
 pub type Degrees = Int where -180 <= it <= 180
@@ -30,4 +31,27 @@ pub fn wide_floor() -> List<Triangle> { floor((-50.0, 50.0), (-50.0, 50.0)) }
 
 pub fn block(x: (F64, F64), y: (F64, F64), z: (F64, F64)) -> Obstacle {
   :block(Block.between(vec3(x.0, y.0, z.0), vec3(x.1, y.1, z.1)))
+}
+
+// A ramp through the world's origin that climbs toward -z.
+pub fn ramp(degrees: Int) -> List<Triangle> {
+  along = vec3(0.0, radians(degrees).sin(), -radians(degrees).cos()) * 20.0
+  across = vec3(20.0, 0.0, 0.0)
+  quad(along + across, along - across, -along - across, across - along)
+}
+
+// Ten steps that climb toward -z from z = 0, each 18 cm high and 28 cm deep.
+pub fn stairs() -> List<Block> {
+  List.filled_by(
+    10,
+    step => Block.between(
+      vec3(-1.0, 0.0, -0.28 * F64(step)),
+      vec3(1.0, 0.18 * F64(step + 1), -0.28 * F64(step + 1)),
+    ),
+  )
+}
+
+// A room whose blocks can be stood on.
+pub fn room_of(ground: List<Triangle>, blocks: [Block]) -> Room {
+  Room.new(ground + blocks.flat_map(each => each.top()), blocks.map(each => Obstacle.block(each)))
 }

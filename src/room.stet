@@ -2,7 +2,8 @@
 
 import extra/space/bvh
 import extra/space/shapes { Ray }
-import ./geometry { Vec3 }
+import ./column { Column }
+import ./geometry { Vec3, up }
 import ./solids { Obstacle, Triangle }
 
 // Surfaces that are this near each other count as touching. That lets a walkable surface lie on top
@@ -66,6 +67,23 @@ internal fn Room.first_hit(self, from: Vec3, to: Vec3) -> Hit? {
   reach = if obstacle is some(hit) { hit.t + skin } else { length }
   if @first_ground(ray, reach) is some(ground) { return :ground(ground) }
   :obstacle(ray.at(try obstacle?.t))
+}
+
+internal fn Room.is_blocked(self, from: Vec3, to: Vec3) -> Bool { @first_hit(from, to) is not none }
+
+// Returns the highest walkable point that's at most `reach` above or below this one. It ignores
+// obstacles.
+internal fn Room.ground_near(self, point: Vec3, reach: F64) -> Ground? {
+  @first_ground(try Ray.new(point + up * reach, -up), 2.0 * reach)
+}
+
+// Whether anything, walkable or not, is inside the column.
+internal fn Room.meets(self, column: Column) -> Bool {
+  var nearby = List<Int>()
+  @obstacle_tree.query_box(column.bounds(), edit nearby)
+  if nearby.any(at => column.meets_obstacle(@obstacles[at])) { return true }
+  @surface_tree.query_box(column.bounds(), edit nearby)
+  nearby.any(at => column.meets_triangle(@surfaces[at].triangle))
 }
 
 fn Room.first_ground(self, ray: Ray, reach: F64) -> Ground? {

@@ -2,10 +2,21 @@
 
 // The ranges below bound the work that one frame can take.
 pub type Distance = F64 where 0.01 <= it <= 1000.0
+pub type BodyLength = F64 where 0.0 <= it <= 10.0
+
+// Toward the vertical, a person's own slope would lift their whole body out of the clearance check.
+pub type SlopeDegrees = F64 where 0.0 <= it <= 80.0
 
 pub data Settings {
   // How far the arc carries before it's back at the hand's height, when it's aimed 45 degrees up.
   range: Distance = 10.0,
   // How far below the hand the arc gives up.
   max_drop: Distance = 6.0,
+  max_slope_degrees: SlopeDegrees = 35.0,
+  // The least free height above a landing. A person who is taller than this needs more.
+  headroom: BodyLength = 1.9,
+  // How far a landing has to be from anything between the step height and the headroom.
+  body_radius: BodyLength = 0.25,
+  // Anything this low beside the feet isn't in the way.
+  step_height: BodyLength = 0.25,
 }

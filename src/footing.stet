@@ -1,0 +1,33 @@
+// Whether a person can stand at a point: there's ground, it's gentle, and their body fits.
+
+import ./column { Column }
+import ./geometry { Vec3, up }
+import ./refusal { Refusal }
+import ./room { Ground, Room, skin }
+import ./settings { Settings }
+
+// A headset is tracked at about eye level, and the head goes on above that.
+const crown = 0.15
+
+// `eye_height` is above the real floor. Crouching never lowers the result below the setting.
+pub fn headroom_for(eye_height: F64, settings: Settings) -> F64 {
+  max(settings.headroom, eye_height + crown)
+}
+
+pub fn is_gentle(ground: Ground, settings: Settings) -> Bool {
+  // The allowance keeps rounding from refusing a ramp that was built at exactly the limit.
+  ground.normal.y >= settings.max_slope_degrees.to_radians().cos() - 1e-9
+}
+
+// Returns why a person can't stand at `feet`, or none if they can.
+pub fn footing_refusal(room: Room, feet: Vec3, headroom: F64, settings: Settings) -> Refusal? {
+  ground = room.ground_near(feet, skin) else return :no_ground
+  if not is_gentle(ground, settings) { return :too_steep }
+  if room.is_blocked(feet + up * (2.0 * skin), feet + up * headroom) { return :no_headroom }
+
+  // The body starts above what can be stepped on, and above the uphill side of its own slope.
+  uphill = settings.body_radius * ground.normal.xz().length() / ground.normal.y
+  bottom = max(settings.step_height, uphill) + skin
+  body = Column { feet, radius: settings.body_radius, bottom, top: headroom }
+  if room.meets(body) { :too_tight } else { none }
+}
