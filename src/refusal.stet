@@ -5,4 +5,5 @@ pub table Refusal | message: Str {
   too_steep       | "too steep"
   no_headroom     | "not enough headroom"
   too_tight       | "too close to an obstacle"
+  too_narrow      | "too narrow to stand on"
 }

@@ -17,6 +17,8 @@ pub data Settings {
   headroom: BodyLength = 1.9,
   // How far a landing has to be from anything between the step height and the headroom.
   body_radius: BodyLength = 0.25,
-  // Anything this low beside the feet isn't in the way.
+  // Anything this low beside the feet isn't in the way, and a drop this small isn't a ledge.
   step_height: BodyLength = 0.25,
+  // How far a landing is kept from a ledge. 0 turns nudging off.
+  ledge_margin: BodyLength = 0.3,
 }

@@ -1,0 +1,105 @@
+// Finds drops near a landing by walking outward from it, and moves the landing away from them.
+//
+// Walking follows ramps and stairs, and doesn't care how the ground was cut into triangles.
+
+import math { tau }
+import vectors { vec3 }
+import ./footing { is_gentle }
+import ./geometry { Vec3, toward, up }
+import ./refusal { Refusal }
+import ./room { Ground, Room, skin }
+import ./settings { Settings }
+
+const directions: List<Vec3> = List.filled_by(24, at => toward(tau * F64(at) / 24.0))
+
+// A gap that's narrower than this may be stepped over.
+const longest_pace = 0.05
+
+// Each nudge goes this much farther than it has to, so that a few of them get out of a corner.
+const overshoot = 0.003
+const most_nudges = 8
+
+// A drop holds how far the walk got.
+type Walk = arrived(Ground) | wall | drop(F64)
+
+// Returns a place near `start` that's the ledge margin away from every drop. That's `start` itself
+// if it will do, and is never more than two margins from it, seen from above.
+pub fn away_from_ledges(room: Room, start: Ground, settings: Settings) -> Ground fails Refusal {
+  knee = up * rise_per_pace(settings)
+  var ground = copy start
+  for _ in 0..most_nudges {
+    nudge = nudge_needed(room, ground, settings) else return ground
+    direction = nudge.normalize() else fail :too_narrow
+    next = match walk(room, ground, direction, nudge.length(), settings) {
+      :arrived(next) => next
+      :wall => fail :too_tight
+      :drop(_) => fail :too_narrow
+    }
+
+    // The ground may go on under a fence, but the landing mustn't.
+    if room.is_blocked(ground.point + knee, next.point + knee) { fail :too_tight }
+    if (next.point - start.point).xz().length() > 2.0 * settings.ledge_margin { fail :too_narrow }
+    ground = next
+  }
+
+  fail :too_narrow
+}
+
+// Returns none if no drop is within the margin. The nudge is 0 if the drops around it cancel out.
+fn nudge_needed(room: Room, start: Ground, settings: Settings) -> Vec3? {
+  var away = vec3(0.0, 0.0, 0.0), deepest = 0.0
+  for direction in directions {
+    if walk(room, start, direction, settings.ledge_margin, settings) is :drop(distance) {
+      depth = settings.ledge_margin - distance + overshoot
+      away -= direction * depth
+      deepest = max(deepest, depth)
+    }
+  }
+
+  if deepest > 0.0 { away.normalize_or_zero() * deepest } else { none }
+}
+
+fn rise_per_pace(settings: Settings) -> F64 {
+  max(settings.step_height, longest_pace * settings.max_slope_degrees.to_radians().tan()) + skin
+}
+
+// Follows the ground along a level unit vector.
+fn walk(room: Room, start: Ground, direction: Vec3, distance: F64, settings: Settings) -> Walk {
+  paces = (distance / longest_pace).ceil().to_int() else panic("a walk is a few meters at most")
+  pace = distance / F64(paces)
+  rise = rise_per_pace(settings)
+
+  var ground = copy start
+  for done in 0..paces {
+    ahead = ground.point + direction * pace
+    found = room.ground_near(ahead, rise)
+    if found is some(next) and is_gentle(next, settings) {
+      ground = next
+      continue
+    }
+
+    // Nobody falls where the ground ends at a wall or a steep bank.
+    is_bank = found is some(steep) and steep.point.y > ground.point.y + skin
+    if is_bank or room.is_blocked(start.point + up * rise, ahead + up * rise) { return :wall }
+    return :drop(F64(done) * pace + distance_to_edge(room, ground.point, direction, pace, settings))
+  }
+
+  :arrived(ground)
+}
+
+// Finds the edge within one pace, to under a millimeter, so that the marker glides and doesn't hop.
+fn distance_to_edge(room: Room, from: Vec3, direction: Vec3, pace: F64, settings: Settings) -> F64 {
+  rise = rise_per_pace(settings)
+  var safe = 0.0, beyond = pace
+  for _ in 0..6 {
+    middle = (safe + beyond) / 2.0
+    found = room.ground_near(from + direction * middle, rise)
+    if found is some(ground) and is_gentle(ground, settings) {
+      safe = middle
+    } else {
+      beyond = middle
+    }
+  }
+
+  safe
+}

@@ -1,0 +1,106 @@
+import ./geometry { turned }
+import ./helpers { Degrees, block, floor, is_near, radians, ramp, room_of, stairs }
+import ./solids { Block, Triangle, quad }
+
+fn nudged(room: Room, point: Vec3, settings: Settings = Settings {}) -> Vec3 {
+  away_from_ledges(room, Ground { point, normal: up }, settings).point
+}
+
+fn at(x: F64, z: F64) -> Vec3 { vec3(x, 0.0, z) }
+fn deck() -> List<Triangle> { floor((-5.0, 0.0), (-5.0, 0.0)) }
+
+test "a landing far from any edge stays where it is" {
+  expect nudged(Room.new(deck()), at(-0.31, -2.0)) == at(-0.31, -2.0)
+}
+
+test "a landing glides along the margin as the aim nears an edge" {
+  aim = at(F64(each(0..30)) / -100.0, -2.0)
+  expect is_near(nudged(Room.new(deck()), aim), at(-0.3, -2.0), 0.005)
+}
+
+test "a corner pushes both ways" {
+  expect is_near(nudged(Room.new(deck()), at(-0.01, -0.01)), at(-0.3, -0.3), 0.01)
+}
+
+test "a margin of 0 turns nudging off" {
+  expect nudged(Room.new(deck()), at(-0.01, -1.0), Settings { ledge_margin: 0.0 })
+    == at(-0.01, -1.0)
+}
+
+type Percent = Int where -99 <= it <= 99
+
+test "anywhere on a turned platform ends up near the aim and clear of its edges" (
+  yaw: Degrees,
+  x: Percent,
+  z: Percent,
+) {
+  platform = Block { center: vec3(0.0, -0.5, 0.0), size: vec3(0.7, 1.0, 2.0), yaw: radians(yaw) }
+  room = room_of(floor((-9.0, 9.0), (-9.0, 9.0), -1.0), [platform])
+  aim = turned(at(F64(x) * 0.0035, F64(z) * 0.01), platform.yaw)
+  landing = nudged(room, aim)
+  local = turned(landing, -platform.yaw)
+  expect 0.35 - local.x.abs() >= 0.297 and 1.0 - local.z.abs() >= 0.297
+  expect is_near(landing, aim, 0.45)
+}
+
+test "a plank or a post is too narrow" {
+  expect nudged(
+    Room.new(floor((-0.25, 0.25), (-5.0, 5.0))),
+    at(each(0.0, 0.2), 0.0),
+  ) fails :too_narrow
+  expect nudged(Room.new(floor((-0.1, 0.1), (-0.1, 0.1))), at(0.0, 0.0)) fails :too_narrow
+}
+
+test "seams, ramps and stairs aren't ledges" {
+  tiles = deck() + floor((0.0, 5.0), (-2.5, 0.0)) + floor((0.0, 5.0), (-5.0, -2.5))
+  expect nudged(Room.new(tiles), at(0.0, -2.5)) == at(0.0, -2.5)
+  expect nudged(Room.new(ramp(35)), at(0.0, 0.0), Settings { step_height: each(0.0, 0.25) })
+    == at(0.0, 0.0)
+  expect nudged(room_of([], stairs()), vec3(0.0, 0.72, -0.85)) == vec3(0.0, 0.72, -0.85)
+}
+
+test "a drop is a ledge only if it's more than a step" {
+  aim = at(-0.1, -2.0)
+  expect nudged(Room.new(deck() + floor((0.0, 5.0), (-5.0, 0.0), -0.24)), aim) == aim
+  expect nudged(Room.new(deck() + floor((0.0, 5.0), (-5.0, 0.0), -0.26)), aim).x <= -0.3
+}
+
+fn deck_beside_slope(height: F64) -> Room {
+  Room.new(
+    deck() + quad(at(0.0, 0.0), at(0.0, -5.0), vec3(1.0, height, -5.0), vec3(1.0, height, 0.0))
+  )
+}
+
+test "a steep slope is a ledge from above, and not from below" {
+  expect nudged(deck_beside_slope(-1.0), at(-0.12, -2.0)).x <= -0.3
+  expect nudged(deck_beside_slope(1.0), at(-0.12, -2.0)) == at(-0.12, -2.0)
+}
+
+test "a floor that ends at a wall has no ledge there" {
+  room = Room.new(deck(), [block((0.0, 0.1), (0.0, 3.0), (-5.0, 0.0))])
+  expect nudged(room, at(-0.27, -2.0)) == at(-0.27, -2.0)
+}
+
+test "a nudge never crosses a fence" {
+  room = Room.new(deck(), [block((-0.04, -0.04), (0.0, 1.0), (-5.0, 0.0))])
+  expect nudged(room, at(-0.02, -2.0)) fails :too_tight
+}
+
+test "the corner of a pit is kept at least three quarters of the margin away" (
+  yaw: Degrees,
+  x: Percent,
+  z: Percent,
+) {
+  // The pit is the quarter where both x and z are positive.
+  turn = radians(yaw)
+  tiles = floor((-5.0, 0.0), (-5.0, 5.0)) + floor((0.0, 5.0), (-5.0, 0.0))
+  room = Room.new(tiles.map(t => Triangle {
+    a: turned(t.a, turn),
+    b: turned(t.b, turn),
+    c: turned(t.c, turn),
+  }))
+
+  aim = at(-0.001 - F64(x.abs()) * 0.003, F64(z) * 0.003)
+  local = turned(nudged(room, turned(aim, turn)), -turn)
+  expect min(local.x, 0.0).hypot(min(local.z, 0.0)) >= 0.225
+}
