@@ -3,6 +3,7 @@
 pub module
 
 import ./src/geometry
+import ./src/landing
 import ./src/play_area
 import ./src/refusal
 import ./src/room
@@ -18,11 +19,13 @@ pub type Distance = settings.Distance
 pub type Vec3 = geometry.Vec3
 pub type Pose = geometry.Pose
 pub type Origin = play_area.Origin
+pub type Marker = landing.Marker
 pub type Refusal = refusal.Refusal
 pub type Settings = settings.Settings
 
 pub type Room = room.Room
 pub type BadRoom = room.BadRoom
+pub type Spot = room.Spot
 pub type Triangle = solids.Triangle
 pub type Block = solids.Block
 pub type Obstacle = solids.Obstacle

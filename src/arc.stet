@@ -11,6 +11,12 @@ const time_step = 1.0 / 32.0
 // The points run from the hand to the hit, or to where the arc gave up.
 pub data Arc { points: List<Vec3>, hit: Hit? }
 
+// Returns a point in the open air beside the hit, from which a line can be cast.
+pub fn Arc.just_before_end(self) -> Vec3 {
+  [.., previous, end] = @points else panic("an arc has at least one piece")
+  end + (previous - end).normalize_or_zero() * skin
+}
+
 // `direction` is a unit vector.
 pub fn trace_arc(room: Room, hand: Vec3, direction: Vec3, settings: Settings) -> Arc {
   rise = direction.y

@@ -45,6 +45,10 @@ pub fn away_from_ledges(room: Room, start: Ground, settings: Settings) -> Ground
   fail :too_narrow
 }
 
+pub fn is_near_ledge(room: Room, ground: Ground, settings: Settings) -> Bool {
+  nudge_needed(room, ground, settings) is not none
+}
+
 // Returns none if no drop is within the margin. The nudge is 0 if the drops around it cancel out.
 fn nudge_needed(room: Room, start: Ground, settings: Settings) -> Vec3? {
   var away = vec3(0.0, 0.0, 0.0), deepest = 0.0

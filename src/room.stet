@@ -3,7 +3,7 @@
 import extra/space/bvh
 import extra/space/shapes { Ray }
 import ./column { Column }
-import ./geometry { Vec3, up }
+import ./geometry { Vec3, is_within, max_coordinate, up }
 import ./solids { Obstacle, Triangle }
 
 // Surfaces that are this near each other count as touching. That lets a walkable surface lie on top
@@ -15,18 +15,30 @@ pub type Room {
   surface_tree: bvh.Tree,
   obstacles: List<Obstacle>,
   obstacle_tree: bvh.Tree,
+  spots: List<Spot>,
+}
+
+// A preferred landing. An arc that ends within `radius` of it lands on the ground at `position`,
+// which has to be within a step of that height. If it has a facing, that's the heading on arrival.
+pub data Spot { position: Vec3, radius: F64 = 0.75, facing: F64? = none }
+
+fn Spot.is_in_range(self) -> Bool {
+  is_within(@position, max_coordinate)
+    and 0.0 <= @radius <= max_coordinate
+    and (@facing else 0.0).is_finite()
 }
 
 data Surface { triangle: Triangle, normal: Vec3 }
 
 // Says which item has a number that's out of range, by its position in its list.
-pub type BadRoom = walkable(Int) | obstacle(Int)
+pub type BadRoom = walkable(Int) | obstacle(Int) | spot(Int)
 
 BadRoom is Shown {
   fn text(self) -> Text {
     match self {
       :walkable(at) => "walkable triangle {at} has a number that's out of range"
       :obstacle(at) => "obstacle {at} has a number that's out of range"
+      :spot(at) => "spot {at} has a number that's out of range"
     }
   }
 }
@@ -45,9 +57,11 @@ pub fn Hit.point(self) -> Vec3 {
 
 // Builds a room. Every number has to be finite, every coordinate within 1,000 km of 0, and every
 // size from 0 to 1,000 km.
-pub fn Room.new(walkable: [Triangle], obstacles: [Obstacle] = []) -> Room fails BadRoom {
+pub fn Room.new(walkable: [Triangle], obstacles: [Obstacle] = [], spots: [Spot] = []) -> Room
+    fails BadRoom {
   if walkable.find_where(each => not each.is_in_range()) is some(at) { fail :walkable(at) }
   if obstacles.find_where(each => not each.is_in_range()) is some(at) { fail :obstacle(at) }
+  if spots.find_where(each => not each.is_in_range()) is some(at) { fail :spot(at) }
 
   // Exported meshes often have a few triangles with no area, which nobody can stand on.
   surfaces = walkable.filter_map(triangle => Surface { triangle, normal: try triangle.normal() })
@@ -56,6 +70,7 @@ pub fn Room.new(walkable: [Triangle], obstacles: [Obstacle] = []) -> Room fails 
     surfaces,
     obstacle_tree: bvh.new(obstacles.map(obstacle => obstacle.bounds())),
     obstacles,
+    spots,
   }
 }
 
@@ -84,6 +99,17 @@ internal fn Room.meets(self, column: Column) -> Bool {
   if nearby.any(at => column.meets_obstacle(@obstacles[at])) { return true }
   @surface_tree.query_box(column.bounds(), edit nearby)
   nearby.any(at => column.meets_triangle(@surfaces[at].triangle))
+}
+
+// Returns each spot whose radius takes in the point, with its position in the list, nearest first.
+internal fn Room.spots_reaching(self, point: Vec3) -> List<(Int, Spot)> {
+  var found = List<(Int, Spot)>()
+  for index, spot in @spots {
+    if (spot.position - point).length() <= spot.radius { found.push((index, spot)) }
+  }
+
+  found.sort_by(((_, spot)) => (spot.position - point).length())
+  found
 }
 
 fn Room.first_ground(self, ray: Ray, reach: F64) -> Ground? {

@@ -43,6 +43,9 @@ test "a bad number is refused, with its item's position" {
   expect Room.new([], [:triangle(triangle)]) fails :obstacle(0)
   expect Room.new([], [:block(Block { center: bad, size: up })]) fails :obstacle(0)
   expect Room.new([], [:block(Block { center: up, size: each(bad, -up) })]) fails :obstacle(0)
+  expect Room.new([], [], [Spot { position: up }, Spot { position: bad }]) fails :spot(1)
+  expect Room.new([], [], [Spot { position: up, radius: bad.y }]) fails :spot(0)
+  expect Room.new([], [], [Spot { position: up, facing: F64.nan() }]) fails :spot(0)
 }
 
 test "a triangle with no area is never hit" {

@@ -1,0 +1,80 @@
+// Turns the end of an arc into a landing marker, or a reason why there's none.
+
+import ./arc { Arc }
+import ./footing { footing_refusal, is_gentle }
+import ./geometry { Vec3, up }
+import ./ledges { away_from_ledges, is_near_ledge }
+import ./refusal { Refusal }
+import ./room { Ground, Hit, Room, skin }
+import ./settings { Settings }
+
+pub data Marker {
+  // Where the feet will be.
+  position: Vec3,
+  // The ground's unit normal there, for laying a ring on it.
+  normal: Vec3,
+  // The heading that the person will have, or none if they won't be turned.
+  facing: F64?,
+  // The position of the preferred spot in the room's list, if the marker is on one.
+  spot: Int?,
+}
+
+// `facing` is the heading that the person chose, or none if they're never to be turned.
+pub fn place_marker(room: Room, arc: Arc, facing: F64?, headroom: F64, settings: Settings) -> Marker
+    fails Refusal {
+  claim if succeeds {
+    footing_refusal(room, result.position, headroom, settings) is none
+  }
+
+  hit = arc.hit else fail :no_ground
+  if marker_on_spot(room, arc.just_before_end(), facing, headroom, settings) is some(marker) {
+    return marker
+  }
+
+  ground = away_from_ledges(room, gentle_ground(hit, settings), settings)
+  if footing_refusal(room, ground.point, headroom, settings) is some(reason) { fail reason }
+  Marker { position: ground.point, normal: ground.normal, facing, spot: none }
+}
+
+// Returns why a marker that was placed earlier won't do now, as when a door has closed on it.
+pub fn marker_refusal(room: Room, marker: Marker, headroom: F64, settings: Settings) -> Refusal? {
+  if footing_refusal(room, marker.position, headroom, settings) is some(reason) { return reason }
+  ground = Ground { point: marker.position, normal: marker.normal }
+  if marker.spot is none and is_near_ledge(room, ground, settings) { :too_narrow } else { none }
+}
+
+fn gentle_ground(hit: Hit, settings: Settings) -> Ground fails Refusal {
+  :ground(ground) = hit else fail :not_walkable
+  is_underside = ground.normal.y < -skin
+  if is_underside { fail :not_walkable }
+  if not is_gentle(ground, settings) { fail :too_steep }
+  ground
+}
+
+// Tries the spots that are in reach of `aim`, nearest first. A spot that can't be used is passed
+// over, so that it doesn't spoil the ground around it.
+fn marker_on_spot(
+  room: Room,
+  aim: Vec3,
+  facing: F64?,
+  headroom: F64,
+  settings: Settings,
+) -> Marker? {
+  claim if result is some(marker) {
+    footing_refusal(room, marker.position, headroom, settings) is none
+  }
+
+  for (index, spot) in room.spots_reaching(aim) {
+    ground = room.ground_near(spot.position, settings.step_height + skin) else continue
+    if room.is_blocked(aim, ground.point + up * (headroom / 2.0)) { continue }
+    if footing_refusal(room, ground.point, headroom, settings) is not none { continue }
+    return Marker {
+      position: ground.point,
+      normal: ground.normal,
+      facing: facing.map(chosen => spot.facing else chosen),
+      spot: index,
+    }
+  }
+
+  none
+}

@@ -1,0 +1,85 @@
+import vectors { vec3 }
+import ./arc { trace_arc }
+import ./helpers { block, floor, is_near, ramp, wide_floor }
+import ./room { Spot }
+
+fn at(x: F64, z: F64) -> Vec3 { vec3(x, 0.0, z) }
+
+fn landing(room: Room, hand: Vec3, direction: Vec3, facing: F64? = 0.5) -> Marker {
+  place_marker(room, trace_arc(room, hand, direction, Settings {}), facing, 1.9, Settings {})
+}
+
+// Points straight down at a place on the floor.
+fn landing_at(room: Room, x: F64, z: F64, facing: F64? = 0.5) -> Marker {
+  landing(room, vec3(x, 1.0, z), -up, facing)
+}
+
+test "open floor is landed on where it's hit" {
+  marker = landing_at(Room.new(wide_floor()), 1.0, 2.0)
+  expect is_near(marker.position, at(1.0, 2.0)) and marker.normal == up
+  expect marker.facing == 0.5 and marker.spot is none
+}
+
+test "each bad landing has its reason" {
+  crate = block((-1.0, 1.0), (0.0, 0.5), (-1.0, 1.0))
+  shelf = block((-1.0, 1.0), (1.5, 1.6), (-1.0, 1.0))
+  expect landing_at(Room.new([]), 0.0, 0.0) fails :no_ground
+  expect landing_at(Room.new(wide_floor(), [crate]), 0.0, 0.0) fails :not_walkable
+  expect landing(Room.new(wide_floor()), -up, up) fails :not_walkable
+  expect landing_at(Room.new(ramp(40)), 0.0, 0.0) fails :too_steep
+  expect landing_at(Room.new(wide_floor(), [shelf]), 0.0, 0.0) fails :no_headroom
+  expect landing_at(Room.new(wide_floor(), [crate]), 1.1, 0.0) fails :too_tight
+  expect landing_at(Room.new(floor((-0.2, 0.2), (-5.0, 5.0))), 0.0, 0.0) fails :too_narrow
+}
+
+test "clearance is checked where the nudge ends" {
+  room = Room.new(floor((-5.0, 0.0), (-5.0, 5.0)), [block((-1.0, -0.28), (1.5, 1.6), (-1.0, 1.0))])
+  expect landing_at(room, -0.01, 0.0) fails :no_headroom
+}
+
+test "the nearest spot in reach takes the landing, and the first one takes a tie" {
+  spots = [Spot { position: at(0.0, 0.0) }, Spot { position: vec3(1.0, 0.0, 0.0) }]
+  room = Room.new(wide_floor(), [], spots)
+  expect landing_at(room, 0.5, 0.0).spot == 0
+  expect landing_at(room, 0.6, 0.0).spot == 1
+  expect is_near(landing_at(room, 0.6, 0.0).position, at(1.0, 0.0))
+  expect landing_at(room, 1.8, 0.0).spot is none
+}
+
+test "a spot sets the facing, unless the person is never turned" {
+  room = Room.new(wide_floor(), [], [Spot { position: at(0.0, 0.0), facing: 2.0 }])
+  expect landing_at(room, 0.3, 0.0).facing == 2.0
+  expect landing_at(room, 0.3, 0.0, none).facing is none
+}
+
+test "a stepping stone can be a spot, even if the arc ends in the water" {
+  water = block((-5.0, 5.0), (-1.0, -0.2), (-5.0, 5.0))
+  room = Room.new(floor((-0.1, 0.1), (-0.1, 0.1)), [water], [Spot { position: up * 0.1 }])
+  marker = landing_at(room, 0.5, 0.0)
+  expect is_near(marker.position, at(0.0, 0.0))
+  expect marker_refusal(room, marker, 1.9, Settings {}) is none
+}
+
+test "a spot that's covered or in midair is passed over" {
+  crate = block((-0.2, 0.2), (0.0, 0.2), (-0.2, 0.2))
+  room =
+    Room.new(wide_floor(), [crate], [Spot { position: each(at(0.0, 0.0), vec3(1.0, 0.4, 0.0)) }])
+  expect is_near(landing_at(room, 0.6, 0.0).position, at(0.6, 0.0))
+}
+
+test "a spot doesn't pull a landing through a wall" {
+  wall = block((0.0, 0.0), (0.0, 3.0), (-5.0, 5.0))
+  room = Room.new(wide_floor(), [wall], [Spot { position: at(0.3, 0.0), radius: 3.0 }])
+  expect landing_at(room, -0.3, 0.0).spot is none
+  expect landing(room, vec3(-1.0, 1.0, 0.0), vec3(1.0, 0.0, 0.0)) fails :not_walkable
+  expect landing(room, vec3(1.0, 1.0, 0.0), vec3(-1.0, 0.0, 0.0)).spot == 0
+}
+
+test "a marker stops being good when the room changes around it" {
+  marker = landing_at(Room.new(wide_floor()), 0.0, 0.0)
+  door = block((0.1, 0.2), (0.0, 2.0), (-1.0, 1.0))
+  expect marker_refusal(Room.new(wide_floor(), [door]), marker, 1.9, Settings {}) == :too_tight
+  expect marker_refusal(Room.new([]), marker, 1.9, Settings {}) == :no_ground
+  expect marker_refusal(Room.new(floor((-5.0, 0.1), (-5.0, 5.0))), marker, 1.9, Settings {})
+    == :too_narrow
+}
