@@ -10,6 +10,12 @@ import ./src/room
 import ./src/settings
 import ./src/solids
 
+pub type Span = settings.Span
+
+pub type CenteredTilt = settings.CenteredTilt
+
+pub type PushedTilt = settings.PushedTilt
+
 pub type BodyLength = settings.BodyLength
 
 pub type SlopeDegrees = settings.SlopeDegrees

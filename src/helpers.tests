@@ -1,8 +1,9 @@
-import vectors { vec3 }
+import vectors { vec2, vec3 }
 import extra/space
 import ./geometry { Pose, Vec3, wrapped }
 import ./room { Room }
 import ./solids { Block, Obstacle, Triangle, quad }
+import ./stick { Tilt }
 
 // Generated tests draw these, since most floats are far larger than any room.
 pub type Degrees = Int where -180 <= it <= 180
@@ -55,3 +56,10 @@ pub fn stairs() -> List<Block> {
 pub fn room_of(ground: List<Triangle>, blocks: [Block]) -> Room {
   Room.new(ground + blocks.flat_map(each => each.top()), blocks.map(each => Obstacle.block(each)))
 }
+
+// A stick that's pushed this many degrees to the left of forward.
+pub fn tilted(degrees: Int, amount: F64 = 1.0) -> Tilt {
+  vec2(-radians(degrees).sin(), radians(degrees).cos()) * amount
+}
+
+pub const centered: Tilt = vec2(0.0, 0.0)

@@ -7,6 +7,12 @@ pub type BodyLength = F64 where 0.0 <= it <= 10.0
 // Toward the vertical, a person's own slope would lift their whole body out of the clearance check.
 pub type SlopeDegrees = F64 where 0.0 <= it <= 80.0
 
+// These don't overlap, so that a trembling thumb can't push and release by turns.
+pub type PushedTilt = F64 where 0.5 <= it <= 1.0
+pub type CenteredTilt = F64 where 0.0 <= it <= 0.4
+
+pub type Span = Duration where it >= 0s
+
 pub data Settings {
   // How far the arc carries before it's back at the hand's height, when it's aimed 45 degrees up.
   range: Distance = 10.0,
@@ -21,4 +27,12 @@ pub data Settings {
   step_height: BodyLength = 0.25,
   // How far a landing is kept from a ledge. 0 turns nudging off.
   ledge_margin: BodyLength = 0.3,
+  // The stick aims and chooses a facing when it's at least this far out.
+  pushed_tilt: PushedTilt = 0.8,
+  // The stick has been let go when it's at most this far out.
+  centered_tilt: CenteredTilt = 0.3,
+  // How long the stick has to stay pushed after a reading for that reading to count.
+  settle_time: Span = 40ms,
+  fade_out: Span = 100ms,
+  fade_in: Span = 150ms,
 }
