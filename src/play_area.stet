@@ -7,6 +7,11 @@ import ./geometry { Pose, Vec3, heading_of, is_within, max_coordinate, turned, w
 // by `yaw` radians, and then moved by `position`.
 pub data Origin { position: Vec3 = vec3(0.0, 0.0, 0.0), yaw: F64 = 0.0 }
 
+// The limit leaves room for any origin that a jump returns.
+internal fn Origin.is_in_range(self) -> Bool {
+  is_within(@position, 3.0 * max_coordinate) and @yaw.is_finite()
+}
+
 // Returns where a tracked point is in the virtual room.
 pub fn Origin.to_world(self, tracked: Vec3) -> Vec3 { @position + turned(tracked, @yaw) }
 

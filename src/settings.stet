@@ -33,6 +33,8 @@ pub data Settings {
   centered_tilt: CenteredTilt = 0.3,
   // How long the stick has to stay pushed after a reading for that reading to count.
   settle_time: Span = 40ms,
+  // If this is false, a jump never turns the person, even at a spot that has a facing.
+  turns: Bool = true,
   fade_out: Span = 100ms,
   fade_in: Span = 150ms,
 }

@@ -1,0 +1,155 @@
+// Ties the stick, the arc and the fade together, one frame at a time.
+
+import ./arc { trace_arc }
+import ./fade { Fade }
+import ./footing { headroom_for }
+import ./geometry { Pose, Vec3, forward_of, heading_of, is_within, max_coordinate, turned, wrapped }
+import ./landing { Marker, marker_refusal, place_marker }
+import ./play_area { Origin }
+import ./refusal { Refusal }
+import ./room { Room }
+import ./settings { Settings }
+import ./stick { Stick, Tilt }
+
+// The poses are as the tracker gives them: relative to the play area, with y = 0 on the real floor.
+// A pose is none while it isn't tracked.
+pub data Readings {
+  head: Pose?,
+  hand: Pose?,
+  stick: Tilt,
+  // Ends the aim, and any jump that hasn't been made yet.
+  cancel: Bool = false,
+}
+
+// What letting go of the stick would do.
+pub type Target = marker(Marker) | refused(Refusal)
+
+// How a release turned out.
+pub type Outcome = jumped(Marker) | refused(Refusal)
+
+pub data Frame {
+  // The points to draw, from the hand onward. There are none unless the person is aiming.
+  arc: List<Vec3>,
+  // This is none unless the person is aiming.
+  target: Target?,
+  // From 0 for a clear view to 1 for a fully faded one.
+  fade: F64,
+  // The origin to draw this frame with, and to pass in for the next one.
+  origin: Origin,
+  outcome: Outcome?,
+}
+
+// Says which input isn't finite or is out of range.
+pub type BadInput = origin | head | hand | stick | elapsed
+
+BadInput is Shown {
+  fn text(self) -> Text { "the {@name} given to the teleporter is out of range" }
+}
+
+// `shown` is the last frame's target. A release acts on that and not on a new arc, since letting go
+// of the stick jogs the hand.
+pub type Teleporter { pub settings: Settings, stick: Stick, fade: Fade, shown: Target? }
+
+pub fn Teleporter.new(settings: Settings = Settings {}) -> Teleporter {
+  Teleporter { settings, stick: Stick.new(), fade: Fade.new(), shown: none }
+}
+
+// Call this once for each frame that's drawn, with the time since the last one. The room may be a
+// different one each time. A call that fails changes nothing.
+pub fn Teleporter.update(
+  edit self,
+  room: Room,
+  origin: Origin,
+  readings: Readings,
+  elapsed: Duration,
+) -> Frame fails BadInput {
+  checked = checked_readings(readings)
+  if not origin.is_in_range() { fail :origin }
+  if elapsed < 0s { fail :elapsed }
+
+  last_target = @shown.take()
+  if checked.cancel {
+    @stick.cancel()
+    @fade.cancel()
+  }
+
+  var frame = Frame { arc: [], target: none, fade: 0.0, origin, outcome: none }
+  if @fade.advance(elapsed, @settings) is some(marker) {
+    (frame.origin, frame.outcome) = arrive(room, origin, marker, checked.head, @settings)
+  }
+
+  frame.fade = @fade.level
+  is_released = @stick.update(checked.stick, elapsed, @settings)
+  if is_released and last_target is some(target) {
+    match target {
+      // A controller that drops out reads as a centered stick, which nobody meant as a release.
+      _ if checked.hand is none => frame.outcome = :refused(:not_tracked)
+      :refused(reason) => frame.outcome = :refused(reason)
+      :marker(marker) => @fade.begin(marker)
+    }
+  }
+
+  if @stick.choice() is some(angle) and @fade.can_begin() {
+    (frame.arc, frame.target) = aim(room, frame.origin, checked, angle, @settings)
+    @shown = frame.target
+  }
+
+  frame
+}
+
+fn checked_readings(readings: Readings) -> Readings fails BadInput {
+  var checked = copy readings
+  if readings.head is some(head) { checked.head = checked_pose(head) else fail :head }
+  if readings.hand is some(hand) { checked.hand = checked_pose(hand) else fail :hand }
+  if not readings.stick.is_finite() { fail :stick }
+  checked
+}
+
+fn checked_pose(pose: Pose) -> Pose? {
+  if not is_within(pose.at, max_coordinate) { return none }
+  Pose { at: pose.at, turn: try pose.turn.normalize() }
+}
+
+// `angle` is the stick's, which turns the person from the way that the controller points.
+fn aim(
+  room: Room,
+  origin: Origin,
+  readings: Readings,
+  angle: F64,
+  settings: Settings,
+) -> (List<Vec3>, Target) {
+  (some(head), some(hand)) = (readings.head, readings.hand) else return ([], :refused(:not_tracked))
+  start = origin.to_world(hand.at)
+  if room.is_blocked(origin.to_world(head.at), start) { return ([], :refused(:reaching_through)) }
+
+  arc = trace_arc(room, start, turned(forward_of(hand), origin.yaw), settings)
+  facing: F64? = if settings.turns { wrapped(origin.yaw + heading_of(hand) + angle) } else { none }
+  marker = place_marker(
+    room,
+    arc,
+    facing,
+    headroom_for(head.at.y, settings),
+    settings,
+  ) catch reason {
+    return (arc.points, :refused(reason))
+  }
+
+  (arc.points, :marker(marker))
+}
+
+// The person may have moved and the room may have changed during the fade, so this goes by how both
+// are now.
+fn arrive(
+  room: Room,
+  origin: Origin,
+  marker: Marker,
+  tracked_head: Pose?,
+  settings: Settings,
+) -> (Origin, Outcome) {
+  head = tracked_head else return (origin, :refused(:not_tracked))
+  if marker_refusal(room, marker, headroom_for(head.at.y, settings), settings) is some(reason) {
+    return (origin, :refused(reason))
+  }
+
+  (origin.moved_to(marker.position, marker.facing, head), :jumped(marker))
+}

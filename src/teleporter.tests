@@ -1,0 +1,160 @@
+import vectors { vec2, vec3 }
+import extra/space
+import ./geometry { up }
+import ./helpers { block, centered, is_heading, is_near, pose, radians, tilted, wide_floor }
+
+// An app, with someone who stands off center and aims a little downward along -z.
+data App {
+  room: Room,
+  teleporter: Teleporter = Teleporter.new(),
+  origin: Origin = Origin {},
+  readings: Readings = Readings {
+    head: pose(vec3(1.0, 1.6, 0.5), 20),
+    hand: pose(vec3(1.2, 1.2, 0.2), 0, -10),
+    stick: centered,
+  },
+}
+
+fn open_floor() -> App { App { room: Room.new(wide_floor()) } }
+
+fn App.hold(edit self, tilt: Tilt, count: Int) -> List<Frame> {
+  @readings.stick = tilt
+  var frames = List<Frame>()
+  for _ in 0..count {
+    frame = @teleporter.update(@room, @origin, @readings, 10ms)
+    @origin = frame.origin
+    frames.push(frame)
+  }
+
+  frames
+}
+
+// Aims with the stick rolled to this angle, and returns the last frame.
+fn App.aim_with(edit self, degrees: Int = 0) -> Frame {
+  _ = @hold(centered, 1) + @hold(tilted(0), 5)
+  @hold(tilted(degrees), 5)[4]
+}
+
+fn App.let_go(edit self) -> List<Outcome> { @hold(centered, 40).filter_map(frame => frame.outcome) }
+
+fn marker_in(frame: Frame) -> Marker {
+  some(:marker(marker)) = frame.target else panic("no marker")
+  marker
+}
+
+test "nothing is shown until the stick is pushed" {
+  var app = open_floor()
+  expect app.hold(centered, 1)
+    == [Frame { arc: [], target: none, fade: 0.0, origin: Origin {}, outcome: none }]
+}
+
+test "a jump from a turned play area puts the head above the marker, facing the chosen way" {
+  var app = open_floor()
+  app.origin = Origin { position: vec3(10.0, 0.0, 0.0), yaw: radians(90) }
+  frame = app.aim_with(60)
+  marker = marker_in(frame)
+  expect is_near(frame.arc[0], vec3(10.2, 1.2, -1.2))
+  expect is_near(marker.position, vec3(6.79, 0.0, -1.2), 0.01)
+  expect marker.facing is some(facing) and is_heading(facing, 150)
+  expect app.let_go() == [:jumped(marker)]
+  expect is_near(app.origin.to_world(vec3(1.0, 1.6, 0.5)), marker.position + up * 1.6)
+  expect is_heading(app.origin.yaw + radians(20), 150)
+}
+
+test "the jump goes to the marker that was shown, though the hand jerks and the person steps" {
+  var app = open_floor()
+  marker = marker_in(app.aim_with())
+  app.readings.hand = pose(vec3(1.2, 1.2, 0.2), 70, 30)
+  _ = app.hold(centered, 3)
+  app.readings.head = pose(vec3(0.6, 1.5, 0.7))
+  expect app.let_go() == [:jumped(marker)]
+  expect is_near(app.origin.to_world(vec3(0.6, 1.5, 0.7)), marker.position + up * 1.5)
+}
+
+test "with turning off, the play area keeps its yaw" {
+  var app = open_floor()
+  app.teleporter.settings.turns = false
+  app.origin.yaw = 1.0
+  expect marker_in(app.aim_with(120)).facing is none
+  expect app.let_go() is [:jumped(_)] and app.origin.yaw == 1.0
+}
+
+test "a refused release gives its reason once, and doesn't fade" {
+  var app = App { room: Room.new(wide_floor(), [block((-5.0, 5.0), (1.5, 2.0), (-9.0, -2.0))]) }
+  frame = app.aim_with()
+  expect frame.target == :refused(:no_headroom) and frame.arc.size > 2
+  frames = app.hold(centered, 40)
+  expect frames.filter_map(each => each.outcome) == [:refused(:no_headroom)]
+  expect frames.all(each => each.fade == 0.0 and each.origin == Origin {})
+}
+
+test "a hand that's put through a wall can't aim" {
+  var app = App { room: Room.new(wide_floor(), [block((-5.0, 5.0), (0.0, 3.0), (0.3, 0.35))]) }
+  expect app.aim_with().target == :refused(:reaching_through)
+  expect app.let_go() == [:refused(:reaching_through)]
+}
+
+test "a door that closes during the fade stops the jump, and the view comes back" {
+  var app = open_floor()
+  position = marker_in(app.aim_with()).position
+  _ = app.hold(centered, 5)
+  app.room =
+    Room.new(wide_floor(), [block((-5.0, 5.0), (0.0, 2.0), (position.z + 0.1, position.z + 0.2))])
+  expect app.let_go() == [:refused(:too_tight)]
+  expect app.origin == Origin {} and app.hold(centered, 1)[0].fade == 0.0
+}
+
+test "losing the controller or the headset never makes a jump" {
+  var app = open_floor()
+  _ = app.aim_with()
+  if each(true, false) { app.readings.hand = none } else { app.readings.head = none }
+  _ = app.hold(tilted(0), each(0, 3))
+  expect app.let_go() == [:refused(:not_tracked)] and app.origin == Origin {}
+}
+
+test "a cancel stops an aim or a fade" {
+  var app = open_floor()
+  _ = app.aim_with()
+  _ = app.hold(centered, each(0, 1, 11))
+  app.readings.cancel = true
+  _ = app.hold(app.readings.stick, 1)
+  app.readings.cancel = false
+  expect app.hold(app.readings.stick, 20)
+    .all(frame => frame.target is none and frame.outcome is none)
+  expect app.let_go().is_empty() and app.origin == Origin {}
+}
+
+test "a release during the fade out is dropped, and one during the fade in hops again" {
+  var slow = open_floor(), quick = open_floor()
+  slow.teleporter.settings.fade_out = 300ms
+  _ = slow.aim_with()
+  expect slow.aim_with().target is none
+  expect slow.let_go() is [:jumped(_)] and slow.let_go().is_empty()
+
+  _ = quick.aim_with()
+  expect quick.hold(centered, 13).any(frame => frame.outcome is some(:jumped(_)))
+  frame = quick.aim_with()
+  expect frame.fade > 0.0 and quick.let_go() == [:jumped(marker_in(frame))]
+}
+
+test "bad input is refused, and the aim goes on" {
+  var app = open_floor()
+  marker = marker_in(app.aim_with())
+  bad = each(F64.nan(), F64.infinity())
+  no_turn = Pose { at: up, turn: space.Quat { parts: [0.0; 4] } }
+  bad_pose = each(pose(up * bad), pose(up * 2e6), no_turn)
+  App { room, readings, origin, .. } = copy app
+  edit teleporter = app.teleporter
+  expect teleporter.update(room, origin, Readings { ..readings, head: bad_pose }, 10ms) fails :head
+  expect teleporter.update(room, origin, Readings { ..readings, hand: bad_pose }, 10ms) fails :hand
+  expect teleporter.update(
+    room,
+    origin,
+    Readings { ..readings, stick: vec2(bad, 0.0) },
+    10ms,
+  ) fails :stick
+  expect teleporter.update(room, Origin { yaw: bad }, readings, 10ms) fails :origin
+  expect teleporter.update(room, Origin { position: up * bad }, readings, 10ms) fails :origin
+  expect teleporter.update(room, origin, readings, -1ms) fails :elapsed
+  expect app.let_go() == [:jumped(marker)]
+}
