@@ -12,6 +12,7 @@ pub type Level = F64 where 0.0 <= it <= 1.0
 type Phase = clearing | darkening(Marker) | just_moved
 
 pub type Fade { pub readonly level: Level = 0.0, phase: Phase = :clearing }
+  claim if @phase is :just_moved { @level == 1.0 }
 
 pub fn Fade.new() -> Fade { Fade {} }
 

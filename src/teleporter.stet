@@ -2,14 +2,14 @@
 
 import ./arc { trace_arc }
 import ./fade { Fade }
-import ./footing { headroom_for }
+import ./footing { footing_refusal, headroom_for }
 import ./geometry { Pose, Vec3, forward_of, heading_of, is_within, max_coordinate, turned, wrapped }
 import ./landing { Marker, marker_refusal, place_marker }
-import ./play_area { Origin }
+import ./play_area { Origin, is_above }
 import ./refusal { Refusal }
 import ./room { Room }
 import ./settings { Settings }
-import ./stick { Stick, Tilt }
+import ./stick { Stick, Tilt, is_centered }
 
 // The poses are as the tracker gives them: relative to the play area, with y = 0 on the real floor.
 // A pose is none while it isn't tracked.
@@ -39,6 +39,8 @@ pub data Frame {
   outcome: Outcome?,
 }
 
+pub fn Frame.has_jumped(self) -> Bool { @outcome is some(:jumped(_)) }
+
 // Says which input isn't finite or is out of range.
 pub type BadInput = origin | head | hand | stick | elapsed
 
@@ -49,6 +51,7 @@ BadInput is Shown {
 // `shown` is the last frame's target. A release acts on that and not on a new arc, since letting go
 // of the stick jogs the hand.
 pub type Teleporter { pub settings: Settings, stick: Stick, fade: Fade, shown: Target? }
+  claim if @shown is not none { @fade.can_begin() and @stick.choice() is not none }
 
 pub fn Teleporter.new(settings: Settings = Settings {}) -> Teleporter {
   Teleporter { settings, stick: Stick.new(), fade: Fade.new(), shown: none }
@@ -63,6 +66,34 @@ pub fn Teleporter.update(
   readings: Readings,
   elapsed: Duration,
 ) -> Frame fails BadInput {
+  claim if fails { identical(self, old self) }
+  claim if succeeds and not result.has_jumped() { identical(result.origin, origin) }
+
+  // The head ends up above the marker, with the real floor at the marker's height.
+  claim if succeeds and result.outcome is some(:jumped(marker)) {
+    readings.head is some(head)
+      and identical(result.origin.position.y, marker.position.y)
+      and if is_within(marker.position, 2.0 * max_coordinate) {
+        is_above(result.origin.to_world(head.at), marker.position)
+      }
+  }
+
+  // The person can stand there, in the room as it is now.
+  claim if succeeds and result.outcome is some(:jumped(marker)) and readings.head is some(head) {
+    footing_refusal(room, marker.position, headroom_for(head.at.y, @settings), @settings) is none
+  }
+
+  // Letting go at a marker starts a jump, and once the view has faded it's made or refused.
+  claim if succeeds and not readings.cancel and readings.hand is not none {
+    if is_centered(readings.stick, @settings) and (old self).shown_marker() is some(marker) {
+      identical(@pending(), some(marker))
+    }
+  }
+
+  claim if succeeds and not readings.cancel and (old self).pending() is not none {
+    if (old self).fade_level() == 1.0 { result.outcome is not none } else { @pending() is not none }
+  }
+
   checked = checked_readings(readings)
   if not origin.is_in_range() { fail :origin }
   if elapsed < 0s { fail :elapsed }
@@ -152,4 +183,14 @@ fn arrive(
   }
 
   (origin.moved_to(marker.position, marker.facing, head), :jumped(marker))
+}
+
+// The claims here and in proved.stet look at a teleporter through these.
+
+internal spec fn Teleporter.pending(self) -> Marker? { @fade.pending() }
+internal spec fn Teleporter.fade_level(self) -> F64 { @fade.level }
+internal spec fn Teleporter.is_aiming(self) -> Bool { @stick.choice() is not none }
+
+internal spec fn Teleporter.shown_marker(self) -> Marker? {
+  if @shown is some(:marker(marker)) { marker } else { none }
 }

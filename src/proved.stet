@@ -1,0 +1,82 @@
+// Laws about several frames, as an app sees them. This file is only here for its proofs.
+
+import ./landing { Marker }
+import ./play_area { Origin }
+import ./room { Room }
+import ./settings { Settings }
+import ./teleporter { Frame, Readings, Teleporter }
+
+// Anything may differ from one frame to the next.
+pub data Input { room: Room, origin: Origin, readings: Readings, elapsed: Duration }
+
+fn next_frame(edit teleporter: Teleporter, input: Input) -> Frame {
+  teleporter.update(input.room, input.origin, input.readings, input.elapsed)
+}
+
+// If a frame moves the play area, then it's fully faded, and so are the frames before and after.
+pub fn three_frames(
+  edit teleporter: Teleporter,
+  first: Input,
+  second: Input,
+  third: Input,
+) -> (Frame, Frame, Frame) {
+  claim if succeeds and not identical(result.1.origin, second.origin) {
+    result.0.fade == 1.0 and result.1.fade == 1.0 and result.2.fade == 1.0
+  }
+
+  before = next_frame(edit teleporter, first)
+  during = next_frame(edit teleporter, second)
+  after = next_frame(edit teleporter, third)
+  (before, during, after)
+}
+
+// There are never more jumps than releases. This counts a release from the raw readings alone, as a
+// centered stick that has been pushed since it was last centered.
+pub fn count_jumps(settings: Settings, inputs: [Input]) -> (Int, Int) {
+  claim result.0 <= result.1
+
+  var teleporter = Teleporter.new(settings), jumps = 0, releases = 0, was_pushed = false
+  for input in inputs {
+    invariant identical(teleporter.settings, settings)
+    invariant if teleporter.is_aiming() { was_pushed }
+    invariant jumps + (if teleporter.pending() is none { 0 } else { 1 }) <= releases
+
+    frame = next_frame(edit teleporter, input) catch _ { continue }
+    if frame.has_jumped() { jumps += 1 }
+
+    tilt = input.readings.stick.length()
+    if tilt >= settings.pushed_tilt { was_pushed = true }
+    if tilt <= settings.centered_tilt and was_pushed {
+      releases += 1
+      was_pushed = false
+    }
+  }
+
+  (jumps, releases)
+}
+
+// A jump goes to the last target that was shown, which was a marker, and that target is then used
+// up. So releases that made no jump can't be saved for later.
+pub fn jumps_where_shown(settings: Settings, inputs: [Input]) -> ProofOnly<Bool> {
+  claim result
+
+  var teleporter = Teleporter.new(settings), last_shown: Marker? = none
+  spec var has_held = true
+  for input in inputs {
+    invariant has_held
+    invariant teleporter.pending() is none or identical(teleporter.pending(), last_shown)
+    invariant teleporter.shown_marker() is none or identical(teleporter.shown_marker(), last_shown)
+
+    frame = next_frame(edit teleporter, input) catch _ { continue }
+    if frame.outcome is some(:jumped(marker)) {
+      spec has_held = has_held and identical(some(marker), last_shown)
+      last_shown = none
+    }
+
+    if frame.target is some(target) {
+      last_shown = if target is :marker(marker) { marker } else { none }
+    }
+  }
+
+  proof_only(has_held)
+}
