@@ -28,6 +28,7 @@ pub fn footing_refusal(room: Room, feet: Vec3, headroom: F64, settings: Settings
   // The body starts above what can be stepped on, and above the uphill side of its own slope.
   uphill = settings.body_radius * ground.normal.xz().length() / ground.normal.y
   bottom = max(settings.step_height, uphill) + skin
+  if bottom >= headroom { return :too_tight }
   body = Column { feet, radius: settings.body_radius, bottom, top: headroom }
   if room.meets(body) { :too_tight } else { none }
 }

@@ -55,3 +55,8 @@ test "every part of a stair can be stood on" {
   feet = vec3(0.0, 0.72, -0.84 - F64(each(1..28)) / 100.0)
   expect footing_refusal(room_of([], stairs()), feet, 1.9, Settings {}) is none
 }
+
+test "a body so wide that its own slope rises past its head doesn't fit" {
+  expect refusal_in(Room.new(ramp(80)), Settings { max_slope_degrees: 80.0, body_radius: 0.4 })
+    == :too_tight
+}
