@@ -15,3 +15,21 @@
 5. I arrive facing the way that I chose, whatever the stick did as it sprang back.
 6. I never land on the brink of a drop, unless the room has a preferred spot there.
 7. I can't jump through a wall.
+
+## Other rules
+- An aim starts with a push within 45° of forward. A stick that's already pushed at the start, or
+  after a cancel, has to be centered first.
+- A stick reading counts only once the stick has stayed pushed for 40 ms after it, so a shorter
+  flick does nothing.
+- The facing is the controller's heading plus the stick's angle, and the head is turned to it. A
+  spot's facing overrides that, and with `turns: false` nobody is turned at all.
+- A release during a fade out is dropped. A new aim can start during the fade in.
+- A jump that's canceled or refused during the fade out fades back in without moving.
+- The nearest usable spot in reach wins, and the first in the list wins a tie. A spot that's blocked,
+  or can't be seen from the arc's end, is passed over.
+- A ledge is where gentle walkable ground ends or drops by more than a step, unless a wall or a bank
+  rises there. A gap between walkable triangles can count as one, so they should meet.
+- A nudge moves a landing by at most twice the ledge margin.
+- A walkable surface wins over an obstacle that's within a millimeter of it.
+- Rule 7 is about the jump. Nothing stops someone from walking through a wall in their real room,
+  and then aiming from the other side.
