@@ -2,6 +2,8 @@ import vectors { vec2, vec3 }
 import extra/space
 import ./geometry { up }
 import ./helpers { block, centered, is_heading, is_near, pose, radians, tilted, wide_floor }
+import ./room { Spot }
+import ./solids { Obstacle, Triangle }
 
 // An app, with someone who stands off center and aims a little downward along -z.
 data App {
@@ -157,4 +159,21 @@ test "bad input is refused, and the aim goes on" {
   expect teleporter.update(room, Origin { position: up * bad }, readings, 10ms) fails :origin
   expect teleporter.update(room, origin, readings, -1ms) fails :elapsed
   expect app.let_go() == [:jumped(marker)]
+}
+
+test "no numbers at all make it panic" (
+  walkable: [Triangle],
+  obstacles: [Obstacle],
+  spots: [Spot],
+  settings: Settings,
+  origin: Origin,
+  head: Pose,
+  hand: Pose,
+) {
+  room = Room.new(wide_floor() + walkable, obstacles, spots) catch _ { Room.new(wide_floor()) }
+  var teleporter = Teleporter.new(settings)
+  for stick in [centered, tilted(0), tilted(0), centered, centered, centered] {
+    frame = teleporter.update(room, origin, Readings { head, hand, stick }, 1h) catch _ { return }
+    expect frame.origin.is_in_range() and frame.arc.all(point => point.is_finite())
+  }
 }
