@@ -12,7 +12,7 @@ internal fn Origin.is_in_range(self) -> Bool {
   is_within(@position, 3.0 * max_coordinate) and @yaw.is_finite()
 }
 
-// Returns where a tracked point is in the virtual room.
+// Returns where a tracked point is in the virtual room. The yaw has to be finite.
 pub fn Origin.to_world(self, tracked: Vec3) -> Vec3 { @position + turned(tracked, @yaw) }
 
 // Returns the origin that puts the real floor at the height of `feet`, and the head straight above

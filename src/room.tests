@@ -52,3 +52,8 @@ test "a triangle with no area is never hit" {
   room = Room.new([Triangle { a: up, b: up, c: up }])
   expect room.first_hit(up * 2.0, -up) is none
 }
+
+test "the top of a block with a bad yaw is refused" {
+  crate = Block { center: up, size: vec3(1.0, 1.0, 1.0), yaw: each(F64.nan(), F64.infinity()) }
+  expect Room.new(crate.top()) fails :walkable(0)
+}

@@ -44,6 +44,9 @@ pub fn Block.top(self) -> List<Triangle> {
 }
 
 fn Block.corners_at(self, height: F64) -> [Vec3; 4] {
+  // A bad yaw spoils the corners as any other bad number would, so that Room.new can report it.
+  if not @yaw.is_finite() { return [@center * F64.nan(); 4] }
+
   x = turned(vec3(@size.x / 2.0, 0.0, 0.0), @yaw)
   z = turned(vec3(0.0, 0.0, @size.z / 2.0), @yaw)
   middle = @center + vec3(0.0, height, 0.0)
