@@ -37,7 +37,6 @@ pub fn count_jumps(settings: Settings, inputs: [Input]) -> (Int, Int) {
 
   var teleporter = Teleporter.new(settings), jumps = 0, releases = 0, was_pushed = false
   for input in inputs {
-    invariant identical(teleporter.settings, settings)
     invariant if teleporter.is_aiming() { was_pushed }
     invariant jumps + (if teleporter.pending() is none { 0 } else { 1 }) <= releases
 
