@@ -1,6 +1,6 @@
 import vectors { vec3 }
 import ./geometry { forward_of }
-import ./helpers { Degrees, block, floor, is_near, pose, radians, wide_floor }
+import ./helpers { Degrees, block, floor, is_near, mesh_wall, pose, radians, wide_floor }
 
 fn thrown(room: Room, height: F64, pitch: Int, settings: Settings = Settings {}) -> Arc {
   trace_arc(room, up * height, forward_of(pose(up, 0, pitch)), settings)
@@ -24,6 +24,22 @@ test "it stops at a thin wall, and clears a low one" {
   room = Room.new(wide_floor(), [block((-5.0, 5.0), (0.0, 2.0), (-3.0, -3.0))])
   expect thrown(room, 1.2, 10).hit is some(:obstacle(point)) and point.z.is_near(-3.0, 1e-9)
   expect thrown(room, 1.2, 45).hit is some(:ground(_))
+}
+
+test "it stops at a mesh from either side, and clears a low one" {
+  (z, low, high) = each((-3.0, 10, 45), (3.0, 170, 135))
+  room = Room.new(wide_floor(), mesh_wall(z, (0.0, 2.0)))
+  expect thrown(room, 1.2, low).hit is some(:obstacle(point)) and point.z.is_near(z, 1e-9)
+  expect thrown(room, 1.2, high).hit is some(:ground(_))
+}
+
+test "it can't slip through a mesh where two pieces meet" (pitch: Degrees) {
+  for joint in thrown(Room.new([]), 1.0, pitch).points {
+    if joint.z.abs() > 0.01 {
+      room = Room.new([], mesh_wall(joint.z, (-9.0, 9.0)))
+      expect thrown(room, 1.0, pitch).hit is some(:obstacle(_))
+    }
+  }
 }
 
 test "it gives up at the greatest drop" {

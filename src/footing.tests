@@ -1,5 +1,5 @@
 import vectors { vec3 }
-import ./helpers { block, floor, ramp, room_of, stairs, wide_floor }
+import ./helpers { block, floor, mesh, mesh_wall, ramp, room_of, stairs, wide_floor }
 
 const here: Vec3 = vec3(0.0, 0.0, 0.0)
 
@@ -43,6 +43,19 @@ test "a wall, a beam or a wire has to be a body's radius away" {
   expect refusal_in(Room.new(wide_floor(), [block((0.24, 0.24), heights, (-5.0, 5.0))]))
     == :too_tight
   expect refusal_in(Room.new(wide_floor(), [block((0.26, 0.26), heights, (-5.0, 5.0))])) is none
+}
+
+test "a mesh wall, beam or curb counts as a block would" {
+  (side, heights) = (each(-1.0, 1.0), each((0.0, 3.0), (1.8, 2.0), (0.0, 0.26)))
+  expect refusal_in(Room.new(wide_floor(), mesh_wall(side * 0.24, heights))) == :too_tight
+  expect refusal_in(Room.new(wide_floor(), mesh_wall(side * 0.26, heights))) is none
+  expect refusal_in(Room.new(wide_floor(), mesh_wall(side * 0.1, (0.0, 0.24)))) is none
+}
+
+test "a mesh can be a ceiling" {
+  for (y, expected) in [(1.89, some(Refusal.no_headroom)), (1.91, none)] {
+    expect refusal_in(Room.new(wide_floor(), mesh(floor((-5.0, 5.0), (-5.0, 5.0), y)))) == expected
+  }
 }
 
 test "a curb may be beside the feet, but the feet can't be inside it" {

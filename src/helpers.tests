@@ -34,6 +34,15 @@ pub fn block(x: (F64, F64), y: (F64, F64), z: (F64, F64)) -> Obstacle {
   :block(Block.between(vec3(x.0, y.0, z.0), vec3(x.1, y.1, z.1)))
 }
 
+// A wall of two obstacle triangles, right across the way toward -z.
+pub fn mesh_wall(z: F64, y: (F64, F64) = (0.0, 9.0)) -> List<Obstacle> {
+  mesh(quad(vec3(-9.0, y.0, z), vec3(9.0, y.0, z), vec3(9.0, y.1, z), vec3(-9.0, y.1, z)))
+}
+
+pub fn mesh(triangles: [Triangle]) -> List<Obstacle> {
+  triangles.map(each => Obstacle.triangle(each))
+}
+
 // A ramp through the world's origin that climbs toward -z.
 pub fn ramp(degrees: Int) -> List<Triangle> {
   along = vec3(0.0, radians(degrees).sin(), -radians(degrees).cos()) * 20.0

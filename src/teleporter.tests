@@ -1,7 +1,9 @@
 import vectors { vec2, vec3 }
 import extra/space
 import ./geometry { up }
-import ./helpers { block, centered, is_heading, is_near, pose, radians, tilted, wide_floor }
+import ./helpers {
+  block, centered, is_heading, is_near, mesh_wall, pose, radians, tilted, wide_floor,
+}
 import ./room { Spot }
 import ./solids { Obstacle, Triangle }
 
@@ -94,6 +96,20 @@ test "a hand that's put through a wall can't aim" {
   var app = App { room: Room.new(wide_floor(), [block((-5.0, 5.0), (0.0, 3.0), (0.3, 0.35))]) }
   expect app.aim_with().target == :refused(:reaching_through)
   expect app.let_go() == [:refused(:reaching_through)]
+}
+
+test "a mesh wall stops the hand, the arc and the body" {
+  var open = open_floor()
+  landing = marker_in(open.aim_with()).position
+  (z, reason) = each(
+    (0.3, Refusal.reaching_through),
+    (-2.0, Refusal.not_walkable),
+    (landing.z - 0.2, Refusal.too_tight),
+  )
+
+  var app = App { room: Room.new(wide_floor(), mesh_wall(z)) }
+  expect app.aim_with().target == :refused(reason)
+  expect app.let_go() == [:refused(reason)] and app.origin == Origin {}
 }
 
 test "a door that closes during the fade stops the jump, and the view comes back" {
