@@ -25,6 +25,12 @@ type Walk = arrived(Ground) | wall | drop(F64)
 // Returns a place near `start` that's the ledge margin away from every drop. That's `start` itself
 // if it will do, and is never more than two margins from it, seen from above.
 pub fn away_from_ledges(room: Room, start: Ground, settings: Settings) -> Ground fails Refusal {
+  claim if succeeds { not is_near_ledge(room, result, settings) }
+  claim if not is_near_ledge(room, start, settings) { succeeds and identical(result, start) }
+  claim if succeeds and not identical(result, start) {
+    (result.point - start.point).xz().length() <= 2.0 * settings.ledge_margin
+  }
+
   knee = up * rise_per_pace(settings)
   var ground = copy start
   for _ in 0..most_nudges {
@@ -38,7 +44,8 @@ pub fn away_from_ledges(room: Room, start: Ground, settings: Settings) -> Ground
 
     // The ground may go on under a fence, but the landing mustn't.
     if room.is_blocked(ground.point + knee, next.point + knee) { fail :too_tight }
-    if (next.point - start.point).xz().length() > 2.0 * settings.ledge_margin { fail :too_narrow }
+    is_near_start = (next.point - start.point).xz().length() <= 2.0 * settings.ledge_margin
+    if not is_near_start { fail :too_narrow }
     ground = next
   }
 

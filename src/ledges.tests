@@ -51,6 +51,21 @@ test "a plank or a post is too narrow" {
   expect nudged(Room.new(floor((-0.1, 0.1), (-0.1, 0.1))), at(0.0, 0.0)) fails :too_narrow
 }
 
+// The deck narrows to a point at the origin, and the nearest place to stand is 1.7 margins from it.
+// With the sharper point, that's 2.4 margins.
+test "a nudge goes up to two margins from the aim, and no farther" {
+  settings = Settings { ledge_margin: each(0.15, 0.3, 1.0) }
+  aim = at(0.0, -0.001)
+  landing = nudged(pointed_deck(36), aim, settings)
+  expect 1.65 <= (landing - aim).length() / settings.ledge_margin <= 2.0
+  expect nudged(pointed_deck(25), aim, settings) fails :too_narrow
+}
+
+fn pointed_deck(half_angle: Int) -> Room {
+  x = 9.0 * radians(half_angle).tan()
+  Room.new([Triangle { a: at(0.0, 0.0), b: at(x, -9.0), c: at(-x, -9.0) }])
+}
+
 test "seams, ramps and stairs aren't ledges" {
   tiles = deck() + floor((0.0, 5.0), (-2.5, 0.0)) + floor((0.0, 5.0), (-5.0, -2.5))
   expect nudged(Room.new(tiles), at(0.0, -2.5)) == at(0.0, -2.5)
