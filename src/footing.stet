@@ -11,6 +11,8 @@ const crown = 0.15
 
 // `eye_height` is above the real floor. Crouching never lowers the result below the setting.
 pub fn headroom_for(eye_height: F64, settings: Settings) -> F64 {
+  claim if eye_height.is_finite() { result >= eye_height + 0.15 and result >= settings.headroom }
+
   max(settings.headroom, eye_height + crown)
 }
 

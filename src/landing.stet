@@ -22,9 +22,7 @@ pub data Marker {
 // `facing` is the heading that the person chose, or none if they're never to be turned.
 pub fn place_marker(room: Room, arc: Arc, facing: F64?, headroom: F64, settings: Settings) -> Marker
     fails Refusal {
-  claim if succeeds {
-    footing_refusal(room, result.position, headroom, settings) is none
-  }
+  claim if succeeds { marker_refusal(room, result, headroom, settings) is none }
 
   hit = arc.hit else fail :no_ground
   if marker_on_spot(room, arc.just_before_end(), facing, headroom, settings) is some(marker) {
@@ -60,9 +58,7 @@ fn marker_on_spot(
   headroom: F64,
   settings: Settings,
 ) -> Marker? {
-  claim if result is some(marker) {
-    footing_refusal(room, marker.position, headroom, settings) is none
-  }
+  claim if result is some(marker) { marker_refusal(room, marker, headroom, settings) is none }
 
   for (index, spot) in room.spots_reaching(aim) {
     ground = room.ground_near(spot.position, settings.step_height + skin) else continue

@@ -83,6 +83,12 @@ pub fn Teleporter.update(
     footing_refusal(room, marker.position, headroom_for(head.at.y, @settings), @settings) is none
   }
 
+  // A marker is only shown if it passes the checks of a jump, for a person of this height.
+  claim if succeeds and result.target is some(:marker(marker)) {
+    readings.head is some(head)
+      and marker_refusal(room, marker, headroom_for(head.at.y, @settings), @settings) is none
+  }
+
   // Letting go at a marker starts a jump, and once the view has faded it's made or refused.
   claim if succeeds and not readings.cancel and readings.hand is not none {
     if is_centered(readings.stick, @settings) and (old self).shown_marker() is some(marker) {

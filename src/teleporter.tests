@@ -92,6 +92,30 @@ test "a refused release gives its reason once, and doesn't fade" {
   expect frames.all(each => each.fade == 0.0 and each.origin == Origin {})
 }
 
+fn under_two_meters(eye_height: F64) -> App {
+  var app = App { room: Room.new(wide_floor(), [block((-5.0, 5.0), (2.0, 2.1), (-9.0, -2.0))]) }
+  app.readings.head = pose(vec3(1.0, eye_height, 0.5))
+  app
+}
+
+test "a tall person is refused while they aim, and not in the dark" {
+  var tall = under_two_meters(1.86), shorter = under_two_meters(1.84)
+  tall.origin.position.y = each(0.0, -0.5)
+  expect tall.aim_with().target == :refused(:no_headroom)
+  expect tall.hold(centered, 40).all(frame => frame.fade == 0.0)
+
+  marker = marker_in(shorter.aim_with())
+  expect shorter.let_go() == [:jumped(marker)]
+}
+
+test "a tall person who stands up during the fade isn't put under a low ceiling" {
+  var app = under_two_meters(1.2)
+  _ = marker_in(app.aim_with())
+  _ = app.hold(centered, 5)
+  app.readings.head = pose(vec3(1.0, 1.86, 0.5))
+  expect app.let_go() == [:refused(:no_headroom)] and app.origin == Origin {}
+}
+
 test "a hand that's put through a wall can't aim" {
   var app = App { room: Room.new(wide_floor(), [block((-5.0, 5.0), (0.0, 3.0), (0.3, 0.35))]) }
   expect app.aim_with().target == :refused(:reaching_through)
