@@ -2,6 +2,7 @@
 
 import ./geometry { Vec3, up }
 import ./room { Hit, Room, skin }
+import ./route { hit_on_leg }
 import ./settings { Settings }
 
 // Time is in units of the ball's speed over gravity, so that the range alone sets the arc's size.
@@ -11,10 +12,11 @@ const time_step = 1.0 / 32.0
 // The points run from the hand to the hit, or to where the arc gave up.
 pub data Arc { points: List<Vec3>, hit: Hit? }
 
-// Returns a point in the open air beside the hit, from which a line can be cast.
+// Returns a point in the open air beside the hit, from which a line can be cast. It's far enough
+// back that a leg which ends there doesn't reach the hit.
 pub fn Arc.just_before_end(self) -> Vec3 {
   [.., previous, end] = @points else panic("an arc has at least one piece")
-  end + (previous - end).normalize_or_zero() * skin
+  end + (previous - end).normalize_or_zero() * (2.0 * skin)
 }
 
 // `direction` is a unit vector.
@@ -27,10 +29,7 @@ pub fn trace_arc(room: Room, hand: Vec3, direction: Vec3, settings: Settings) ->
   for piece in 1..=pieces {
     time = min(F64(piece) * time_step, flight)
     to = hand + (direction * time - up * (time * time / 2.0)) * settings.range
-
-    // The pieces overlap, or rounding could let the arc slip through a floor where two of them
-    // meet.
-    if room.first_hit(from, to + (to - from).normalize_or_zero() * skin) is some(hit) {
+    if hit_on_leg(room, from, to) is some(hit) {
       points.push(hit.point())
       return Arc { points, hit }
     }

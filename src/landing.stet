@@ -3,9 +3,10 @@
 import ./arc { Arc }
 import ./footing { footing_refusal, is_gentle }
 import ./geometry { Vec3, up }
-import ./ledges { away_from_ledges, is_near_ledge }
+import ./ledges { Nudged, away_from_ledges, is_near_ledge }
 import ./refusal { Refusal }
 import ./room { Ground, Hit, Room, skin }
+import ./route { hit_on_leg, is_open }
 import ./settings { Settings }
 
 pub data Marker {
@@ -19,19 +20,42 @@ pub data Marker {
   spot: Int?,
 }
 
-// `facing` is the heading that the person chose, or none if they're never to be turned.
-pub fn place_marker(room: Room, arc: Arc, facing: F64?, headroom: F64, settings: Settings) -> Marker
-    fails Refusal {
-  claim if succeeds { marker_refusal(room, result, headroom, settings) is none }
+// The route runs from the start of the arc to a point straight above the marker.
+pub data Landing { marker: Marker, route: List<Vec3> }
 
-  hit = arc.hit else fail :no_ground
-  if marker_on_spot(room, arc.just_before_end(), facing, headroom, settings) is some(marker) {
-    return marker
+// `facing` is the heading that the person chose, or none if they're never to be turned.
+pub fn find_landing(
+  room: Room,
+  arc: Arc,
+  facing: F64?,
+  headroom: F64,
+  settings: Settings,
+) -> Landing fails Refusal {
+  claim if succeeds {
+    marker_refusal(room, result.marker, headroom, settings) is none
   }
 
-  ground = away_from_ledges(room, gentle_ground(hit, settings), settings)
+  hit = arc.hit else fail :no_ground
+  aim = arc.just_before_end()
+  if marker_on_spot(room, aim, facing, headroom, settings) is some(marker) {
+    return landing_by(room, arc, [aim, waist(marker.position, headroom)], marker)
+  }
+
+  Nudged { ground, trail } = away_from_ledges(room, gentle_ground(hit, settings), settings)
   if footing_refusal(room, ground.point, headroom, settings) is some(reason) { fail reason }
-  Marker { position: ground.point, normal: ground.normal, facing, spot: none }
+  marker = Marker { position: ground.point, normal: ground.normal, facing, spot: none }
+  landing_by(room, arc, [aim] + trail + [waist(marker.position, headroom)], marker)
+}
+
+fn waist(feet: Vec3, headroom: F64) -> Vec3 { feet + up * (headroom / 2.0) }
+
+// The route follows the arc, but goes by `ending` in place of the arc's last point. The legs that
+// it shares with the arc have been traced already.
+fn landing_by(room: Room, arc: Arc, ending: [Vec3], marker: Marker) -> Landing fails Refusal {
+  traced = arc.points[..arc.points.size - 1]
+  route = traced + ending
+  if not is_open(room, route[traced.size - 1..]) { fail :too_tight }
+  Landing { marker, route }
 }
 
 // Returns why a marker that was placed earlier won't do now, as when a door has closed on it.
@@ -62,7 +86,7 @@ fn marker_on_spot(
 
   for (index, spot) in room.spots_reaching(aim) {
     ground = room.ground_near(spot.position, settings.step_height + skin) else continue
-    if room.is_blocked(aim, ground.point + up * (headroom / 2.0)) { continue }
+    if hit_on_leg(room, aim, waist(ground.point, headroom)) is not none { continue }
     if footing_refusal(room, ground.point, headroom, settings) is not none { continue }
     return Marker {
       position: ground.point,

@@ -1,12 +1,14 @@
 import vectors { vec3 }
 import ./arc { trace_arc }
-import ./helpers { block, floor, is_near, ramp, wide_floor }
+import ./helpers { block, floor, is_near, mesh, ramp, wide_floor }
 import ./room { Spot }
+import ./solids { quad }
 
 fn at(x: F64, z: F64) -> Vec3 { vec3(x, 0.0, z) }
 
 fn landing(room: Room, hand: Vec3, direction: Vec3, facing: F64? = 0.5) -> Marker {
-  place_marker(room, trace_arc(room, hand, direction, Settings {}), facing, 1.9, Settings {})
+  arc = trace_arc(room, hand, direction, Settings {})
+  find_landing(room, arc, facing, 1.9, Settings {}).marker
 }
 
 // Points straight down at a place on the floor.
@@ -73,6 +75,15 @@ test "a spot doesn't pull a landing through a wall" {
   expect landing_at(room, -0.3, 0.0).spot is none
   expect landing(room, vec3(-1.0, 1.0, 0.0), vec3(1.0, 0.0, 0.0)) fails :not_walkable
   expect landing(room, vec3(1.0, 1.0, 0.0), vec3(-1.0, 0.0, 0.0)).spot == 0
+}
+
+test "a nudge doesn't start from behind a wall that leans over the arc's end" {
+  // The wall stands 2 cm from the deck's edge, and leans out over the drop.
+  wall = quad(at(-0.02, -5.0), at(-0.02, 5.0), vec3(0.98, 3.0, 5.0), vec3(0.98, 3.0, -5.0))
+  deck = floor((-5.0, 0.0), (-5.0, 5.0))
+  (hand, direction) = (vec3(0.09, 0.1, 0.0), vec3(-1.0, -1.0, 0.0) / 2.0.sqrt())
+  expect landing(Room.new(deck), hand, direction).position.x <= -0.3
+  expect landing(Room.new(deck, mesh(wall)), hand, direction) fails :too_tight
 }
 
 test "a marker stops being good when the room changes around it" {

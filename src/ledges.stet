@@ -22,19 +22,22 @@ const most_nudges = 8
 // A drop holds how far the walk got.
 type Walk = arrived(Ground) | wall | drop(F64)
 
+// The trail is the way that the nudges took, at knee height. It's empty if there were none.
+pub data Nudged { ground: Ground, trail: List<Vec3> }
+
 // Returns a place near `start` that's the ledge margin away from every drop. That's `start` itself
 // if it will do, and is never more than two margins from it, seen from above.
-pub fn away_from_ledges(room: Room, start: Ground, settings: Settings) -> Ground fails Refusal {
-  claim if succeeds { not is_near_ledge(room, result, settings) }
-  claim if not is_near_ledge(room, start, settings) { succeeds and identical(result, start) }
-  claim if succeeds and not identical(result, start) {
-    (result.point - start.point).xz().length() <= 2.0 * settings.ledge_margin
+pub fn away_from_ledges(room: Room, start: Ground, settings: Settings) -> Nudged fails Refusal {
+  claim if succeeds { not is_near_ledge(room, result.ground, settings) }
+  claim if not is_near_ledge(room, start, settings) { succeeds and identical(result.ground, start) }
+  claim if succeeds and not identical(result.ground, start) {
+    (result.ground.point - start.point).xz().length() <= 2.0 * settings.ledge_margin
   }
 
   knee = up * rise_per_pace(settings)
-  var ground = copy start
+  var ground = copy start, trail = List<Vec3>()
   for _ in 0..most_nudges {
-    nudge = nudge_needed(room, ground, settings) else return ground
+    nudge = nudge_needed(room, ground, settings) else return Nudged { ground, trail }
     direction = nudge.normalize() else fail :too_narrow
     next = match walk(room, ground, direction, nudge.length(), settings) {
       :arrived(next) => next
@@ -46,6 +49,8 @@ pub fn away_from_ledges(room: Room, start: Ground, settings: Settings) -> Ground
     if room.is_blocked(ground.point + knee, next.point + knee) { fail :too_tight }
     is_near_start = (next.point - start.point).xz().length() <= 2.0 * settings.ledge_margin
     if not is_near_start { fail :too_narrow }
+    if trail.is_empty() { trail.push(start.point + knee) }
+    trail.push(next.point + knee)
     ground = next
   }
 

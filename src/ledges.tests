@@ -3,7 +3,7 @@ import ./helpers { Degrees, block, floor, is_near, radians, ramp, room_of, stair
 import ./solids { Block, Triangle, quad }
 
 fn nudged(room: Room, point: Vec3, settings: Settings = Settings {}) -> Vec3 {
-  away_from_ledges(room, Ground { point, normal: up }, settings).point
+  away_from_ledges(room, Ground { point, normal: up }, settings).ground.point
 }
 
 fn at(x: F64, z: F64) -> Vec3 { vec3(x, 0.0, z) }

@@ -4,7 +4,7 @@ import ./arc { trace_arc }
 import ./fade { Fade }
 import ./footing { footing_refusal, headroom_for }
 import ./geometry { Pose, Vec3, forward_of, heading_of, is_within, max_coordinate, turned, wrapped }
-import ./landing { Marker, marker_refusal, place_marker }
+import ./landing { Marker, find_landing, marker_refusal }
 import ./play_area { Origin, is_above }
 import ./refusal { Refusal }
 import ./room { Room }
@@ -161,17 +161,12 @@ fn aim(
 
   arc = trace_arc(room, start, turned(forward_of(hand), origin.yaw), settings)
   facing: F64? = if settings.turns { wrapped(origin.yaw + heading_of(hand) + angle) } else { none }
-  marker = place_marker(
-    room,
-    arc,
-    facing,
-    headroom_for(head.at.y, settings),
-    settings,
-  ) catch reason {
+  headroom = headroom_for(head.at.y, settings)
+  landing = find_landing(room, arc, facing, headroom, settings) catch reason {
     return (arc.points, :refused(reason))
   }
 
-  (arc.points, :marker(marker))
+  (arc.points, :marker(landing.marker))
 }
 
 // The person may have moved and the room may have changed during the fade, so this goes by how both

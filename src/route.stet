@@ -1,0 +1,15 @@
+// The way by which a marker is reached: a chain of straight legs, with no gaps between them.
+
+import ./geometry { Vec3 }
+import ./room { Hit, Room, skin }
+
+// A leg reaches a little past its end, or rounding could let a route slip through a surface where
+// two legs meet.
+pub fn hit_on_leg(room: Room, from: Vec3, to: Vec3) -> Hit? {
+  room.first_hit(from, to + (to - from).normalize_or_zero() * skin)
+}
+
+// Whether nothing is on any leg between these points.
+pub fn is_open(room: Room, route: [Vec3]) -> Bool {
+  every at in 1..route.size { hit_on_leg(room, route[at - 1], route[at]) is none }
+}
