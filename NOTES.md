@@ -25,6 +25,9 @@
   spot's facing overrides that, and with `turns: false` nobody is turned at all.
 - A release during a fade out is dropped. A new aim can start during the fade in.
 - A jump that's canceled or refused during the fade out fades back in without moving.
+- A jump's route runs from the head to the hand, along the arc, and on along any nudge or to the
+  spot. It has to be open in the frame of the move too, and so does the line from where the head is
+  by then to where it was. A door that closes below the arc doesn't stop the jump.
 - The nearest usable spot in reach wins, and the first in the list wins a tie. A spot that's blocked,
   or can't be seen from the arc's end, is passed over.
 - A ledge is where gentle walkable ground ends or drops by more than a step, unless a wall or a bank

@@ -66,6 +66,7 @@ This prints `jumped to z = -5.3`. demo/main.stet is a longer program to start fr
 | `too_narrow` | No place nearby was found that's 30 cm from every ledge. |
 | `reaching_through` | A wall or another surface is between the head and the controller. |
 | `not_tracked` | The headset or the controller isn't tracked. |
+| `way_blocked` | After the release, something came between the person and the marker. |
 
 In bench/main.stet, an aiming frame on a million triangles takes about 0.07 ms, and 0.5 ms at worst.
 That room takes half a second to build.

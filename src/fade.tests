@@ -1,10 +1,12 @@
 import ./geometry { up }
+import ./landing { Marker }
 
 const marker = Marker { position: up, normal: up, facing: none, spot: none }
+const jump = Landing { marker, route: [] }
 
 fn begun() -> Fade {
   var fade = Fade.new()
-  fade.begin(marker)
+  fade.begin(jump)
   fade
 }
 
@@ -40,6 +42,6 @@ test "a canceled jump fades back in from where it was" {
 test "a second jump fades out from where the first had got to" {
   var fade = begun()
   expect fade.film(6, 50ms) == "0.5 1 1* 1 0.67 0.33"
-  fade.begin(marker)
+  fade.begin(jump)
   expect fade.film(3, 50ms) == "0.83 1 1*"
 }

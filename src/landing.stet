@@ -20,7 +20,7 @@ pub data Marker {
   spot: Int?,
 }
 
-// The route runs from the start of the arc to a point straight above the marker.
+// The route is the way by which the marker was reached, and ends straight above it.
 pub data Landing { marker: Marker, route: List<Vec3> }
 
 // `facing` is the heading that the person chose, or none if they're never to be turned.

@@ -63,8 +63,13 @@ pub fn jumps_where_shown(settings: Settings, inputs: [Input]) -> ProofOnly<Bool>
   spec var has_held = true
   for input in inputs {
     invariant has_held
-    invariant teleporter.pending() is none or identical(teleporter.pending(), last_shown)
-    invariant teleporter.shown_marker() is none or identical(teleporter.shown_marker(), last_shown)
+    invariant if teleporter.pending() is some(landing) {
+      identical(some(landing.marker), last_shown)
+    }
+
+    invariant if teleporter.shown_landing() is some(landing) {
+      identical(some(landing.marker), last_shown)
+    }
 
     frame = next_frame(edit teleporter, input) catch _ { continue }
     if frame.outcome is some(:jumped(marker)) {

@@ -8,4 +8,5 @@ pub table Refusal  | message: Str {
   too_narrow       | "too narrow to stand on"
   reaching_through | "something is between your head and hand"
   not_tracked      | "tracking lost"
+  way_blocked      | "the way there is blocked"
 }

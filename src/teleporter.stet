@@ -4,10 +4,11 @@ import ./arc { trace_arc }
 import ./fade { Fade }
 import ./footing { footing_refusal, headroom_for }
 import ./geometry { Pose, Vec3, forward_of, heading_of, is_within, max_coordinate, turned, wrapped }
-import ./landing { Marker, find_landing, marker_refusal }
+import ./landing { Landing, Marker, find_landing, marker_refusal }
 import ./play_area { Origin, is_above }
 import ./refusal { Refusal }
 import ./room { Room }
+import ./route { hit_on_leg, is_open }
 import ./settings { Settings }
 import ./stick { Stick, Tilt, is_centered }
 
@@ -48,9 +49,19 @@ BadInput is Shown {
   fn text(self) -> Text { "the {@name} given to the teleporter is out of range" }
 }
 
-// `shown` is the last frame's target. A release acts on that and not on a new arc, since letting go
+// A target, with the route to its marker. That starts at the head.
+type Aim = landing(Landing) | refused(Refusal)
+
+fn Aim.target(self) -> Target {
+  match self {
+    :landing(landing) => :marker(landing.marker)
+    :refused(reason) => :refused(reason)
+  }
+}
+
+// `shown` is the last frame's aim. A release acts on that and not on a new arc, since letting go
 // of the stick jogs the hand.
-pub type Teleporter { pub settings: Settings, stick: Stick, fade: Fade, shown: Target? }
+pub type Teleporter { pub settings: Settings, stick: Stick, fade: Fade, shown: Aim? }
   claim if @shown is not none { @fade.can_begin() and @stick.choice() is not none }
 
 pub fn Teleporter.new(settings: Settings = Settings {}) -> Teleporter {
@@ -91,8 +102,8 @@ pub fn Teleporter.update(
 
   // Letting go at a marker starts a jump, and once the view has faded it's made or refused.
   claim if succeeds and not readings.cancel and readings.hand is not none {
-    if is_centered(readings.stick, @settings) and (old self).shown_marker() is some(marker) {
-      identical(@pending(), some(marker))
+    if is_centered(readings.stick, @settings) and (old self).shown_landing() is some(landing) {
+      identical(@pending(), some(landing))
     }
   }
 
@@ -104,31 +115,31 @@ pub fn Teleporter.update(
   if not origin.is_in_range() { fail :origin }
   if elapsed < 0s { fail :elapsed }
 
-  last_target = @shown.take()
+  last_aim = @shown.take()
   if checked.cancel {
     @stick.cancel()
     @fade.cancel()
   }
 
   var frame = Frame { arc: [], target: none, fade: 0.0, origin, outcome: none }
-  if @fade.advance(elapsed, @settings) is some(marker) {
-    (frame.origin, frame.outcome) = arrive(room, origin, marker, checked.head, @settings)
+  if @fade.advance(elapsed, @settings) is some(landing) {
+    (frame.origin, frame.outcome) = arrive(room, origin, landing, checked.head, @settings)
   }
 
   frame.fade = @fade.level
   is_released = @stick.update(checked.stick, elapsed, @settings)
-  if is_released and last_target is some(target) {
-    match target {
+  if is_released and last_aim is some(released) {
+    match released {
       // A controller that drops out reads as a centered stick, which nobody meant as a release.
       _ if checked.hand is none => frame.outcome = :refused(:not_tracked)
       :refused(reason) => frame.outcome = :refused(reason)
-      :marker(marker) => @fade.begin(marker)
+      :landing(landing) => @fade.begin(landing)
     }
   }
 
   if @stick.choice() is some(angle) and @fade.can_begin() {
-    (frame.arc, frame.target) = aim(room, frame.origin, checked, angle, @settings)
-    @shown = frame.target
+    (frame.arc, @shown) = aim(room, frame.origin, checked, angle, @settings)
+    frame.target = @shown?.target()
   }
 
   frame
@@ -154,10 +165,10 @@ fn aim(
   readings: Readings,
   angle: F64,
   settings: Settings,
-) -> (List<Vec3>, Target) {
+) -> (List<Vec3>, Aim) {
   (some(head), some(hand)) = (readings.head, readings.hand) else return ([], :refused(:not_tracked))
-  start = origin.to_world(hand.at)
-  if room.is_blocked(origin.to_world(head.at), start) { return ([], :refused(:reaching_through)) }
+  (eyes, start) = (origin.to_world(head.at), origin.to_world(hand.at))
+  if hit_on_leg(room, eyes, start) is not none { return ([], :refused(:reaching_through)) }
 
   arc = trace_arc(room, start, turned(forward_of(hand), origin.yaw), settings)
   facing: F64? = if settings.turns { wrapped(origin.yaw + heading_of(hand) + angle) } else { none }
@@ -166,7 +177,7 @@ fn aim(
     return (arc.points, :refused(reason))
   }
 
-  (arc.points, :marker(landing.marker))
+  (arc.points, :landing(Landing { ..landing, route: [eyes] + landing.route }))
 }
 
 // The person may have moved and the room may have changed during the fade, so this goes by how both
@@ -174,13 +185,18 @@ fn aim(
 fn arrive(
   room: Room,
   origin: Origin,
-  marker: Marker,
+  landing: Landing,
   tracked_head: Pose?,
   settings: Settings,
 ) -> (Origin, Outcome) {
   head = tracked_head else return (origin, :refused(:not_tracked))
+  marker = landing.marker
   if marker_refusal(room, marker, headroom_for(head.at.y, settings), settings) is some(reason) {
     return (origin, :refused(reason))
+  }
+
+  if not is_open(room, [origin.to_world(head.at)] + landing.route) {
+    return (origin, :refused(:way_blocked))
   }
 
   (origin.moved_to(marker.position, marker.facing, head), :jumped(marker))
@@ -188,10 +204,10 @@ fn arrive(
 
 // The claims here and in proved.stet look at a teleporter through these.
 
-internal spec fn Teleporter.pending(self) -> Marker? { @fade.pending() }
+internal spec fn Teleporter.pending(self) -> Landing? { @fade.pending() }
 internal spec fn Teleporter.fade_level(self) -> F64 { @fade.level }
 internal spec fn Teleporter.is_aiming(self) -> Bool { @stick.choice() is not none }
 
-internal spec fn Teleporter.shown_marker(self) -> Marker? {
-  if @shown is some(:marker(marker)) { marker } else { none }
+internal spec fn Teleporter.shown_landing(self) -> Landing? {
+  if @shown is some(:landing(landing)) { landing } else { none }
 }

@@ -2,7 +2,7 @@ import vectors { vec2, vec3 }
 import extra/space
 import ./geometry { up }
 import ./helpers {
-  block, centered, is_heading, is_near, mesh_wall, pose, radians, tilted, wide_floor,
+  block, centered, floor, is_heading, is_near, mesh_wall, pose, radians, tilted, wide_floor,
 }
 import ./room { Spot }
 import ./solids { Obstacle, Triangle }
@@ -144,6 +144,61 @@ test "a door that closes during the fade stops the jump, and the view comes back
     Room.new(wide_floor(), [block((-5.0, 5.0), (0.0, 2.0), (position.z + 0.1, position.z + 0.2))])
   expect app.let_go() == [:refused(:too_tight)]
   expect app.origin == Origin {} and app.hold(centered, 1)[0].fade == 0.0
+}
+
+// Aims level along -z, which puts the marker at z = -5.1.
+fn aiming_level() -> App {
+  var app = open_floor()
+  app.readings.head = pose(vec3(0.0, 1.6, 0.0))
+  app.readings.hand = pose(vec3(0.0, 1.2, -0.2))
+  expect marker_in(app.aim_with()).position.z.is_near(-5.1, 0.01)
+  app
+}
+
+// The door may be between the head and the hand, or right on the hand or on a joint of the arc. It
+// closes in the frame of the release, in the next one, or in the frame of the move.
+test "a door that closes anywhere between the person and the marker stops the jump" {
+  var app = aiming_level()
+  z = each(-0.1, -0.2, -0.5125, -2.0, -4.8)
+  door = each(mesh_wall(z), [block((-5.0, 5.0), (0.0, 3.0), (z - 0.01, z))])
+  expect app.hold(centered, each(0, 1, 11)).all(frame => frame.outcome is none)
+  app.room = Room.new(wide_floor(), door)
+  expect app.let_go() == [:refused(:way_blocked)]
+  expect app.origin == Origin {} and app.hold(centered, 1)[0].fade == 0.0
+}
+
+test "a door that's behind the person, past the marker or under the arc doesn't stop the jump" {
+  var app = aiming_level()
+  _ = app.hold(centered, 1)
+  door = each(mesh_wall(0.1), mesh_wall(-5.4), mesh_wall(-2.0, (0.0, 0.9)))
+  app.room = Room.new(wide_floor(), door)
+  expect app.let_go() is [:jumped(_)]
+}
+
+test "a door that closes between the arc's end and a spot stops the jump" {
+  var app = aiming_level()
+  spots = [Spot { position: vec3(0.0, 0.0, -7.0), radius: 3.0 }]
+  app.room = Room.new(wide_floor(), [], spots)
+  expect marker_in(app.hold(tilted(0), 1)[0]).spot == 0
+  app.room = Room.new(wide_floor(), mesh_wall(-6.0), spots)
+  expect app.let_go() == [:refused(:way_blocked)]
+}
+
+test "a door that closes across a nudge stops the jump" {
+  var app = aiming_level()
+  deck = floor((-5.0, 5.0), (-9.0, -5.09))
+  app.room = Room.new(deck)
+  expect marker_in(app.hold(tilted(0), 1)[0]).position.z <= -5.39
+  app.room = Room.new(deck, mesh_wall(-5.12))
+  expect app.let_go() == [:refused(:way_blocked)]
+}
+
+test "someone whom the app moves behind a wall during the fade doesn't jump back through it" {
+  var app = aiming_level()
+  app.room = Room.new(wide_floor(), mesh_wall(2.0))
+  _ = app.hold(centered, 5)
+  app.origin.position.z = 3.0
+  expect app.let_go() == [:refused(:way_blocked)] and app.origin.position.z == 3.0
 }
 
 test "losing the controller or the headset never makes a jump" {
