@@ -2,7 +2,7 @@
 
 import ./geometry { Vec3, up }
 import ./room { Hit, Room, skin }
-import ./route { hit_on_leg }
+import ./route { hit_on_leg, is_open }
 import ./settings { Settings }
 
 // Time is in units of the ball's speed over gravity, so that the range alone sets the arc's size.
@@ -21,12 +21,18 @@ pub fn Arc.just_before_end(self) -> Vec3 {
 
 // `direction` is a unit vector.
 pub fn trace_arc(room: Room, hand: Vec3, direction: Vec3, settings: Settings) -> Arc {
+  claim result.points.size >= 1 and identical(result.points[0], hand)
+  claim is_open(room, result.points[..result.points.size - 1])
+
   rise = direction.y
   flight = rise + (rise * rise + 2.0 * settings.max_drop / settings.range).sqrt()
   pieces = (flight / time_step).ceil().to_int() else panic("the direction is a unit vector")
 
   var points: List<Vec3> = [hand], from = hand
   for piece in 1..=pieces {
+    invariant points.size >= 1 and identical(points[0], hand)
+    invariant identical(points[points.size - 1], from) and is_open(room, points)
+
     time = min(F64(piece) * time_step, flight)
     to = hand + (direction * time - up * (time * time / 2.0)) * settings.range
     if hit_on_leg(room, from, to) is some(hit) {

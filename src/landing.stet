@@ -1,8 +1,9 @@
 // Turns the end of an arc into a landing marker, or a reason why there's none.
 
+import vectors { vec3 }
 import ./arc { Arc }
 import ./footing { footing_refusal, is_gentle }
-import ./geometry { Vec3, up }
+import ./geometry { Vec3 }
 import ./ledges { Nudged, away_from_ledges, is_near_ledge }
 import ./refusal { Refusal }
 import ./room { Ground, Hit, Room, skin }
@@ -23,6 +24,12 @@ pub data Marker {
 // The route is the way by which the marker was reached, and ends straight above it.
 pub data Landing { marker: Marker, route: List<Vec3> }
 
+pub spec fn Landing.ends_above_marker(self) -> Bool {
+  @route.last() is some(end)
+    and identical(end.x, @marker.position.x)
+    and identical(end.z, @marker.position.z)
+}
+
 // `facing` is the heading that the person chose, or none if they're never to be turned.
 pub fn find_landing(
   room: Room,
@@ -33,6 +40,14 @@ pub fn find_landing(
 ) -> Landing fails Refusal {
   claim if succeeds {
     marker_refusal(room, result.marker, headroom, settings) is none
+  }
+
+  claim if succeeds {
+    identical(result.route[0], arc.points[0]) and result.ends_above_marker()
+  }
+
+  claim if succeeds and is_open(room, arc.points[..arc.points.size - 1]) {
+    is_open(room, result.route)
   }
 
   hit = arc.hit else fail :no_ground
@@ -47,7 +62,7 @@ pub fn find_landing(
   landing_by(room, arc, [aim] + trail + [waist(marker.position, headroom)], marker)
 }
 
-fn waist(feet: Vec3, headroom: F64) -> Vec3 { feet + up * (headroom / 2.0) }
+fn waist(feet: Vec3, headroom: F64) -> Vec3 { vec3(feet.x, feet.y + headroom / 2.0, feet.z) }
 
 // The route follows the arc, but goes by `ending` in place of the arc's last point. The legs that
 // it shares with the arc have been traced already.

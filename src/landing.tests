@@ -1,5 +1,5 @@
-import vectors { vec3 }
 import ./arc { trace_arc }
+import ./geometry { up }
 import ./helpers { block, floor, is_near, mesh, ramp, wide_floor }
 import ./room { Spot }
 import ./solids { quad }

@@ -63,6 +63,8 @@ fn Aim.target(self) -> Target {
 // of the stick jogs the hand.
 pub type Teleporter { pub settings: Settings, stick: Stick, fade: Fade, shown: Aim? }
   claim if @shown is not none { @fade.can_begin() and @stick.choice() is not none }
+  claim if @shown is some(:landing(landing)) { landing.ends_above_marker() }
+  claim if @fade.pending() is some(landing) { landing.ends_above_marker() }
 
 pub fn Teleporter.new(settings: Settings = Settings {}) -> Teleporter {
   Teleporter { settings, stick: Stick.new(), fade: Fade.new(), shown: none }
@@ -94,10 +96,25 @@ pub fn Teleporter.update(
     footing_refusal(room, marker.position, headroom_for(head.at.y, @settings), @settings) is none
   }
 
+  // An open route leads from the head to straight above the marker, in the room as it is now.
+  claim if succeeds and result.outcome is some(:jumped(marker)) and readings.head is some(head) {
+    (old self).pending() is some(landing)
+      and identical(landing.marker, marker)
+      and landing.ends_above_marker()
+      and is_open(room, route_from(origin.to_world(head.at), landing))
+  }
+
   // A marker is only shown if it passes the checks of a jump, for a person of this height.
   claim if succeeds and result.target is some(:marker(marker)) {
     readings.head is some(head)
       and marker_refusal(room, marker, headroom_for(head.at.y, @settings), @settings) is none
+  }
+
+  claim if succeeds and result.target is some(:marker(marker)) and readings.head is some(head) {
+    @shown_landing() is some(landing)
+      and identical(landing.marker, marker)
+      and identical(landing.route[0], result.origin.to_world(head.at))
+      and is_open(room, landing.route)
   }
 
   // Letting go at a marker starts a jump, and once the view has faded it's made or refused.
@@ -177,7 +194,13 @@ fn aim(
     return (arc.points, :refused(reason))
   }
 
-  (arc.points, :landing(Landing { ..landing, route: [eyes] + landing.route }))
+  (arc.points, :landing(Landing { ..landing, route: route_from(eyes, landing) }))
+}
+
+fn route_from(eyes: Vec3, landing: Landing) -> List<Vec3> {
+  claim identical(result, [eyes] + landing.route)
+
+  [eyes] + landing.route
 }
 
 // The person may have moved and the room may have changed during the fade, so this goes by how both
@@ -195,7 +218,7 @@ fn arrive(
     return (origin, :refused(reason))
   }
 
-  if not is_open(room, [origin.to_world(head.at)] + landing.route) {
+  if not is_open(room, route_from(origin.to_world(head.at), landing)) {
     return (origin, :refused(:way_blocked))
   }
 
