@@ -6,6 +6,8 @@
 - **Does a landing near a wall get nudged?** Here it's refused. The spec nudges only from ledges.
 - **Whose height is the headroom for?** Here it's the greater of a setting and the person's own
   head, so crouching doesn't open up a place where they couldn't stand.
+- **What counts as an opening in a wall?** Here it's anywhere that the arc gets through, even a slot
+  that no body would fit. The spec asks for clearance only at the landing.
 
 ## Rules that must always hold
 1. After a jump my head is above the marker that I saw, wherever I stood in my real room.

@@ -51,6 +51,9 @@ This prints `jumped to z = -5.3`. demo/main.stet is a longer program to start fr
 - **A room** has walkable triangles, obstacles (solid blocks or triangles) and preferred spots.
   `quad` and `Block.top` make triangles. A room can't be edited, but you can pass a different one in
   any frame.
+- **Openings.** The arc has no thickness, and the body only has to fit where it lands. So a person
+  can jump through a slot 15 cm high, between bars, or over a wall that the arc clears. To keep them
+  out, cover the gap with an obstacle that you don't draw.
 - **Bad numbers,** such as a NaN or a point over 1,000 km out, make `Room.new` or `update` fail and
   name the input.
 - **Settings** go to `Teleporter.new`, as in `Teleporter.new(Settings { range: 6.0, turns: false })`.

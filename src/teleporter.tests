@@ -175,6 +175,14 @@ test "a door that's behind the person, past the marker or under the arc doesn't 
   expect app.let_go() is [:jumped(_)]
 }
 
+// README.md gives this limit. The arc is 1.04 m up as it gets to the wall.
+test "any opening that the arc passes through will do, however small" {
+  var app = aiming_level()
+  app.room = Room.new(wide_floor(), mesh_wall(-2.0, (0.0, 0.95)) + mesh_wall(-2.0, (1.1, 9.0)))
+  marker = marker_in(app.hold(tilted(0), 1)[0])
+  expect marker.position.z < -5.0 and app.let_go() == [:jumped(marker)]
+}
+
 test "a door that closes between the arc's end and a spot stops the jump" {
   var app = aiming_level()
   spots = [Spot { position: vec3(0.0, 0.0, -7.0), radius: 3.0 }]
