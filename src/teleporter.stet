@@ -42,6 +42,10 @@ pub data Frame {
 
 pub fn Frame.has_jumped(self) -> Bool { @outcome is some(:jumped(_)) }
 
+internal spec fn Frame.is_refused(self, reason: Refusal) -> Bool {
+  @outcome is some(:refused(given)) and given == reason
+}
+
 // Says which input isn't finite or is out of range.
 pub type BadInput = origin | head | hand | stick | elapsed
 
@@ -126,6 +130,29 @@ pub fn Teleporter.update(
 
   claim if succeeds and not readings.cancel and (old self).pending() is not none {
     if (old self).fade_level() == 1.0 { result.outcome is not none } else { @pending() is not none }
+  }
+
+  // It's made if the landing and the route still pass. If they don't, the outcome says why.
+  claim if succeeds and not readings.cancel and (old self).fade_level() == 1.0 {
+    if (old self).pending() is some(landing) and readings.head is some(head) {
+      match marker_refusal(room, landing.marker, headroom_for(head.at.y, @settings), @settings) {
+        some(reason) => result.is_refused(reason)
+        none => if is_open(room, route_from(origin.to_world(head.at), landing)) {
+          result.has_jumped()
+        } else {
+          result.is_refused(:way_blocked)
+        }
+      }
+    }
+  }
+
+  // Letting go at a refused target gives the reason that was shown, and starts no jump.
+  claim identical(@shown_target(), if succeeds { result.target } else { (old self).shown_target() })
+  claim if succeeds and not readings.cancel and is_centered(readings.stick, @settings) {
+    if (old self).shown_target() is some(:refused(reason)) {
+      result.is_refused(if readings.hand is none { :not_tracked } else { reason })
+        and @pending() is none
+    }
   }
 
   checked = checked_readings(readings)
@@ -229,6 +256,7 @@ fn arrive(
 
 internal spec fn Teleporter.pending(self) -> Landing? { @fade.pending() }
 internal spec fn Teleporter.fade_level(self) -> F64 { @fade.level }
+internal spec fn Teleporter.shown_target(self) -> Target? { @shown?.target() }
 internal spec fn Teleporter.is_aiming(self) -> Bool { @stick.choice() is not none }
 
 internal spec fn Teleporter.shown_landing(self) -> Landing? {
