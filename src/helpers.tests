@@ -1,6 +1,6 @@
 import vectors { vec2, vec3 }
 import extra/space
-import ./geometry { Pose, Vec3, wrapped }
+import ./geometry { Pose, Vec3 }
 import ./room { Room }
 import ./solids { Block, Obstacle, Triangle, quad }
 import ./stick { Tilt }
@@ -19,8 +19,10 @@ pub fn pose(at: Vec3, heading: Int = 0, pitch: Int = 0, roll: Int = 0) -> Pose {
 
 pub fn is_near(a: Vec3, b: Vec3, tolerance: F64 = 1e-9) -> Bool { (a - b).length() <= tolerance }
 
+// This doesn't use `wrapped`, so that a slip there can't hide itself.
 pub fn is_heading(heading: F64, degrees: Int) -> Bool {
-  wrapped(heading - radians(degrees)).abs() <= 1e-9
+  expected = radians(degrees)
+  (heading.sin() - expected.sin()).hypot(heading.cos() - expected.cos()) <= 1e-9
 }
 
 // A level rectangle, from x to x and from z to z.

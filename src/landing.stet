@@ -21,6 +21,15 @@ pub data Marker {
   spot: Int?,
 }
 
+// Whether its facing is the chosen one, or else the one that its spot sets.
+pub spec fn Marker.has_facing(self, chosen: F64?, room: Room) -> Bool {
+  if chosen is not none and @spot is some(index) and room.spot_at(index)?.facing is some(fixed) {
+    identical(@facing, some(fixed))
+  } else {
+    identical(@facing, chosen)
+  }
+}
+
 // The route is the way by which the marker was reached, and ends straight above it.
 pub data Landing { marker: Marker, route: List<Vec3> }
 
@@ -46,6 +55,7 @@ pub fn find_landing(
     identical(result.route[0], arc.points[0]) and result.ends_above_marker()
   }
 
+  claim if succeeds { result.marker.has_facing(facing, room) }
   claim if succeeds and is_open(room, arc.points[..arc.points.size - 1]) {
     is_open(room, result.route)
   }
@@ -97,6 +107,7 @@ fn marker_on_spot(
   headroom: F64,
   settings: Settings,
 ) -> Marker? {
+  claim if result is some(marker) { marker.has_facing(facing, room) }
   claim if result is some(marker) { marker_refusal(room, marker, headroom, settings) is none }
 
   for (index, spot) in room.spots_reaching(aim) {

@@ -24,6 +24,7 @@ pub fn Origin.moved_to(self, feet: Vec3, facing: F64?, head: Pose) -> Origin {
 
   claim identical(result.position.y, feet.y)
   claim if facing is none { identical(result.yaw, @yaw) }
+  claim if facing is some(heading) { result.turns_head_to(head, heading) }
 
   yaw = if facing is some(heading) { wrapped(heading - heading_of(head)) } else { @yaw }
   offset = turned(head.at, yaw)
@@ -33,4 +34,9 @@ pub fn Origin.moved_to(self, feet: Vec3, facing: F64?, head: Pose) -> Origin {
 // Whether two points are on one vertical line, to a micrometer.
 pub spec fn is_above(head: Vec3, feet: Vec3) -> Bool {
   (head.x - feet.x).abs() <= 1e-6 and (head.z - feet.z).abs() <= 1e-6
+}
+
+// Whether the yaw makes up the difference between the head's tracked heading and this one.
+internal spec fn Origin.turns_head_to(self, head: Pose, heading: F64) -> Bool {
+  identical(@yaw, wrapped(heading - heading_of(head)))
 }

@@ -103,6 +103,8 @@ internal fn Room.meets(self, column: Column) -> Bool {
 
 // Returns each spot whose radius takes in the point, with its position in the list, nearest first.
 internal fn Room.spots_reaching(self, point: Vec3) -> List<(Int, Spot)> {
+  claim every entry in result { identical(@spot_at(entry.0), some(entry.1)) }
+
   var found = List<(Int, Spot)>()
   for index, spot in @spots {
     if (spot.position - point).length() <= spot.radius { found.push((index, spot)) }
@@ -111,6 +113,8 @@ internal fn Room.spots_reaching(self, point: Vec3) -> List<(Int, Spot)> {
   found.sort_by(((_, spot)) => (spot.position - point).length())
   found
 }
+
+internal spec fn Room.spot_at(self, index: Int) -> Spot? { @spots.get(index) }
 
 fn Room.first_ground(self, ray: Ray, reach: F64) -> Ground? {
   hit = try @surface_tree.cast_ray(ray, reach, at => @surfaces[at].triangle.distance_along(ray))

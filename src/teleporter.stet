@@ -95,6 +95,14 @@ pub fn Teleporter.update(
       }
   }
 
+  // The head is turned to the marker's facing, or isn't turned if the marker has none.
+  claim if succeeds and result.outcome is some(:jumped(marker)) and readings.head is some(head) {
+    match marker.facing {
+      some(facing) => checked_pose(head) is some(pose) and result.origin.turns_head_to(pose, facing)
+      none => identical(result.origin.yaw, origin.yaw)
+    }
+  }
+
   // The person can stand there, in the room as it is now.
   claim if succeeds and result.outcome is some(:jumped(marker)) and readings.head is some(head) {
     footing_refusal(room, marker.position, headroom_for(head.at.y, @settings), @settings) is none
@@ -119,6 +127,17 @@ pub fn Teleporter.update(
       and identical(landing.marker, marker)
       and identical(landing.route[0], result.origin.to_world(head.at))
       and is_open(room, landing.route)
+  }
+
+  // A marker's facing is the controller's heading plus the stick's choice, unless a spot sets it.
+  claim if succeeds and result.target is some(:marker(marker)) and readings.hand is some(hand) {
+    checked_pose(hand) is some(pose)
+      and @choice() is some(angle)
+      and if @settings.turns {
+        marker.has_facing(wrapped(result.origin.yaw + heading_of(pose) + angle), room)
+      } else {
+        marker.facing is none
+      }
   }
 
   // Letting go at a marker starts a jump, and once the view has faded it's made or refused.
@@ -257,6 +276,7 @@ fn arrive(
 internal spec fn Teleporter.pending(self) -> Landing? { @fade.pending() }
 internal spec fn Teleporter.fade_level(self) -> F64 { @fade.level }
 internal spec fn Teleporter.shown_target(self) -> Target? { @shown?.target() }
+internal spec fn Teleporter.choice(self) -> F64? { @stick.choice() }
 internal spec fn Teleporter.is_aiming(self) -> Bool { @stick.choice() is not none }
 
 internal spec fn Teleporter.shown_landing(self) -> Landing? {

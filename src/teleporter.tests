@@ -1,8 +1,10 @@
+import arrays
 import vectors { vec2, vec3 }
 import extra/space
 import ./geometry { up }
 import ./helpers {
-  block, centered, floor, is_heading, is_near, mesh_wall, pose, radians, tilted, wide_floor,
+  Degrees, block, centered, floor, is_heading, is_near, mesh_wall, pose, radians, tilted,
+  wide_floor,
 }
 import ./room { Spot }
 import ./solids { Obstacle, Triangle }
@@ -73,6 +75,56 @@ test "the jump goes to the marker that was shown, though the hand jerks and the 
   app.readings.head = pose(vec3(0.6, 1.5, 0.7))
   expect app.let_go() == [:jumped(marker)]
   expect is_near(app.origin.to_world(vec3(0.6, 1.5, 0.7)), marker.position + up * 1.5)
+}
+
+// Returns the heading of the camera, placed as README.md says.
+fn App.camera_heading(self) -> F64 {
+  head = @readings.head else panic("the head isn't tracked")
+  forward = head.turn.rotate(vec3(0.0, 0.0, -1.0))
+  seen = space.Quat.from_euler(:yxz, @origin.yaw, 0.0, 0.0).rotate(forward)
+  (-seen.x).atan2(-seen.z)
+}
+
+test "the camera ends up facing as the marker showed, whatever turned in between" (
+  yaw: Degrees,
+  pointing: Degrees,
+  chosen: Degrees,
+  spring_back: Degrees,
+  looking: Degrees,
+) {
+  var app = open_floor()
+  app.origin.yaw = radians(yaw)
+  app.readings.hand = pose(vec3(1.2, 1.2, 0.2), pointing, -10, 30)
+  _ = app.aim_with(chosen)
+  marker = marker_in(app.hold(tilted(spring_back), 4)[3])
+  expect marker.facing is some(facing) and is_heading(facing, yaw + pointing + chosen)
+
+  // During the fade, the app makes a snap turn and the person looks around.
+  _ = app.hold(centered, 5)
+  app.origin.yaw += 0.5
+  app.readings.head = pose(vec3(1.0, 1.6, 0.5), looking, -40, 15)
+  expect app.let_go() == [:jumped(marker)]
+  expect is_heading(app.camera_heading(), yaw + pointing + chosen)
+}
+
+test "the camera ends up facing as a spot says" {
+  spot = Spot { position: vec3(1.2, 0.0, -3.0), radius: 2.0, facing: radians(-100) }
+  var app = App { room: Room.new(wide_floor(), [], [spot]) }
+  expect marker_in(app.aim_with(60)).facing == spot.facing
+  expect app.let_go() is [:jumped(_)] and is_heading(app.camera_heading(), -100)
+}
+
+test "a rotation that isn't of unit length counts as the same rotation" {
+  var app = open_floor(), scaled = open_floor()
+  scaled.readings.head = app.readings.head.map(head => with_doubled_turn(head))
+  scaled.readings.hand = app.readings.hand.map(hand => with_doubled_turn(hand))
+  _ = app.aim_with(60)
+  _ = scaled.aim_with(60)
+  expect scaled.let_go() == app.let_go() and scaled.origin == app.origin
+}
+
+fn with_doubled_turn(tracked: Pose) -> Pose {
+  Pose { ..tracked, turn: space.Quat { parts: arrays.map(tracked.turn.parts, part => part * 2.0) } }
 }
 
 test "with turning off, the play area keeps its yaw" {
