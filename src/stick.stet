@@ -26,6 +26,12 @@ pub fn Stick.choice(self) -> F64? {
   if @phase is :aiming(angle) { angle } else { none }
 }
 
+// Whether this angle is the choice, and no reading of another has waited for longer than `age`.
+pub spec fn Stick.has_held(self, angle: F64, age: Duration) -> Bool {
+  identical(@choice(), some(angle))
+    and every sample in @unsettled { identical(sample.angle, angle) or sample.age <= age }
+}
+
 pub fn is_pushed(tilt: Tilt, settings: Settings) -> Bool { tilt.length() >= settings.pushed_tilt }
 
 pub fn is_centered(tilt: Tilt, settings: Settings) -> Bool {
@@ -40,6 +46,16 @@ pub fn Stick.update(edit self, tilt: Tilt, elapsed: Duration, settings: Settings
   // On the way back from the rim, the choice stays as it was.
   claim if not is_pushed(tilt, settings) and not is_centered(tilt, settings) {
     identical(@choice(), (old self).choice())
+  }
+
+  // Nor does it change at the rim, until a reading of another angle is as old as the settle time.
+  claim every angle: F64, age: Duration {
+    if (old self).has_held(angle, age)
+        and 0s <= age
+        and 0s <= elapsed
+        and age + elapsed < settings.settle_time {
+      is_centered(tilt, settings) or @has_held(angle, age + elapsed)
+    }
   }
 
   if is_centered(tilt, settings) {

@@ -279,6 +279,10 @@ internal spec fn Teleporter.shown_target(self) -> Target? { @shown?.target() }
 internal spec fn Teleporter.choice(self) -> F64? { @stick.choice() }
 internal spec fn Teleporter.is_aiming(self) -> Bool { @stick.choice() is not none }
 
+internal spec fn Teleporter.has_held(self, angle: F64, age: Duration) -> Bool {
+  @stick.has_held(angle, age)
+}
+
 internal spec fn Teleporter.shown_landing(self) -> Landing? {
   if @shown is some(:landing(landing)) { landing } else { none }
 }
