@@ -32,6 +32,7 @@
   by then to where it was. A door that closes below the arc doesn't stop the jump.
 - The nearest usable spot in reach wins, and the first in the list wins a tie. A spot that's blocked,
   or can't be seen from the arc's end, is passed over.
+- A jump to a spot at the brink is refused if the room no longer has a spot there at the move.
 - A ledge is where gentle walkable ground ends or drops by more than a step, unless a wall or a bank
   rises there. A gap between walkable triangles can count as one, so they should meet.
 - A nudge moves a landing by at most twice the ledge margin.

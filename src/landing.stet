@@ -21,8 +21,10 @@ pub data Marker {
   spot: Int?,
 }
 
+internal fn Marker.ground(self) -> Ground { Ground { point: @position, normal: @normal } }
+
 // Whether its facing is the chosen one, or else the one that its spot sets.
-pub spec fn Marker.has_facing(self, chosen: F64?, room: Room) -> Bool {
+internal spec fn Marker.has_facing(self, chosen: F64?, room: Room) -> Bool {
   if chosen is not none and @spot is some(index) and room.spot_at(index)?.facing is some(fixed) {
     identical(@facing, some(fixed))
   } else {
@@ -86,8 +88,13 @@ fn landing_by(room: Room, arc: Arc, ending: [Vec3], marker: Marker) -> Landing f
 // Returns why a marker that was placed earlier won't do now, as when a door has closed on it.
 pub fn marker_refusal(room: Room, marker: Marker, headroom: F64, settings: Settings) -> Refusal? {
   if footing_refusal(room, marker.position, headroom, settings) is some(reason) { return reason }
-  ground = Ground { point: marker.position, normal: marker.normal }
-  if marker.spot is none and is_near_ledge(room, ground, settings) { :too_narrow } else { none }
+  if has_spot_at(room, marker, settings) { return none }
+  if is_near_ledge(room, marker.ground(), settings) { :too_narrow } else { none }
+}
+
+// This doesn't go by the marker's own spot, which may have been in an earlier room's list.
+pub fn has_spot_at(room: Room, marker: Marker, settings: Settings) -> Bool {
+  room.has_spot_near(marker.position, settings.step_height + 2.0 * skin)
 }
 
 fn gentle_ground(hit: Hit, settings: Settings) -> Ground fails Refusal {
@@ -113,13 +120,14 @@ fn marker_on_spot(
   for (index, spot) in room.spots_reaching(aim) {
     ground = room.ground_near(spot.position, settings.step_height + skin) else continue
     if hit_on_leg(room, aim, waist(ground.point, headroom)) is not none { continue }
-    if footing_refusal(room, ground.point, headroom, settings) is not none { continue }
-    return Marker {
+    marker = Marker {
       position: ground.point,
       normal: ground.normal,
       facing: facing.map(chosen => spot.facing else chosen),
       spot: index,
     }
+
+    if marker_refusal(room, marker, headroom, settings) is none { return marker }
   }
 
   none

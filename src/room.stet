@@ -114,6 +114,14 @@ internal fn Room.spots_reaching(self, point: Vec3) -> List<(Int, Spot)> {
   found
 }
 
+// Whether there's a spot at most `reach` above or below this point.
+internal fn Room.has_spot_near(self, point: Vec3, reach: F64) -> Bool {
+  @spots.any(spot => {
+    offset = spot.position - point
+    offset.x.abs() <= skin and offset.z.abs() <= skin and offset.y.abs() <= reach
+  })
+}
+
 internal spec fn Room.spot_at(self, index: Int) -> Spot? { @spots.get(index) }
 
 fn Room.first_ground(self, ray: Ray, reach: F64) -> Ground? {

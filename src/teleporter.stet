@@ -4,7 +4,8 @@ import ./arc { trace_arc }
 import ./fade { Fade }
 import ./footing { footing_refusal, headroom_for }
 import ./geometry { Pose, Vec3, forward_of, heading_of, is_within, max_coordinate, turned, wrapped }
-import ./landing { Landing, Marker, find_landing, marker_refusal }
+import ./landing { Landing, Marker, find_landing, has_spot_at, marker_refusal }
+import ./ledges { is_near_ledge }
 import ./play_area { Origin, is_above }
 import ./refusal { Refusal }
 import ./room { Room }
@@ -106,6 +107,11 @@ pub fn Teleporter.update(
   // The person can stand there, in the room as it is now.
   claim if succeeds and result.outcome is some(:jumped(marker)) and readings.head is some(head) {
     footing_refusal(room, marker.position, headroom_for(head.at.y, @settings), @settings) is none
+  }
+
+  // They aren't on the brink of a drop, unless that room has a spot there.
+  claim if succeeds and result.outcome is some(:jumped(marker)) {
+    has_spot_at(room, marker, @settings) or not is_near_ledge(room, marker.ground(), @settings)
   }
 
   // An open route leads from the head to straight above the marker, in the room as it is now.

@@ -261,6 +261,25 @@ test "someone whom the app moves behind a wall during the fade doesn't jump back
   expect app.let_go() == [:refused(:way_blocked)] and app.origin.position.z == 3.0
 }
 
+test "a jump to the brink is only made if the room still has a spot there" {
+  var app = aiming_level()
+  deck = floor((-5.0, 5.0), (-5.3, 5.0))
+  lookout = Spot { position: vec3(0.0, each(-0.25, 0.0, 0.25), -5.25) }
+  app.room = Room.new(deck, [], [lookout])
+  marker = marker_in(app.hold(tilted(0), 1)[0])
+  expect marker.spot == 0
+
+  other = Spot { position: lookout.position + each(vec3(0.1, 0.0, 0.0), up * 0.6) }
+  (spots, outcome): (List<Spot>, Outcome) = each(
+    ([], :refused(:too_narrow)),
+    ([other], :refused(:too_narrow)),
+    ([other, lookout], :jumped(marker)),
+  )
+
+  app.room = Room.new(deck, [], spots)
+  expect app.let_go() == [outcome]
+}
+
 test "losing the controller or the headset never makes a jump" {
   var app = open_floor()
   _ = app.aim_with()
