@@ -34,7 +34,8 @@
   or can't be seen from the arc's end, is passed over.
 - A jump to a spot at the brink is refused if the room no longer has a spot there at the move.
 - A ledge is where gentle walkable ground ends or drops by more than a step, unless a wall or a bank
-  rises there. A gap between walkable triangles can count as one, so they should meet.
+  rises higher than a step there. A gap between walkable triangles can count as one, so they
+  should meet.
 - A nudge moves a landing by at most twice the ledge margin.
 - A walkable surface wins over an obstacle that's within a millimeter of it.
 - Rule 7 is about the jump. Nothing stops someone from walking through a wall in their real room,

@@ -85,22 +85,23 @@ fn walk(room: Room, start: Ground, direction: Vec3, distance: F64, settings: Set
   pace = distance / F64(paces)
   rise = rise_per_pace(settings)
 
-  var ground = copy start
+  // On a bank there's no ground to stand on, and `here` stays at the height of the bank's foot.
+  var here = start.point, ground: Ground? = start
   for done in 0..paces {
-    ahead = ground.point + direction * pace
-    found = room.ground_near(ahead, rise)
-    if found is some(next) and is_gentle(next, settings) {
-      ground = next
-      continue
-    }
+    ahead = here + direction * pace
+    match room.ground_near(ahead, rise) {
+      some(next) if is_gentle(next, settings) => (here, ground) = (next.point, next)
 
-    // Nobody falls where the ground ends at a wall or a steep bank.
-    is_bank = found is some(steep) and steep.point.y > ground.point.y + skin
-    if is_bank or room.is_blocked(start.point + up * rise, ahead + up * rise) { return :wall }
-    return :drop(F64(done) * pace + distance_to_edge(room, ground.point, direction, pace, settings))
+      // The walk goes on over a bank, which may be only a low lip with a drop behind it.
+      some(steep) if steep.point.y >= here.y - skin => (here, ground) = (ahead, none)
+
+      // Nobody falls where the ground ends at a wall, or at a bank that's higher than a step.
+      _ if room.is_blocked(start.point + up * rise, ahead + up * rise) => return :wall
+      _ => return :drop(F64(done) * pace + distance_to_edge(room, here, direction, pace, settings))
+    }
   }
 
-  :arrived(ground)
+  if ground is some(end) { :arrived(end) } else { :wall }
 }
 
 // Finds the edge within one pace, to under a millimeter, so that the marker glides and doesn't hop.

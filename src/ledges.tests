@@ -91,6 +91,28 @@ test "a steep slope is a ledge from above, and not from below" {
   expect nudged(deck_beside_slope(1.0), at(-0.12, -2.0)) == at(-0.12, -2.0)
 }
 
+// A steep strip, from one (x, y) to another.
+fn strip(from: (F64, F64), to: (F64, F64)) -> List<Triangle> {
+  quad(
+    vec3(from.0, from.1, 0.0),
+    vec3(from.0, from.1, -5.0),
+    vec3(to.0, to.1, -5.0),
+    vec3(to.0, to.1, 0.0),
+  )
+}
+
+test "a low, steep lip doesn't hide the drop behind it" {
+  room = Room.new(deck() + strip((0.0, 0.0), (0.06, each(0.06, 0.24))))
+  expect -0.31 <= nudged(room, at(-0.005 - F64(each(0..20)) / 100.0, -2.0)).x <= -0.235
+}
+
+test "a low ridge with ground behind it isn't a ledge, and nor is a bank that's over a step" {
+  ridge = strip((0.0, 0.0), (0.1, 0.1)) + strip((0.1, 0.1), (0.2, 0.0))
+  beyond = each(ridge + floor((0.2, 5.0), (-5.0, 0.0)), strip((0.0, 0.0), (0.06, each(0.4, 3.0))))
+  aim = at(F64(each(1..30)) / -100.0, -2.0)
+  expect nudged(Room.new(deck() + beyond), aim) == aim
+}
+
 test "a floor that ends at a wall has no ledge there" {
   room = Room.new(deck(), [block((0.0, 0.1), (0.0, 3.0), (-5.0, 0.0))])
   expect nudged(room, at(-0.27, -2.0)) == at(-0.27, -2.0)
