@@ -1,0 +1,217 @@
+// People of all heights, with all sorts of settings, aim across a sloping deck among loose
+// triangles. Sometimes a door closes as they let go. Each try is judged with none of the package's
+// geometry.
+
+import random
+import teleport {
+  Frame, Marker, Obstacle, Origin, Outcome, Pose, Readings, Room, Settings, Teleporter, Triangle,
+  Vec3,
+}
+import vectors { vec2, vec3 }
+import extra/space
+
+// The deck is a square around the origin, with a drop on every side.
+const half_width = 4.0
+
+// No panel is so near an edge that it could count as a railing.
+const panel_spread = 2.6
+const panel_reach = 0.5
+
+data Scene {
+  settings: Settings,
+  eye_height: F64,
+  // How far the deck rises for each meter along x and z.
+  gradient: vectors.Vec2<F64>,
+  panels: List<Triangle>,
+}
+
+fn between(edit rng: random.Rng, low: F64, high: F64) -> F64 { low + rng.float() * (high - low) }
+
+fn scattered(edit rng: random.Rng, reach: F64) -> Vec3 {
+  vec3(rng.float() - 0.5, rng.float() - 0.5, rng.float() - 0.5) * (2.0 * reach)
+}
+
+fn random_scene(edit rng: random.Rng) -> Scene {
+  settings = Settings {
+    range: between(edit rng, 2.0, 6.0),
+    max_slope_degrees: between(edit rng, 15.0, 50.0),
+    headroom: between(edit rng, 1.0, 2.2),
+    body_radius: between(edit rng, 0.05, 0.5),
+    step_height: between(edit rng, 0.0, 0.4),
+    ledge_margin: between(edit rng, 0.1, 0.6),
+  }
+
+  eye_height = between(edit rng, 0.9, 2.1)
+  var scene = Scene { settings, eye_height, gradient: scattered(edit rng, 0.6).xz(), panels: [] }
+  for _ in 0..30 {
+    center = scene.on_deck(scattered(edit rng, panel_spread), between(edit rng, 0.0, 2.6))
+    scene.panels.push(Triangle {
+      a: center + scattered(edit rng, panel_reach),
+      b: center + scattered(edit rng, panel_reach),
+      c: center + scattered(edit rng, panel_reach),
+    })
+  }
+
+  scene
+}
+
+fn Scene.on_deck(self, point: Vec3, height: F64 = 0.0) -> Vec3 {
+  vec3(point.x, @gradient.dot(point.xz()) + height, point.z)
+}
+
+fn Scene.room(self, door: [Triangle] = []) -> Room {
+  corners = [(-1.0, -1.0), (1.0, -1.0), (1.0, 1.0), (-1.0, 1.0)].map(
+    ((x, z)) => @on_deck(vec3(x, 0.0, z) * half_width)
+  )
+  deck = teleport.quad(corners[0], corners[1], corners[2], corners[3])
+  Room.new(deck, (@panels + door).map(panel => Obstacle.triangle(panel)))
+}
+
+fn Scene.is_too_steep(self) -> Bool {
+  @gradient.length().atan().to_degrees() > @settings.max_slope_degrees
+}
+
+// Whether any of a grid of points on the panels is in the body, grown by `slack`. Every point of a
+// panel is within 0.1 of one of them.
+fn Scene.has_panel_in_body(self, feet: Vec3, slack: F64) -> Bool {
+  radius = @settings.body_radius + slack
+  bottom = max(@settings.step_height, @settings.body_radius * @gradient.length()) + 0.002 - slack
+  top = max(@settings.headroom, @eye_height + 0.15) + slack
+  for panel in @panels {
+    if (panel.a - feet).xz().length() > radius + 3.0 * panel_reach { continue }
+    for i in 0..=20 {
+      for j in 0..=20 - i {
+        p = (panel.a * F64(i) + panel.b * F64(j) + panel.c * F64(20 - i - j)) / 20.0 - feet
+        if p.x.hypot(p.z) <= radius and bottom <= p.y <= top { return true }
+      }
+    }
+  }
+
+  false
+}
+
+// Says which side of the plane through the first three points the last one is on.
+fn side(a: Vec3, b: Vec3, c: Vec3, point: Vec3) -> Bool {
+  (b - a).cross(c - a).dot(point - a) > 0.0
+}
+
+fn pierces(from: Vec3, to: Vec3, panel: Triangle) -> Bool {
+  Triangle { a, b, c } = panel
+  side(a, b, c, from) != side(a, b, c, to)
+    and side(from, to, a, b) == side(from, to, b, c)
+    and side(from, to, b, c) == side(from, to, c, a)
+}
+
+fn to_edge(point: Vec3) -> F64 { half_width - max(point.x.abs(), point.z.abs()) }
+
+fn Scene.expect_safe(self, eyes: Vec3, arc: [Vec3], marker: Marker) {
+  feet = marker.position
+  expect (feet - @on_deck(feet)).length() <= 1e-9 and not @is_too_steep()
+  expect not @has_panel_in_body(feet, 0.0)
+  expect to_edge(feet) >= 0.99 * @settings.ledge_margin
+  expect (feet - arc[arc.size - 1]).xz().length() <= 2.0 * @settings.ledge_margin
+
+  way = [eyes] + arc
+  for at in 1..way.size {
+    expect not @panels.any(panel => pierces(way[at - 1], way[at], panel))
+  }
+}
+
+// An arc that ends on the deck, clear of its edges, is only refused for a reason that's true.
+fn Scene.expect_reason(self, arc: [Vec3], reason: teleport.Refusal) {
+  end = arc.last() else return
+  is_on_deck = (end - @on_deck(end)).length() <= 1e-9
+  if not is_on_deck or to_edge(end) <= @settings.ledge_margin { return }
+  expect match reason {
+    :too_steep => @is_too_steep()
+    :no_headroom | :too_tight => @has_panel_in_body(end, 0.1)
+      or @panels.any(panel => pierces(end, end + vec3(0.0, 0.7, 0.0), panel))
+    else => false
+  }
+}
+
+fn door_at(x: F64) -> List<Triangle> {
+  teleport.quad(
+    vec3(x, -50.0, -50.0),
+    vec3(x, -50.0, 50.0),
+    vec3(x, 50.0, 50.0),
+    vec3(x, 50.0, -50.0),
+  )
+}
+
+// Returns the last frame of the aim, and how the release turned out.
+fn aim_and_let_go(
+  settings: Settings,
+  before: Room,
+  after: Room,
+  origin: Origin,
+  head: Pose,
+  hand: Pose,
+) -> (Frame, List<Outcome>) {
+  var teleporter = Teleporter.new(settings), frames = List<Frame>()
+  for at, tilt in [0.0, 1.0, 1.0, 0.0, 0.0, 0.0, 0.0, 0.0] {
+    readings = Readings { head, hand, stick: vec2(0.0, tilt) }
+    frames.push(teleporter.update(if at <= 3 { before } else { after }, origin, readings, 100ms))
+  }
+
+  (frames[2], frames.filter_map(frame => frame.outcome))
+}
+
+// Returns how each try turned out.
+fn wander(seed: Int, tries: Int) -> List<Outcome> {
+  var rng = random.new(seed), outcomes = List<Outcome>()
+  scene = random_scene(edit rng)
+  room = scene.room()
+  head = Pose { at: vec3(0.0, scene.eye_height, 0.0), turn: space.Quat.identity() }
+  for _ in 0..tries {
+    origin = Origin {
+      position: scene.on_deck(scattered(edit rng, 3.5)),
+      yaw: between(edit rng, -3.2, 3.2),
+    }
+
+    eyes = origin.position + head.at
+    turn = space.Quat.from_euler(:yxz, 0.0, between(edit rng, -1.2, 0.5), 0.0)
+    hand = Pose { at: head.at + vec3(0.2, -0.4, -0.3), turn }
+    door: F64? = if rng.chance(0.4) { eyes.x + between(edit rng, -2.0, 2.0) } else { none }
+    later = if door is some(x) { scene.room(door_at(x)) } else { copy room }
+
+    (aimed, ended) = aim_and_let_go(scene.settings, room, later, origin, head, hand)
+    match aimed.target else panic("the stick was pushed") {
+      :refused(reason) => {
+        scene.expect_reason(aimed.arc, reason)
+        expect ended == [:refused(reason)]
+      }
+      :marker(marker) => {
+        scene.expect_safe(eyes, aimed.arc, marker)
+        feet = marker.position
+        if door is some(x) and (x - feet.x).abs() <= scene.settings.body_radius {
+          expect ended is [:refused(:too_tight | :no_headroom)]
+        } else if door is some(x) and is_crossed(x, [eyes] + aimed.arc + [feet]) {
+          expect ended == [:refused(:way_blocked)]
+        } else {
+          expect ended == [:jumped(marker)]
+        }
+      }
+    }
+
+    outcomes.append(ended)
+  }
+
+  outcomes
+}
+
+fn is_crossed(x: F64, way: [Vec3]) -> Bool {
+  way.any(point => point.x < x) and way.any(point => point.x > x)
+}
+
+test "on a hillside, each jump is safe and each refusal has a cause" (seed: Int) {
+  _ = wander(seed, 10)
+}
+
+test "the tries on a hillside end in every way that they can" {
+  outcomes = [1, 2, 3, 4, 5, 6, 7, 8].flat_map(seed => wander(seed, 50))
+  expect outcomes.count(outcome => outcome is :jumped(_)) >= 80
+  for reason in teleport.Refusal.all {
+    if reason is not :not_tracked | :too_narrow { expect outcomes.has(:refused(reason)) }
+  }
+}
