@@ -20,6 +20,13 @@ test "it lands where a ball would" (pitch: Degrees) {
   expect arc.points.first() == up * 1.2 and arc.points.last() == arc.hit?.point()
 }
 
+test "at 45 degrees, it's back at the hand's height after the range" {
+  range = each(2.0, 25.0)
+  room = Room.new(floor((-50.0, 50.0), (-50.0, -1.0)))
+  expect thrown(room, 0.0, 45, Settings { range }).hit is some(:ground(ground))
+    and ground.point.z.is_near(-range, 0.005)
+}
+
 test "it stops at a thin wall, and clears a low one" {
   room = Room.new(wide_floor(), [block((-5.0, 5.0), (0.0, 2.0), (-3.0, -3.0))])
   expect thrown(room, 1.2, 10).hit is some(:obstacle(point)) and point.z.is_near(-3.0, 1e-9)

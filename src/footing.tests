@@ -9,7 +9,8 @@ fn refusal_in(room: Room, settings: Settings = Settings {}, eye_height: F64 = 1.
 
 test "there has to be ground right at the feet" {
   expect refusal_in(Room.new(wide_floor())) is none
-  expect refusal_in(Room.new(floor((-1.0, 1.0), (-1.0, 1.0), each(-0.1, 0.1)))) == :no_ground
+  expect refusal_in(Room.new(floor((-1.0, 1.0), (-1.0, 1.0), each(-0.1, -0.002, 0.002, 0.1))))
+    == :no_ground
 }
 
 test "a slope is allowed up to the limit, whatever that is" {
@@ -60,7 +61,8 @@ test "a mesh can be a ceiling" {
 
 test "a curb may be beside the feet, but the feet can't be inside it" {
   expect refusal_in(Room.new(wide_floor(), [block((0.1, 1.0), (0.0, 0.2), (-1.0, 1.0))])) is none
-  expect refusal_in(Room.new(wide_floor(), [block((-1.0, 1.0), (0.0, 0.2), (-1.0, 1.0))]))
+  top = each(0.003, 0.2)
+  expect refusal_in(Room.new(wide_floor(), [block((-1.0, 1.0), (0.0, top), (-1.0, 1.0))]))
     == :no_headroom
 }
 

@@ -48,6 +48,17 @@ test "the nearest spot in reach takes the landing, and the first one takes a tie
   expect landing_at(room, 1.8, 0.0).spot is none
 }
 
+test "a spot's reach counts height too" {
+  room = Room.new(wide_floor(), [], [Spot { position: vec3(0.2, -0.2, 0.0), radius: 0.25 }])
+  expect landing_at(room, 0.1, 0.0).spot == 0 and landing_at(room, 0.0, 0.0).spot is none
+}
+
+test "a marker lies flat on a ramp, on a spot or not" {
+  spots: List<Spot> = each([], [Spot { position: at(0.0, 0.0) }])
+  marker = landing_at(Room.new(ramp(30), [], spots), 0.0, 0.0)
+  expect is_near(marker.normal, vec3(0.0, 0.75.sqrt(), 0.5))
+}
+
 test "a spot sets the facing, unless the person is never turned" {
   room = Room.new(wide_floor(), [], [Spot { position: at(0.0, 0.0), facing: 2.0 }])
   expect landing_at(room, 0.3, 0.0).facing == 2.0
@@ -69,6 +80,17 @@ test "a spot that's covered or in midair is passed over" {
   expect is_near(landing_at(room, 0.6, 0.0).position, at(0.6, 0.0))
 }
 
+test "a spot that's over a step from the ground is passed over, for the next nearest" {
+  spots = [Spot { position: up * each(-0.26, 0.26) }, Spot { position: at(0.5, 0.0) }]
+  expect landing_at(Room.new(wide_floor(), [], spots), 0.0, 0.0).spot == 1
+}
+
+test "a spot where the body doesn't fit is passed over, for the next nearest" {
+  spots = [Spot { position: at(0.0, 0.0) }, Spot { position: at(0.5, 0.0) }]
+  post = block((-0.3, -0.2), (0.0, 2.0), (-0.1, 0.1))
+  expect landing_at(Room.new(wide_floor(), [post], spots), 0.0, 0.0).spot == 1
+}
+
 test "a spot doesn't pull a landing through a wall" {
   wall = block((0.0, 0.0), (0.0, 3.0), (-5.0, 5.0))
   room = Room.new(wide_floor(), [wall], [Spot { position: at(0.3, 0.0), radius: 3.0 }])
@@ -84,6 +106,18 @@ test "a nudge doesn't start from behind a wall that leans over the arc's end" {
   (hand, direction) = (vec3(0.09, 0.1, 0.0), vec3(-1.0, -1.0, 0.0) / 2.0.sqrt())
   expect landing(Room.new(deck), hand, direction).position.x <= -0.3
   expect landing(Room.new(deck, mesh(wall)), hand, direction) fails :too_tight
+}
+
+test "a route follows the arc to its end, and then each nudge at knee height" {
+  room = Room.new(floor((-5.0, 0.0), (-5.0, 5.0)))
+  arc = trace_arc(room, vec3(-0.01, 1.0, 0.0), -up, Settings {})
+  Landing { marker, route } = find_landing(room, arc, none, 1.9, Settings {})
+  traced = arc.points.size - 1
+  expect route[..traced] == arc.points[..traced]
+
+  [aim, rising, .., nudged, end] = route[traced..] else panic("the route is too short")
+  expect is_near(aim, vec3(-0.01, 0.002, 0.0)) and is_near(rising, vec3(-0.01, 0.251, 0.0))
+  expect is_near(nudged, marker.position + up * 0.251) and is_near(end, marker.position + up * 0.95)
 }
 
 test "a marker stops being good when the room changes around it" {

@@ -80,6 +80,11 @@ test "a drop is a ledge only if it's more than a step" {
   expect nudged(Room.new(deck() + floor((0.0, 5.0), (-5.0, 0.0), -0.26)), aim).x <= -0.3
 }
 
+test "the step's height is a setting" {
+  room = Room.new(deck() + floor((0.0, 5.0), (-5.0, 0.0), -0.15))
+  expect nudged(room, at(-0.1, -2.0), Settings { step_height: 0.1 }).x <= -0.3
+}
+
 fn deck_beside_slope(height: F64) -> Room {
   Room.new(
     deck() + quad(at(0.0, 0.0), at(0.0, -5.0), vec3(1.0, height, -5.0), vec3(1.0, height, 0.0))
@@ -116,6 +121,12 @@ test "a low ridge with ground behind it isn't a ledge, and nor is a bank that's 
 test "a floor that ends at a wall has no ledge there" {
   room = Room.new(deck(), [block((0.0, 0.1), (0.0, 3.0), (-5.0, 0.0))])
   expect nudged(room, at(-0.27, -2.0)) == at(-0.27, -2.0)
+}
+
+test "a nudge that runs into a wall or up a bank is refused" {
+  shelf = floor((-0.2, 0.0), (-5.0, 0.0))
+  behind = strip((-0.2, 0.0), each((-0.2, 3.0), (-1.2, 1.0)))
+  expect nudged(Room.new(shelf + behind), at(-0.02, -2.0)) fails :too_tight
 }
 
 test "a nudge never crosses a fence" {

@@ -36,6 +36,13 @@ test "a walkable top wins over the block beneath it" (yaw: Degrees) {
   expect room.first_hit(vec3(3.0, 2.7, 1.0), vec3(-1.5, -0.3, -0.5)) is some(:ground(_))
 }
 
+test "an obstacle hides a floor that's over a millimeter behind it" {
+  for (top, is_ground) in [(0.0009, true), (0.0011, false)] {
+    room = Room.new(wide_floor(), [block((-1.0, 1.0), (-1.0, top), (-1.0, 1.0))])
+    expect (room.first_hit(up, -up) is some(:ground(_))) == is_ground
+  }
+}
+
 test "a bad number is refused, with its item's position" {
   bad = vec3(0.0, each(F64.nan(), F64.infinity(), 2e6), 0.0)
   triangle = Triangle { a: up, b: -up, c: bad }

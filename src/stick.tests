@@ -41,6 +41,22 @@ test "a bounce after a release doesn't start another aim" {
   expect stick.hold(tilted(0), 40) + stick.hold(centered, 100) == 0
 }
 
+test "bounces to the rim don't add up to a choice" {
+  var stick = aiming_at(0)
+  for _ in 0..10 {
+    _ = stick.hold(tilted(90), 30) + stick.hold(tilted(90, 0.5), 10)
+  }
+
+  expect stick.choice() is some(angle) and is_heading(angle, 0)
+}
+
+test "a push aims if it's within 45 degrees of forward, and far enough out" {
+  var stick = Stick.new()
+  (degrees, amount) = (each(-44, 44), each(0.79, 0.81))
+  _ = stick.hold(centered, 10) + stick.hold(tilted(degrees, amount), 50)
+  expect stick.hold(tilted(degrees, 0.29), 10) == if amount > 0.8 { 1 } else { 0 }
+}
+
 test "a push to the side or back doesn't aim" {
   var stick = Stick.new()
   expect stick.hold(centered, 10) + stick.hold(tilted(each(-90, 46, 180)), 500) == 0

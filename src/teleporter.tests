@@ -269,7 +269,10 @@ test "a jump to the brink is only made if the room still has a spot there" {
   marker = marker_in(app.hold(tilted(0), 1)[0])
   expect marker.spot == 0
 
-  other = Spot { position: lookout.position + each(vec3(0.1, 0.0, 0.0), up * 0.6) }
+  other = Spot {
+    position: lookout.position + each(vec3(0.1, 0.0, 0.0), vec3(0.0, 0.0, 0.1), up * 0.6),
+  }
+
   (spots, outcome): (List<Spot>, Outcome) = each(
     ([], :refused(:too_narrow)),
     ([other], :refused(:too_narrow)),
