@@ -29,7 +29,8 @@
 - A jump that's canceled or refused during the fade out fades back in without moving.
 - A jump's route runs from the head to the hand, along the arc, and on along any nudge or to the
   spot. It has to be open in the frame of the move too, and so does the line from where the head is
-  by then to where it was. A door that closes below the arc doesn't stop the jump.
+  by then to where it was. Anything that has moved onto it stops the jump, and a door that closes
+  below the arc doesn't.
 - The nearest usable spot in reach wins, and the first in the list wins a tie. A spot that's blocked,
   or can't be seen from the arc's end, is passed over.
 - A jump to a spot at the brink is refused if the room no longer has a spot there at the move.

@@ -69,7 +69,7 @@ This prints `jumped to z = -5.3`. demo/main.stet is a longer program to start fr
 | `too_narrow` | No place nearby was found that's 30 cm from every ledge. |
 | `reaching_through` | A wall or another surface is between the head and the controller. |
 | `not_tracked` | The headset or the controller isn't tracked. |
-| `way_blocked` | After the release, something came between the person and the marker. |
+| `way_blocked` | At the move, something had come between the person and the marker, on the way that the arc took. |
 
 In bench/main.stet, an aiming frame on a million triangles takes about 0.07 ms, and 0.5 ms at worst.
 That room takes half a second to build.
@@ -83,19 +83,45 @@ That room takes half a second to build.
   it, however long they take.
 - There are never more jumps than releases of the stick.
 - Letting go at a marker starts a jump, if the controller is tracked. Unless it's canceled, it's made
-  or refused in the first frame after the view has fully faded.
-- The stick's choice of facing doesn't change while the stick is between the rim and the center.
+  or refused in the first frame after the view has fully faded. It's made if the head is tracked and
+  the checks below pass, and a check that fails gives its reason.
+- Letting go at a refused target gives the reason that was shown, or `not_tracked` if the controller
+  has dropped out, and starts no jump. A cancel in that frame gives no reason.
+- A marker's facing is the controller's heading plus the stick's choice, unless its spot has a facing
+  or `turns` is off. The jump sets the yaw to that facing less the head's heading in the frame of the
+  move, and with no facing it leaves the yaw alone. Reading a heading from a pose, wrapping an angle,
+  and that the camera then looks that way, are only tested.
+- The stick's choice of facing doesn't change while the stick is between the rim and the center. Once
+  it has settled on an angle, no movement that's shorter than `settle_time` changes it. That it does
+  settle on the angle at which it's held is only tested.
+- A nudge moves a landing by at most two ledge margins, seen from above, and only if a ledge was
+  found within the margin.
 - An `update` that fails changes nothing.
 
 ## What's checked on every jump
-Ground, slope and clearance are checked again in the frame of the move, and it's proved that no jump
-is made unless they pass. The geometry of those checks is only tested.
+These checks are made while aiming, and again in the frame of the move, with the room and the head as
+they are then. It's proved that no marker is shown and no jump is made unless they pass. The geometry
+inside each check is only tested.
+- There's ground at the marker, its slope is gentle, and the body fits. The headroom is at least the
+  setting, and at least 15 cm more than the height of this person's headset.
+- No ledge is found within the margin, unless the room has a preferred spot there.
+- An unbroken chain of straight lines leads from the head to a point straight above the marker, and
+  nothing is found on any of them. That the chain follows the arc and the nudges is only tested.
 
 ## What's only tested
-That good input and good landings are accepted, the arc's shape and what it hits, finding ledges and
-nudging, preferred spots, not passing through walls, the facing on arrival, ignoring a stick that
-bounces, canceling, and the fade's timing. One test hops around random rooms, and judges each landing
-with separate geometry.
+That good input is accepted and good landings get a marker, that each refusal names the true cause,
+the arc's shape, what a line or a body meets among blocks and triangles, finding ledges, which way a
+nudge goes, choosing a preferred spot, what starts an aim, canceling, the fade's timing, and that no
+numbers cause a panic.
 
-Ledges are found by sampling 24 directions every 5 cm. So a smaller hole can be missed, and the
-corner of a pit can come to three quarters of the margin.
+Two tests jump around random rooms, and judge each landing with separate geometry. One has level
+ground, blocks and spots. The other has a slope, loose triangles, random settings and heights, and
+doors that close during the fade.
+
+## Limits
+- Any opening that the arc fits through counts as a way in (see Openings, above).
+- Someone who walks through a virtual wall in their real room can aim from its other side.
+- Ledges are found by sampling 24 directions every 5 cm. So a smaller hole can be missed, and the
+  corner of a pit can come to three quarters of the margin.
+- On a slope, the body starts above the uphill side of its own ground, if that's higher than a step.
+  Anything lower beside the feet isn't in the way.

@@ -128,6 +128,7 @@ pub fn Teleporter.update(
       and marker_refusal(room, marker, headroom_for(head.at.y, @settings), @settings) is none
   }
 
+  // It also has an open route from the head.
   claim if succeeds and result.target is some(:marker(marker)) and readings.head is some(head) {
     @shown_landing() is some(landing)
       and identical(landing.marker, marker)
@@ -171,8 +172,10 @@ pub fn Teleporter.update(
     }
   }
 
-  // Letting go at a refused target gives the reason that was shown, and starts no jump.
+  // What it remembers showing is what the last frame showed.
   claim identical(@shown_target(), if succeeds { result.target } else { (old self).shown_target() })
+
+  // Letting go at a refused target gives the reason that was shown, and starts no jump.
   claim if succeeds and not readings.cancel and is_centered(readings.stick, @settings) {
     if (old self).shown_target() is some(:refused(reason)) {
       result.is_refused(if readings.hand is none { :not_tracked } else { reason })
