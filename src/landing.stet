@@ -62,6 +62,15 @@ pub fn find_landing(
     is_open(room, result.route)
   }
 
+  // Unless a spot takes it, the marker is where the arc hit the ground, or was nudged from there.
+  claim if succeeds and result.marker.spot is none {
+    arc.hit is some(:ground(aimed))
+      and if not identical(result.marker.ground(), aimed) {
+        is_near_ledge(room, aimed, settings)
+          and (result.marker.position - aimed.point).xz().length() <= 2.0 * settings.ledge_margin
+      }
+  }
+
   hit = arc.hit else fail :no_ground
   aim = arc.just_before_end()
   if marker_on_spot(room, aim, facing, headroom, settings) is some(marker) {
