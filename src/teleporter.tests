@@ -1,4 +1,3 @@
-import arrays
 import vectors { vec2, vec3 }
 import extra/space
 import ./geometry { up }
@@ -124,7 +123,9 @@ test "a rotation that isn't of unit length counts as the same rotation" {
 }
 
 fn with_doubled_turn(tracked: Pose) -> Pose {
-  Pose { ..tracked, turn: space.Quat { parts: arrays.map(tracked.turn.parts, part => part * 2.0) } }
+  var doubled = copy tracked
+  for edit part in doubled.turn.parts { part *= 2.0 }
+  doubled
 }
 
 test "with turning off, the play area keeps its yaw" {
