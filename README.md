@@ -71,8 +71,8 @@ This prints `jumped to z = -5.3`. demo/main.stet is a longer program to start fr
 | `not_tracked` | The headset or the controller isn't tracked. |
 | `way_blocked` | At the move, something had come between the person and the marker, on the way that the arc took. |
 
-In bench/main.stet, an aiming frame on a million triangles takes about 0.07 ms, and 0.5 ms at worst.
-That room takes half a second to build.
+In bench/main.stet, an aiming frame on a million triangles takes about 0.08 ms, and 99 in 100 take
+under 0.5 ms. That room takes half a second to build.
 
 ## What's proved
 - After a jump, the head is straight above the marker to a micrometer, and the real floor is at the
