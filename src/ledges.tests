@@ -96,7 +96,7 @@ test "a steep slope is a ledge from above, and not from below" {
   expect nudged(deck_beside_slope(1.0), at(-0.12, -2.0)) == at(-0.12, -2.0)
 }
 
-// A steep strip, from one (x, y) to another.
+// A strip of ground, from one (x, y) to another.
 fn strip(from: (F64, F64), to: (F64, F64)) -> List<Triangle> {
   quad(
     vec3(from.0, from.1, 0.0),
@@ -116,6 +116,20 @@ test "a low ridge with ground behind it isn't a ledge, and nor is a bank that's 
   beyond = each(ridge + floor((0.2, 5.0), (-5.0, 0.0)), strip((0.0, 0.0), (0.06, each(0.4, 3.0))))
   aim = at(F64(each(1..30)) / -100.0, -2.0)
   expect nudged(Room.new(deck() + beyond), aim) == aim
+}
+
+test "ground that falls away doesn't hide the cliff beyond it" {
+  shoulder = Room.new(deck() + strip((0.0, 0.0), (0.3, -0.2)))
+  settings = Settings { step_height: 0.05, ledge_margin: 0.6 }
+  expect nudged(shoulder, at(-0.15, -2.0), settings).x <= -0.3
+
+  steps = floor((0.0, 0.05), (-5.0, 0.0), -0.24) + floor((0.05, 0.1), (-5.0, 0.0), -0.48)
+  expect nudged(Room.new(deck() + steps), at(-0.14, -2.0)).x <= -0.2
+}
+
+test "a nudge goes over the crest of a hill" {
+  hill = Room.new(strip((-0.15, -0.1), (0.0, 0.0)) + strip((0.0, 0.0), (3.0, -2.0)))
+  expect nudged(hill, vec3(-0.135, -0.09, -2.0), Settings { step_height: 0.02 }).x >= 0.15
 }
 
 test "a floor that ends at a wall has no ledge there" {
