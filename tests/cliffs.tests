@@ -1,0 +1,102 @@
+// Someone points straight down at uneven ground that ends in a cliff, with all sorts of settings.
+// The land is one cross section, drawn out sideways, so each landing is judged by its distance from
+// the brink alone.
+
+import random
+import teleport { Origin, Pose, Readings, Room, Settings, Target, Teleporter, Triangle, Vec3 }
+import vectors { vec2, vec3 }
+import extra/space
+
+// A point of the cross section. The brink is at (0, 0), and the land is where x is negative.
+type Point = vectors.Vec2<F64>
+
+fn between(edit rng: random.Rng, low: F64, high: F64) -> F64 { low + rng.float() * (high - low) }
+
+// The body has no width, so that only ledges decide where it can land.
+fn random_settings(edit rng: random.Rng) -> Settings {
+  Settings {
+    max_slope_degrees: between(edit rng, 10.0, 50.0),
+    step_height: between(edit rng, 0.0, 0.3),
+    ledge_margin: between(edit rng, 0.1, 1.0),
+    body_radius: 0.0,
+  }
+}
+
+// Returns gentle slopes and low steps, from the brink to 4 m inland.
+fn easy_land(edit rng: random.Rng, settings: Settings) -> List<Point> {
+  var here = vec2(0.0, 0.0), points: List<Point> = [vec2(0.0, 0.0)]
+  while here.x > -4.0 {
+    moves: List<Point> = if rng.chance(0.7) {
+      slope = between(edit rng, -1.0, 1.0) * settings.max_slope_degrees.to_radians().tan()
+      [vec2(-1.0, slope) * between(edit rng, 0.05, 0.6)]
+    } else {
+      riser = between(edit rng, -1.0, 1.0) * settings.step_height
+      tread = vec2(-0.06 - riser.abs(), 0.0)
+      [tread, vec2(0.0, riser), tread]
+    }
+
+    for move in moves {
+      here += move
+      points.push(here)
+    }
+  }
+
+  points
+}
+
+fn height_at(land: [Point], x: F64) -> F64 {
+  at = land.find_where(point => point.x < x) else panic("the land reaches that far")
+  (near, far) = (land[at - 1], land[at])
+  near.mix(far, (near.x - x) / (near.x - far.x)).y
+}
+
+fn drawn_out(section: [Point], turn: space.Quat<F64>) -> List<Triangle> {
+  var triangles = List<Triangle>()
+  for at in 1..section.size {
+    (a, b) = (section[at - 1], section[at])
+    [p, q, r, s] = [(a, 9.0), (a, -9.0), (b, -9.0), (b, 9.0)].map(
+      ((point, z)) => turn.rotate(vec3(point.x, point.y, z))
+    ) else panic("there are four corners")
+    triangles.append(teleport.quad(p, q, r, s))
+  }
+
+  triangles
+}
+
+fn target_at(room: Room, point: Vec3, settings: Settings) -> Target {
+  head = Pose { at: vec3(0.0, 1.6, 0.0), turn: space.Quat.identity() }
+  down = space.Quat.from_euler(:yxz, 0.0, (-90.0).to_radians(), 0.0)
+  hand = Pose { at: vec3(0.0, 1.2, 0.0), turn: down }
+  var teleporter = Teleporter.new(settings), target: Target? = none
+  for tilt in [0.0, 1.0, 1.0] {
+    readings = Readings { head, hand, stick: vec2(0.0, tilt) }
+    target = teleporter.update(room, Origin { position: point }, readings, 100ms).target
+  }
+
+  target else panic("the stick was pushed")
+}
+
+// Every aim gets a marker. One near the brink is moved back to the margin, and any other stays.
+fn expect_only_the_brink_to_count(edit rng: random.Rng, land: [Point], settings: Settings) {
+  turn = space.Quat.from_euler(:yxz, between(edit rng, -3.2, 3.2), 0.0, 0.0)
+  room = Room.new(drawn_out(land, turn))
+  margin = settings.ledge_margin
+  for _ in 0..10 {
+    x = -between(edit rng, 0.001, 2.0 * margin)
+    aim = turn.rotate(vec3(x, height_at(land, x), 0.0))
+    target = target_at(room, aim, settings)
+    :marker(marker) = target else panic("{target} at {x}")
+    inland = -marker.position.dot(turn.rotate(vec3(1.0, 0.0, 0.0)))
+    if -x > margin {
+      expect (marker.position - aim).length() <= 1e-9
+    } else {
+      expect 0.99 * margin <= inland <= margin + 0.01
+    }
+  }
+}
+
+test "slopes and steps don't hide a cliff, or stop a nudge" (seed: Int) {
+  var rng = random.new(seed)
+  settings = random_settings(edit rng)
+  expect_only_the_brink_to_count(edit rng, easy_land(edit rng, settings), settings)
+}
