@@ -8,6 +8,7 @@ import ./footing { is_gentle }
 import ./geometry { Vec3, toward, up }
 import ./refusal { Refusal }
 import ./room { Ground, Room, skin }
+import ./route { is_open }
 import ./settings { Settings }
 
 const directions: List<Vec3> = List.filled_by(24, at => toward(tau * F64(at) / 24.0))
@@ -20,7 +21,7 @@ const overshoot = 0.003
 const most_nudges = 8
 
 // A drop holds how far the walk got.
-type Walk = arrived(Ground) | wall | drop(F64)
+type Walk = arrived(Nudged) | wall | drop(F64)
 
 // The trail is the way that the nudges took, at knee height. It's empty if there were none.
 pub data Nudged { ground: Ground, trail: List<Vec3> }
@@ -34,7 +35,6 @@ pub fn away_from_ledges(room: Room, start: Ground, settings: Settings) -> Nudged
     (result.ground.point - start.point).xz().length() <= 2.0 * settings.ledge_margin
   }
 
-  knee = up * rise_per_pace(settings)
   var ground = copy start, trail = List<Vec3>()
   for _ in 0..most_nudges {
     nudge = nudge_needed(room, ground, settings) else return Nudged { ground, trail }
@@ -46,12 +46,11 @@ pub fn away_from_ledges(room: Room, start: Ground, settings: Settings) -> Nudged
     }
 
     // The ground may go on under a fence, but the landing mustn't.
-    if room.is_blocked(ground.point + knee, next.point + knee) { fail :too_tight }
-    is_near_start = (next.point - start.point).xz().length() <= 2.0 * settings.ledge_margin
+    if not is_open(room, next.trail) { fail :too_tight }
+    is_near_start = (next.ground.point - start.point).xz().length() <= 2.0 * settings.ledge_margin
     if not is_near_start { fail :too_narrow }
-    if trail.is_empty() { trail.push(start.point + knee) }
-    trail.push(next.point + knee)
-    ground = next
+    trail.extend(if trail.is_empty() { next.trail[..] } else { next.trail[1..] })
+    ground = next.ground
   }
 
   fail :too_narrow
@@ -87,6 +86,7 @@ fn walk(room: Room, start: Ground, direction: Vec3, distance: F64, settings: Set
 
   // On a bank there's no ground to stand on, and `here` stays at the height of the bank's foot.
   var here = start.point, ground: Ground? = start
+  var trail: List<Vec3> = [here + up * rise]
   for done in 0..paces {
     ahead = here + direction * pace
     match room.ground_near(ahead, rise) {
@@ -96,12 +96,15 @@ fn walk(room: Room, start: Ground, direction: Vec3, distance: F64, settings: Set
       some(steep) if steep.point.y >= here.y - skin => (here, ground) = (ahead, none)
 
       // Nobody falls where the ground ends at a wall, or at a bank that's higher than a step.
-      _ if room.is_blocked(start.point + up * rise, ahead + up * rise) => return :wall
+      _ if not is_open(room, trail + [ahead + up * rise]) => return :wall
       _ => return :drop(F64(done) * pace + distance_to_edge(room, here, direction, pace, settings))
     }
+
+    // The trail stays up until it's past a step down, or a curb at the top would count as a wall.
+    trail.push(vec3(here.x, max(here.y, ahead.y) + rise, here.z))
   }
 
-  if ground is some(end) { :arrived(end) } else { :wall }
+  if ground is some(end) { :arrived(Nudged { ground: end, trail }) } else { :wall }
 }
 
 // Finds the edge within one pace, to under a millimeter, so that the marker glides and doesn't hop.

@@ -127,6 +127,12 @@ test "ground that falls away doesn't hide the cliff beyond it" {
   expect nudged(Room.new(deck() + steps), at(-0.14, -2.0)).x <= -0.2
 }
 
+test "a curb at the top of a step doesn't hide the cliff beyond it" {
+  curb = block((-0.02, 0.0), (0.0, 0.2), (-5.0, 0.0))
+  room = Room.new(deck() + floor((0.0, 0.22), (-5.0, 0.0), -0.2), [curb])
+  expect nudged(room, at(-0.045, -2.0)).x <= -0.08
+}
+
 test "a nudge goes over the crest of a hill" {
   hill = Room.new(strip((-0.15, -0.1), (0.0, 0.0)) + strip((0.0, 0.0), (3.0, -2.0)))
   expect nudged(hill, vec3(-0.135, -0.09, -2.0), Settings { step_height: 0.02 }).x >= 0.15
