@@ -127,6 +127,16 @@ test "ground that falls away doesn't hide the cliff beyond it" {
   expect nudged(Room.new(deck() + steps), at(-0.14, -2.0)).x <= -0.2
 }
 
+test "a cliff that's cut into narrow terraces is a ledge" {
+  (tread, riser) = each((0.06, 0.24), (0.05, 0.1), (0.1, 0.2))
+  var ground = deck()
+  for step in 0..40 {
+    ground += floor((F64(step) * tread, F64(step + 1) * tread), (-5.0, 0.0), F64(step + 1) * -riser)
+  }
+
+  expect -0.31 <= nudged(Room.new(ground), at(-0.01, -2.0)).x <= -0.3
+}
+
 test "a curb at the top of a step doesn't hide the cliff beyond it" {
   curb = block((-0.02, 0.0), (0.0, 0.2), (-5.0, 0.0))
   room = Room.new(deck() + floor((0.0, 0.22), (-5.0, 0.0), -0.2), [curb])
