@@ -44,6 +44,21 @@ fn easy_land(edit rng: random.Rng, settings: Settings) -> List<Point> {
   points
 }
 
+// Returns the face of a cliff that's 3 m high, from its foot to just below the brink. It's too
+// steep for anyone, but each piece of it may be level, sheer or sloping.
+fn cliff_face(edit rng: random.Rng, settings: Settings) -> List<Point> {
+  var here = vec2(0.0, 0.0), points = List<Point>()
+  while here.y > -3.0 {
+    fall = between(edit rng, 0.01, settings.step_height + 0.02)
+    run = fall / between(edit rng, 70.0, 85.0).to_radians().tan()
+    points.push(here + vec2(run * if rng.chance(0.7) { 0.0 } else { rng.float() }, -fall))
+    here += vec2(run, -fall)
+    points.push(here)
+  }
+
+  points.reversed()
+}
+
 fn height_at(land: [Point], x: F64) -> F64 {
   at = land.find_where(point => point.x < x) else panic("the land reaches that far")
   (near, far) = (land[at - 1], land[at])
@@ -77,7 +92,13 @@ fn target_at(room: Room, point: Vec3, settings: Settings) -> Target {
 }
 
 // Every aim gets a marker. One near the brink is moved back to the margin, and any other stays.
-fn expect_only_the_brink_to_count(edit rng: random.Rng, land: [Point], settings: Settings) {
+// `slack` is how far out from the brink the cliff may be taken to begin.
+fn expect_only_the_brink_to_count(
+  edit rng: random.Rng,
+  land: [Point],
+  settings: Settings,
+  slack: F64 = 0.0,
+) {
   turn = space.Quat.from_euler(:yxz, between(edit rng, -3.2, 3.2), 0.0, 0.0)
   room = Room.new(drawn_out(land, turn))
   margin = settings.ledge_margin
@@ -90,7 +111,7 @@ fn expect_only_the_brink_to_count(edit rng: random.Rng, land: [Point], settings:
     if -x > margin {
       expect (marker.position - aim).length() <= 1e-9
     } else {
-      expect 0.99 * margin <= inland <= margin + 0.01
+      expect 0.99 * margin - slack <= inland <= margin + 0.01
     }
   }
 }
@@ -99,4 +120,13 @@ test "slopes and steps don't hide a cliff, or stop a nudge" (seed: Int) {
   var rng = random.new(seed)
   settings = random_settings(edit rng)
   expect_only_the_brink_to_count(edit rng, easy_land(edit rng, settings), settings)
+}
+
+test "a cliff is a ledge, whatever its face is made of" (seed: Int) {
+  var rng = random.new(seed)
+  settings = random_settings(edit rng)
+  land = cliff_face(edit rng, settings) + easy_land(edit rng, settings)
+
+  // The top 6 cm of the face, which reach 2.2 cm out, can't be told from a slope within one pace.
+  expect_only_the_brink_to_count(edit rng, land, settings, slack: 0.022)
 }
