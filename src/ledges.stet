@@ -16,6 +16,9 @@ const directions: List<Vec3> = List.filled_by(24, at => toward(tau * F64(at) / 2
 // A gap that's narrower than this may be stepped over.
 const longest_pace = 0.05
 
+// How many paces ahead to look for the foot of a step. That's more than a stair's tread.
+const paces_per_step = 8
+
 // Each nudge goes this much farther than it has to, so that a few of them get out of a corner.
 const overshoot = 0.003
 const most_nudges = 8
@@ -78,6 +81,16 @@ fn rise_per_pace(settings: Settings) -> F64 {
   max(settings.step_height, longest_pace * settings.max_slope_degrees.to_radians().tan()) + skin
 }
 
+// Stairs may be steeper than a slope, up to 45 degrees.
+fn stair_gradient(settings: Settings) -> F64 {
+  max(1.0, settings.max_slope_degrees.to_radians().tan())
+}
+
+// Whether `to` is no farther below `from` than stairs would go in this distance.
+fn is_within_stairs(from: Vec3, to: Ground, distance: F64, settings: Settings) -> Bool {
+  from.y - to.point.y <= distance * stair_gradient(settings) + skin
+}
+
 // Follows the ground along a level unit vector.
 fn walk(room: Room, start: Ground, direction: Vec3, distance: F64, settings: Settings) -> Walk {
   paces = (distance / longest_pace).ceil().to_int() else panic("a walk is a few meters at most")
@@ -89,7 +102,12 @@ fn walk(room: Room, start: Ground, direction: Vec3, distance: F64, settings: Set
   var trail: List<Vec3> = [here + up * rise]
   for done in 0..paces {
     ahead = here + direction * pace
-    match room.ground_near(ahead, rise) {
+    found = room.ground_near(ahead, rise)
+    is_cliff = found is some(next)
+      and not is_within_stairs(here, next, pace, settings)
+      and not is_step_down(room, here, direction, settings)
+
+    match if is_cliff { none } else { found } {
       some(next) if is_gentle(next, settings) => (here, ground) = (next.point, next)
 
       // The walk goes on over a bank, which may be only a low lip with a drop behind it.
@@ -107,6 +125,29 @@ fn walk(room: Room, start: Ground, direction: Vec3, distance: F64, settings: Set
   if ground is some(end) { :arrived(Nudged { ground: end, trail }) } else { :wall }
 }
 
+// Where the ground falls away from `brink`, says whether that's only a step. It's the top of a
+// cliff if the treads below it are narrower than they are high.
+fn is_step_down(room: Room, brink: Vec3, direction: Vec3, settings: Settings) -> Bool {
+  rise = rise_per_pace(settings)
+  var tread = brink.y
+  for paces in 1..=paces_per_step {
+    distance = F64(paces) * longest_pace
+    ahead = brink + direction * distance
+    match room.ground_near(vec3(ahead.x, tread, ahead.z), rise) {
+      some(next) if is_within_stairs(brink - up * rise, next, distance, settings) => {
+        if not is_gentle(next, settings) { continue }
+        if is_within_stairs(brink, next, distance, settings) { return true }
+        tread = next.point.y
+      }
+
+      // A gutter along a wall may be as narrow as it likes.
+      _ => return room.is_blocked(brink + up * rise, ahead + up * rise)
+    }
+  }
+
+  true
+}
+
 // Finds the edge within one pace, to under a millimeter, so that the marker glides and doesn't hop.
 fn distance_to_edge(room: Room, from: Vec3, direction: Vec3, pace: F64, settings: Settings) -> F64 {
   rise = rise_per_pace(settings)
@@ -114,7 +155,9 @@ fn distance_to_edge(room: Room, from: Vec3, direction: Vec3, pace: F64, settings
   for _ in 0..6 {
     middle = (safe + beyond) / 2.0
     found = room.ground_near(from + direction * middle, rise)
-    if found is some(ground) and is_gentle(ground, settings) {
+    if found is some(ground)
+        and is_gentle(ground, settings)
+        and is_within_stairs(from, ground, middle, settings) {
       safe = middle
     } else {
       beyond = middle

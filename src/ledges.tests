@@ -127,14 +127,32 @@ test "ground that falls away doesn't hide the cliff beyond it" {
   expect nudged(Room.new(deck() + steps), at(-0.14, -2.0)).x <= -0.2
 }
 
-test "a cliff that's cut into narrow terraces is a ledge" {
-  (tread, riser) = each((0.06, 0.24), (0.05, 0.1), (0.1, 0.2))
+// Steps that go down from the deck's edge.
+fn terraced(tread: F64, riser: F64) -> Room {
   var ground = deck()
   for step in 0..40 {
     ground += floor((F64(step) * tread, F64(step + 1) * tread), (-5.0, 0.0), F64(step + 1) * -riser)
   }
 
-  expect -0.31 <= nudged(Room.new(ground), at(-0.01, -2.0)).x <= -0.3
+  Room.new(ground)
+}
+
+test "a cliff that's cut into narrow terraces is a ledge" {
+  (tread, riser) = each((0.06, 0.24), (0.05, 0.1), (0.1, 0.2))
+  expect -0.31 <= nudged(terraced(tread, riser), at(-0.01, -2.0)).x <= -0.3
+}
+
+test "stairs of up to 45 degrees aren't a ledge, whatever the margin and the slope's limit" {
+  (tread, riser) = each((0.28, 0.18), (0.22, 0.2), (0.25, 0.25), (0.1, 0.1))
+  settings = Settings { ledge_margin: each(0.3, 1.0), max_slope_degrees: each(0.0, 35.0) }
+  aim = at(F64(each(1..10)) / -100.0, -2.0)
+  expect nudged(terraced(tread, riser), aim, settings) == aim
+}
+
+test "a narrow gutter along a wall isn't a ledge" {
+  gutter = floor((0.0, 0.08), (-5.0, 0.0), -0.2)
+  room = Room.new(deck() + gutter, [block((0.08, 0.2), (-1.0, 3.0), (-5.0, 0.0))])
+  expect nudged(room, at(-0.27, -2.0)) == at(-0.27, -2.0)
 }
 
 test "a curb at the top of a step doesn't hide the cliff beyond it" {
