@@ -149,6 +149,19 @@ test "stairs of up to 45 degrees aren't a ledge, whatever the margin and the slo
   expect nudged(terraced(tread, riser), aim, settings) == aim
 }
 
+test "a groove between paving stones isn't a ledge" {
+  groove = strip((0.0, 0.0), (0.01, -0.01)) + strip((0.01, -0.01), (0.02, 0.0))
+  aim = at(F64(each(1..30)) / -100.0, -2.0)
+  expect nudged(Room.new(deck() + groove + floor((0.02, 5.0), (-5.0, 0.0))), aim) == aim
+}
+
+test "a step isn't a ledge for having a beveled nose or a slanted riser" {
+  (x, y) = each((0.02, -0.02), (0.15, -0.18))
+  room = Room.new(deck() + strip((0.0, 0.0), (x, y)) + floor((x, 5.0), (-5.0, 0.0), -0.18))
+  aim = at(F64(each(1..30)) / -100.0, -2.0)
+  expect nudged(room, aim) == aim
+}
+
 test "a narrow gutter along a wall isn't a ledge" {
   gutter = floor((0.0, 0.08), (-5.0, 0.0), -0.2)
   room = Room.new(deck() + gutter, [block((0.08, 0.2), (-1.0, 3.0), (-5.0, 0.0))])
