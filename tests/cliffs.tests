@@ -44,6 +44,25 @@ fn easy_land(edit rng: random.Rng, settings: Settings) -> List<Point> {
   points
 }
 
+// Returns level paving stones, from the brink to 4 m inland. Between each two is a groove or a
+// step, with slanted sides, that's lower than the step height and narrower than 0.35 margins.
+fn paved_land(edit rng: random.Rng, settings: Settings) -> List<Point> {
+  var here = vec2(0.0, 0.0), points: List<Point> = [vec2(0.0, 0.0)]
+  while here.x > -4.0 {
+    height = between(edit rng, 0.0, min(settings.step_height, settings.ledge_margin / 4.0))
+    side = vec2(-height / between(edit rng, 55.0, 89.0).to_radians().tan(), height)
+    stone = vec2(-between(edit rng, 0.1, 0.3) - settings.step_height, 0.0)
+    down = vec2(side.x, -side.y)
+    joints: List<List<Point>> = [[side], [down], [down, side]]
+    for move in [stone][..] + joints[rng.below(3)] {
+      here += move
+      points.push(here)
+    }
+  }
+
+  points
+}
+
 // Returns the face of a cliff that's 3 m high, from its foot to just below the brink. It's too
 // steep for anyone, but each piece of it may be level, sheer or sloping.
 fn cliff_face(edit rng: random.Rng, settings: Settings) -> List<Point> {
@@ -59,10 +78,19 @@ fn cliff_face(edit rng: random.Rng, settings: Settings) -> List<Point> {
   points.reversed()
 }
 
-fn height_at(land: [Point], x: F64) -> F64 {
+fn piece_at(land: [Point], x: F64) -> (Point, Point) {
   at = land.find_where(point => point.x < x) else panic("the land reaches that far")
-  (near, far) = (land[at - 1], land[at])
+  (land[at - 1], land[at])
+}
+
+fn height_at(land: [Point], x: F64) -> F64 {
+  (near, far) = piece_at(land, x)
   near.mix(far, (near.x - x) / (near.x - far.x)).y
+}
+
+fn is_steep_at(land: [Point], x: F64, settings: Settings) -> Bool {
+  (near, far) = piece_at(land, x)
+  (near.y - far.y).abs().atan2(near.x - far.x).to_degrees() > settings.max_slope_degrees
 }
 
 fn drawn_out(section: [Point], turn: space.Quat<F64>) -> List<Triangle> {
@@ -91,8 +119,8 @@ fn target_at(room: Room, point: Vec3, settings: Settings) -> Target {
   target else panic("the stick was pushed")
 }
 
-// Every aim gets a marker. One near the brink is moved back to the margin, and any other stays.
-// `slack` is how far out from the brink the cliff may be taken to begin.
+// Every aim at gentle ground gets a marker. One near the brink is moved back to the margin, and any
+// other stays. `slack` is how far out from the brink the cliff may be taken to begin.
 fn expect_only_the_brink_to_count(
   edit rng: random.Rng,
   land: [Point],
@@ -102,16 +130,28 @@ fn expect_only_the_brink_to_count(
   turn = space.Quat.from_euler(:yxz, between(edit rng, -3.2, 3.2), 0.0, 0.0)
   room = Room.new(drawn_out(land, turn))
   margin = settings.ledge_margin
+
+  // A nudge that would end on the side of a groove or a step goes on to the ground beyond it.
+  ends_badly = [-0.99 * margin, -margin - 0.01].any(x => is_steep_at(land, x, settings))
+    or land.any(
+      point => 0.99 * margin <= -point.x <= margin + 0.01 and is_steep_at(land, point.x, settings)
+    )
+  farthest = if ends_badly { 1.35 * margin + 0.06 } else { margin + 0.01 }
   for _ in 0..10 {
     x = -between(edit rng, 0.001, 2.0 * margin)
     aim = turn.rotate(vec3(x, height_at(land, x), 0.0))
     target = target_at(room, aim, settings)
+    if is_steep_at(land, x, settings) {
+      expect target == :refused(:too_steep)
+      continue
+    }
+
     :marker(marker) = target else panic("{target} at {x}")
     inland = -marker.position.dot(turn.rotate(vec3(1.0, 0.0, 0.0)))
     if -x > margin {
       expect (marker.position - aim).length() <= 1e-9
     } else {
-      expect 0.99 * margin - slack <= inland <= margin + 0.01
+      expect 0.99 * margin - slack <= inland <= farthest
     }
   }
 }
@@ -129,4 +169,10 @@ test "a cliff is a ledge, whatever its face is made of" (seed: Int) {
 
   // The top 6 cm of the face, which reach 2.2 cm out, can't be told from a slope within one pace.
   expect_only_the_brink_to_count(edit rng, land, settings, slack: 0.022)
+}
+
+test "grooves and bevels aren't ledges" (seed: Int) {
+  var rng = random.new(seed)
+  settings = random_settings(edit rng)
+  expect_only_the_brink_to_count(edit rng, paved_land(edit rng, settings), settings)
 }
