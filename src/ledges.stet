@@ -23,8 +23,8 @@ const paces_per_step = 8
 const overshoot = 0.003
 const most_nudges = 8
 
-// A drop holds how far the walk got.
-type Walk = arrived(Nudged) | wall | drop(F64)
+// It's too steep if it ends on a steep face. A drop holds how far the walk got.
+type Walk = arrived(Nudged) | too_steep | wall | drop(F64)
 
 // The trail is the way that the nudges took, at knee height. It's empty if there were none.
 pub data Nudged { ground: Ground, trail: List<Vec3> }
@@ -42,11 +42,7 @@ pub fn away_from_ledges(room: Room, start: Ground, settings: Settings) -> Nudged
   for _ in 0..most_nudges {
     nudge = nudge_needed(room, ground, settings) else return Nudged { ground, trail }
     direction = nudge.normalize() else fail :too_narrow
-    next = match walk(room, ground, direction, nudge.length(), settings) {
-      :arrived(next) => next
-      :wall => fail :too_tight
-      :drop(_) => fail :too_narrow
-    }
+    next = walk_to_footing(room, ground, direction, nudge.length(), settings)
 
     // The ground may go on under a fence, but the landing mustn't.
     if not is_open(room, next.trail) { fail :too_tight }
@@ -57,6 +53,26 @@ pub fn away_from_ledges(room: Room, start: Ground, settings: Settings) -> Nudged
   }
 
   fail :too_narrow
+}
+
+// A walk that would end on the side of a groove or a step goes on to the ground beyond it.
+fn walk_to_footing(
+  room: Room,
+  start: Ground,
+  direction: Vec3,
+  distance: F64,
+  settings: Settings,
+) -> Nudged fails Refusal {
+  for extra in 0..=paces_per_step {
+    match walk(room, start, direction, distance + F64(extra) * longest_pace, settings) {
+      :arrived(next) => return next
+      :too_steep => {}
+      :wall => fail :too_tight
+      :drop(_) => fail :too_narrow
+    }
+  }
+
+  fail :too_tight
 }
 
 pub fn is_near_ledge(room: Room, ground: Ground, settings: Settings) -> Bool {
@@ -97,21 +113,20 @@ fn walk(room: Room, start: Ground, direction: Vec3, distance: F64, settings: Set
   pace = distance / F64(paces)
   rise = rise_per_pace(settings)
 
-  // On a bank there's no ground to stand on, and `here` stays at the height of the bank's foot.
+  // On a steep face there's no ground to stand on, and `here` stays at the height of the last that
+  // there was. So the walk goes on over a lip or a groove, and finds any drop behind it.
   var here = start.point, ground: Ground? = start
   var trail: List<Vec3> = [here + up * rise]
   for done in 0..paces {
     ahead = here + direction * pace
-    found = room.ground_near(ahead, rise)
-    is_cliff = found is some(next)
-      and not is_within_stairs(here, next, pace, settings)
-      and not is_step_down(room, here, direction, settings)
-
-    match if is_cliff { none } else { found } {
-      some(next) if is_gentle(next, settings) => (here, ground) = (next.point, next)
-
-      // The walk goes on over a bank, which may be only a low lip with a drop behind it.
-      some(steep) if steep.point.y >= here.y - skin => (here, ground) = (ahead, none)
+    match room.ground_near(ahead, rise) {
+      some(next) if not is_over_brink(room, here, next, direction, pace, settings) => {
+        (here, ground) = if is_gentle(next, settings) {
+          (next.point, some(next))
+        } else {
+          (ahead, none)
+        }
+      }
 
       // Nobody falls where the ground ends at a wall, or at a bank that's higher than a step.
       _ if not is_open(room, trail + [ahead + up * rise]) => return :wall
@@ -122,18 +137,38 @@ fn walk(room: Room, start: Ground, direction: Vec3, distance: F64, settings: Set
     trail.push(vec3(here.x, max(here.y, ahead.y) + rise, here.z))
   }
 
-  if ground is some(end) { :arrived(Nudged { ground: end, trail }) } else { :wall }
+  if ground is some(end) { :arrived(Nudged { ground: end, trail }) } else { :too_steep }
+}
+
+// Whether a pace from `here` to `next` is the start of a drop, though it's no deeper than a step.
+fn is_over_brink(
+  room: Room,
+  here: Vec3,
+  next: Ground,
+  direction: Vec3,
+  pace: F64,
+  settings: Settings,
+) -> Bool {
+  if is_gentle(next, settings) {
+    return not is_within_stairs(here, next, pace, settings)
+      and not is_step_down(room, here, direction, settings)
+  }
+
+  // A walk may run along a bevel, so this looks straight down the face.
+  downhill = vec3(next.normal.x, 0.0, next.normal.z).normalize_or_zero()
+  is_falling = next.point.y < here.y - skin
+  is_falling and not is_step_down(room, here + direction * pace, downhill, settings)
 }
 
 // Where the ground falls away from `brink`, says whether that's only a step. It's the top of a
-// cliff if the treads below it are narrower than they are high.
+// cliff if there's no tread below it, or if the treads are narrower than they are high.
 fn is_step_down(room: Room, brink: Vec3, direction: Vec3, settings: Settings) -> Bool {
   rise = rise_per_pace(settings)
-  var tread = brink.y
+  var tread: F64? = none
   for paces in 1..=paces_per_step {
     distance = F64(paces) * longest_pace
     ahead = brink + direction * distance
-    match room.ground_near(vec3(ahead.x, tread, ahead.z), rise) {
+    match room.ground_near(vec3(ahead.x, tread else brink.y, ahead.z), rise) {
       some(next) if is_within_stairs(brink - up * rise, next, distance, settings) => {
         if not is_gentle(next, settings) { continue }
         if is_within_stairs(brink, next, distance, settings) { return true }
@@ -145,7 +180,7 @@ fn is_step_down(room: Room, brink: Vec3, direction: Vec3, settings: Settings) ->
     }
   }
 
-  true
+  tread is not none
 }
 
 // Finds the edge within one pace, to under a millimeter, so that the marker glides and doesn't hop.

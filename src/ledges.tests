@@ -157,7 +157,7 @@ test "a groove between paving stones isn't a ledge" {
 
 test "a step isn't a ledge for having a beveled nose or a slanted riser" {
   (x, y) = each((0.02, -0.02), (0.15, -0.18))
-  room = Room.new(deck() + strip((0.0, 0.0), (x, y)) + floor((x, 5.0), (-5.0, 0.0), -0.18))
+  room = Room.new(deck() + strip((0.0, 0.0), (x, y)) + strip((x, -0.18), (5.0, -0.18)))
   aim = at(F64(each(1..30)) / -100.0, -2.0)
   expect nudged(room, aim) == aim
 }
