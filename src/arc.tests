@@ -49,6 +49,12 @@ test "it can't slip through a mesh where two pieces meet" (pitch: Degrees) {
   }
 }
 
+test "it can't slip between two blocks that meet" {
+  wall = [(-6.0, 1.3), (1.3, 7.0)].map(x => block(x, (0.0, 3.0), (-3.1, -3.0)))
+  arc = trace_arc(Room.new([], wall), vec3(1.3, 1.2, 0.0), vec3(0.0, 0.0, -1.0), Settings {})
+  expect arc.hit is some(:obstacle(_))
+}
+
 test "it gives up at the greatest drop" {
   room = Room.new(floor((-50.0, 50.0), (-50.0, 50.0), -7.0))
   arc = thrown(room, 0.0, each(-90, 0, 90))

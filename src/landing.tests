@@ -65,6 +65,13 @@ test "a spot sets the facing, unless the person is never turned" {
   expect landing_at(room, 0.3, 0.0, none).facing is none
 }
 
+test "a spot may be right on the seam between two floors" {
+  x = each(-1.7, -1.2, 1.3, 1.8)
+  tiles = floor((-6.0, x), (-9.0, 9.0)) + floor((x, 7.0), (-9.0, 9.0))
+  room = Room.new(tiles, [], [Spot { position: at(x, 0.0) }])
+  expect landing_at(room, x + 0.2, 0.1).spot == 0
+}
+
 test "a stepping stone can be a spot, even if the arc ends in the water" {
   water = block((-5.0, 5.0), (-1.0, -0.2), (-5.0, 5.0))
   room = Room.new(floor((-0.1, 0.1), (-0.1, 0.1)), [water], [Spot { position: up * 0.1 }])
