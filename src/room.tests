@@ -1,6 +1,7 @@
+import random
 import vectors { vec3 }
-import ./geometry { up }
-import ./helpers { Degrees, block, is_near, radians, wide_floor }
+import ./geometry { turned, up }
+import ./helpers { Degrees, block, is_near, mesh, radians, wide_floor }
 import ./solids { Block }
 
 test "a line stops at the nearest thing, and only if it reaches it" {
@@ -40,6 +41,31 @@ test "an obstacle hides a floor that's over a millimeter behind it" {
   for (top, is_ground) in [(0.0009, true), (0.0011, false)] {
     room = Room.new(wide_floor(), [block((-1.0, 1.0), (-1.0, top), (-1.0, 1.0))])
     expect (room.first_hit(up, -up) is some(:ground(_))) == is_ground
+  }
+}
+
+fn between(edit rng: random.Rng, low: F64, high: F64) -> F64 { low + rng.float() * (high - low) }
+
+test "no line gets between two shapes that meet" (seed: Int) {
+  var rng = random.new(seed)
+  yaw = if rng.chance(0.5) { 0.0 } else { between(edit rng, -3.2, 3.2) }
+  middle = vec3(rng.float(), 0.0, rng.float()) * 10.0.powi(rng.below(6))
+
+  // They're on either side of a seam that runs through `middle`, and are of different sizes.
+  blocks = [-1.0, 1.0].map(side => {
+    size = vec3(between(edit rng, 0.01, 9.0), 1.0, between(edit rng, 1.0, 9.0))
+    Block { center: middle + turned(vec3(side * size.x / 2.0, 0.0, 0.0), yaw), size, yaw }
+  })
+
+  tops = blocks.flat_map(block => block.top())
+  rooms = [
+    Room.new(tops),
+    Room.new([], mesh(tops)),
+    Room.new([], blocks.map(block => Obstacle.block(block))),
+  ]
+  for _ in 0..10 {
+    point = middle + turned(vec3(0.0, 0.0, between(edit rng, -0.5, 0.5)), yaw)
+    for room in rooms { expect room.is_blocked(point + up, point - up) }
   }
 }
 
