@@ -64,12 +64,14 @@ pub fn Room.new(walkable: [Triangle], obstacles: [Obstacle] = [], spots: [Spot] 
   if spots.find_where(each => not each.is_in_range()) is some(at) { fail :spot(at) }
 
   // Exported meshes often have a few triangles with no area, which nobody can stand on.
-  surfaces = walkable.filter_map(triangle => Surface { triangle, normal: try triangle.normal() })
+  surfaces =
+    walkable.filter_map(each => Surface { triangle: each.sealed(), normal: try each.normal() })
+  solids = obstacles.map(each => each.sealed())
   Room {
     surface_tree: bvh.new(surfaces.map(surface => surface.triangle.bounds())),
     surfaces,
-    obstacle_tree: bvh.new(obstacles.map(obstacle => obstacle.bounds())),
-    obstacles,
+    obstacle_tree: bvh.new(solids.map(solid => solid.bounds())),
+    obstacles: solids,
     spots,
   }
 }

@@ -25,6 +25,20 @@ internal fn Triangle.is_in_range(self) -> Bool {
   [@a, @b, @c].all(corner => is_within(corner, max_coordinate))
 }
 
+// Rounding leaves cracks between shapes that were meant to meet, so a room makes each one larger by
+// this share of its distance from 0. That's far more than a crack, and far too little to see.
+const hair = 1e-11
+
+internal fn Triangle.sealed(self) -> Triangle {
+  growth = hair * max(@a.length(), max(@b.length(), @c.length()))
+  middle = (@a + @b + @c) / 3.0
+  Triangle {
+    a: @a + (@a - middle).normalize_or_zero() * growth,
+    b: @b + (@b - middle).normalize_or_zero() * growth,
+    c: @c + (@c - middle).normalize_or_zero() * growth,
+  }
+}
+
 internal fn Triangle.bounds(self) -> Bounds { space.Bounds.from_points([@a, @b, @c]) }
 
 // Returns a unit normal, or none if the triangle has no area.
@@ -70,6 +84,16 @@ internal fn Obstacle.is_in_range(self) -> Bool {
       and [block.size.x, block.size.y, block.size.z].all(side => 0.0 <= side <= max_coordinate)
       and block.yaw.is_finite()
     :triangle(triangle) => triangle.is_in_range()
+  }
+}
+
+internal fn Obstacle.sealed(self) -> Obstacle {
+  match self {
+    :block(block) => {
+      growth = hair * (block.center.length() + block.size.length())
+      :block(Block { ..block, size: block.size + vec3(growth, growth, growth) })
+    }
+    :triangle(triangle) => :triangle(triangle.sealed())
   }
 }
 
