@@ -106,6 +106,11 @@ fn strip(from: (F64, F64), to: (F64, F64)) -> List<Triangle> {
   )
 }
 
+test "a steep slope is a ledge from its very top, when the ground climbs to it" {
+  hill = Room.new(strip((-3.0, -2.0), (0.0, 0.0)) + strip((0.0, 0.0), (3.0, -2.5)))
+  expect nudged(hill, vec3(-0.288, -0.192, -2.0)).x <= -0.3
+}
+
 test "a low, steep lip doesn't hide the drop behind it" {
   room = Room.new(deck() + strip((0.0, 0.0), (0.06, each(0.06, 0.24))))
   expect -0.31 <= nudged(room, at(-0.005 - F64(each(0..20)) / 100.0, -2.0)).x <= -0.235
