@@ -176,3 +176,12 @@ test "grooves and bevels aren't ledges" (seed: Int) {
   settings = random_settings(edit rng)
   expect_only_the_brink_to_count(edit rng, paved_land(edit rng, settings), settings)
 }
+
+test "a long slope that's too steep is a ledge, even if it's only just too steep" (seed: Int) {
+  var rng = random.new(seed)
+  settings = random_settings(edit rng)
+  steepness = between(edit rng, settings.max_slope_degrees + 0.1, 70.0).to_radians()
+  foot = vec2(steepness.cos(), -steepness.sin()) * 5.0
+  land = [foot][..] + easy_land(edit rng, settings)
+  expect_only_the_brink_to_count(edit rng, land, settings)
+}
