@@ -156,7 +156,7 @@ fn is_over_brink(
 
   // A walk may run along a bevel, so this looks straight down the face.
   downhill = vec3(next.normal.x, 0.0, next.normal.z).normalize_or_zero()
-  is_falling = next.point.y < here.y - skin
+  is_falling = next.point.y < here.y - skin or downhill.dot(direction) > 0.0
   is_falling and not is_step_down(room, here + direction * pace, downhill, settings)
 }
 
