@@ -34,6 +34,11 @@ test "each bad landing has its reason" {
   expect landing_at(Room.new(floor((-0.2, 0.2), (-5.0, 5.0))), 0.0, 0.0) fails :too_narrow
 }
 
+test "a floor wins over an obstacle that's half a millimeter above it, for a level aim too" {
+  room = Room.new(wide_floor(), [block((-50.0, 50.0), (-1.0, 0.0005), (-50.0, 50.0))])
+  expect is_near(landing(room, up * 1.2, vec3(0.0, 0.0, -1.0)).position, at(0.0, -4.9), 0.01)
+}
+
 test "clearance is checked where the nudge ends" {
   room = Room.new(floor((-5.0, 0.0), (-5.0, 5.0)), [block((-1.0, -0.28), (1.5, 1.6), (-1.0, 1.0))])
   expect landing_at(room, -0.01, 0.0) fails :no_headroom
