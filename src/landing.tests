@@ -1,8 +1,8 @@
 import ./arc { trace_arc }
-import ./geometry { up }
-import ./helpers { block, floor, is_near, mesh, ramp, wide_floor }
+import ./geometry { forward_of, up }
+import ./helpers { Degrees, block, floor, is_near, mesh, pose, ramp, wide_floor }
 import ./room { Spot }
-import ./solids { quad }
+import ./solids { Triangle, quad }
 
 fn at(x: F64, z: F64) -> Vec3 { vec3(x, 0.0, z) }
 
@@ -37,6 +37,26 @@ test "each bad landing has its reason" {
 test "a floor wins over an obstacle that's half a millimeter above it, for a level aim too" {
   room = Room.new(wide_floor(), [block((-50.0, 50.0), (-1.0, 0.0005), (-50.0, 50.0))])
   expect is_near(landing(room, up * 1.2, vec3(0.0, 0.0, -1.0)).position, at(0.0, -4.9), 0.01)
+}
+
+type Microns = Int where -990 <= it <= 990
+type Slope = Int where -30 <= it <= 30
+
+test "an obstacle within a millimeter of the ground never changes a landing" (
+  height: Microns,
+  slope: Slope,
+  heading: Degrees,
+  pitch: Degrees,
+) {
+  lift = up * (F64(height) / 1e6)
+  shell = ramp(slope).map(each => Triangle { a: each.a + lift, b: each.b + lift, c: each.c + lift })
+  (hand, direction) = (up * each(0.05, 1.2), forward_of(pose(up, heading, pitch)))
+  bare = landing(Room.new(ramp(slope)), hand, direction) catch _ { return }
+  covered = landing(Room.new(ramp(slope), mesh(shell)), hand, direction)
+
+  // An arc that only grazes the ground meets the obstacle a little sooner.
+  expect is_near(covered.position, bare.position, 0.02) and is_near(covered.normal, bare.normal)
+  expect covered.position.dot(bare.normal).abs() <= 1e-9
 }
 
 test "clearance is checked where the nudge ends" {
