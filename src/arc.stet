@@ -16,7 +16,10 @@ pub data Arc { points: List<Vec3>, hit: Hit? }
 // back that a leg which ends there doesn't reach the hit.
 pub fn Arc.just_before_end(self) -> Vec3 {
   [.., previous, end] = @points else panic("an arc has at least one piece")
-  end + (previous - end).normalize_or_zero() * (2.0 * skin)
+
+  // An obstacle may stand up to a skin above the ground that was hit.
+  lift = if @hit is some(:ground(ground)) and ground.normal.y > 0.0 { skin } else { 0.0 }
+  end + (previous - end).normalize_or_zero() * (2.0 * skin) + up * lift
 }
 
 // `direction` is a unit vector.

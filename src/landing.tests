@@ -148,7 +148,7 @@ test "a route follows the arc to its end, and then each nudge at knee height" {
   expect route[..traced] == arc.points[..traced]
 
   [aim, rising, .., nudged, end] = route[traced..] else panic("the route is too short")
-  expect is_near(aim, vec3(-0.01, 0.002, 0.0)) and is_near(rising, vec3(-0.01, 0.251, 0.0))
+  expect is_near(aim, vec3(-0.01, 0.003, 0.0)) and is_near(rising, vec3(-0.01, 0.251, 0.0))
   expect is_near(nudged, marker.position + up * 0.251) and is_near(end, marker.position + up * 0.95)
 }
 

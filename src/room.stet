@@ -83,7 +83,11 @@ internal fn Room.first_hit(self, from: Vec3, to: Vec3) -> Hit? {
   obstacle = @obstacle_tree.cast_ray(ray, length, at => @obstacles[at].distance_along(ray))
   reach = if obstacle is some(hit) { hit.t + skin } else { length }
   if @first_ground(ray, reach) is some(ground) { return :ground(ground) }
-  :obstacle(ray.at(try obstacle?.t))
+
+  // A slanting line goes much farther than the skin between an obstacle and the floor just below.
+  point = ray.at(try obstacle?.t)
+  ground = @ground_near(point, skin) else return :obstacle(point)
+  :ground(Ground { ..ground, normal: facing_ray(ground.normal, ray) })
 }
 
 internal fn Room.is_blocked(self, from: Vec3, to: Vec3) -> Bool { @first_hit(from, to) is not none }
@@ -128,9 +132,9 @@ internal spec fn Room.spot_at(self, index: Int) -> Spot? { @spots.get(index) }
 
 fn Room.first_ground(self, ray: Ray, reach: F64) -> Ground? {
   hit = try @surface_tree.cast_ray(ray, reach, at => @surfaces[at].triangle.distance_along(ray))
-  normal = @surfaces[hit.item].normal
-  Ground {
-    point: ray.at(hit.t),
-    normal: if normal.dot(ray.direction) > 0.0 { -normal } else { normal },
-  }
+  Ground { point: ray.at(hit.t), normal: facing_ray(@surfaces[hit.item].normal, ray) }
+}
+
+fn facing_ray(normal: Vec3, ray: Ray) -> Vec3 {
+  if normal.dot(ray.direction) > 0.0 { -normal } else { normal }
 }
