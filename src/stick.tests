@@ -76,3 +76,9 @@ test "readings don't pile up, even while the clock stands still" {
   for _ in 0..1000 { _ = stick.update(tilted(0), elapsed, Settings {}) }
   expect stick.unsettled.size == 4
 }
+
+test "with no settle time, the stick aims even while the clock stands still" {
+  var stick = Stick.new()
+  for tilt in [centered, tilted(0)] { _ = stick.update(tilt, 0s, Settings { settle_time: 0s }) }
+  expect stick.choice() is some(angle) and is_heading(angle, 0)
+}
