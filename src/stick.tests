@@ -82,3 +82,20 @@ test "with no settle time, the stick aims even while the clock stands still" {
   for tilt in [centered, tilted(0)] { _ = stick.update(tilt, 0s, Settings { settle_time: 0s }) }
   expect stick.choice() is some(angle) and is_heading(angle, 0)
 }
+
+type Ticks = Int where 0 <= it <= 5
+
+test "a held angle is chosen just when it's been held for the settle time" (
+  degrees: Degrees,
+  settle: Ticks,
+  frames: List<Ticks>,
+) {
+  settings = Settings { settle_time: 10ms * settle }
+  var stick = aiming_at(0), held = 0
+  for at, ticks in frames {
+    _ = stick.update(tilted(degrees), 10ms * ticks, settings)
+    if at > 0 { held += ticks }
+    expect stick.choice() is some(angle)
+      and is_heading(angle, if held >= settle { degrees } else { 0 })
+  }
+}
