@@ -70,9 +70,10 @@ pub fn Stick.update(edit self, tilt: Tilt, elapsed: Duration, settings: Settings
   }
 
   for edit sample in @unsettled { sample.age += elapsed }
-  if elapsed > 0s {
-    @unsettled.push(Sample { angle: (-tilt.x).atan2(tilt.y), age: 0s })
-  }
+
+  // Of several readings at one instant, only the last is kept, so they can't pile up.
+  @unsettled.retain(sample => sample.age > 0s)
+  @unsettled.push(Sample { angle: (-tilt.x).atan2(tilt.y), age: 0s })
 
   for sample in @unsettled {
     if sample.age >= settings.settle_time { @phase = after_settling(@phase, sample.angle) }
