@@ -41,6 +41,15 @@ pub spec fn Landing.ends_above_marker(self) -> Bool {
     and identical(end.z, @marker.position.z)
 }
 
+// Whether the route ends in the space that the body will fill, and not on another story.
+pub spec fn Landing.ends_within(self, headroom: F64) -> Bool {
+  @route.last() is some(end) and is_at_body_height(end.y, @marker.position.y, headroom)
+}
+
+spec fn is_at_body_height(y: F64, feet: F64, headroom: F64) -> Bool {
+  if feet.abs() <= 1e7 and 0.0 <= headroom <= 1e7 { feet <= y <= feet + headroom } else { true }
+}
+
 // `facing` is the heading that the person chose, or none if they're never to be turned.
 pub fn find_landing(
   room: Room,
@@ -57,6 +66,7 @@ pub fn find_landing(
     identical(result.route[0], arc.points[0]) and result.ends_above_marker()
   }
 
+  claim if succeeds { result.ends_within(headroom) }
   claim if succeeds { result.marker.has_facing(facing, room) }
   claim if succeeds and is_open(room, arc.points[..arc.points.size - 1]) {
     is_open(room, result.route)
@@ -83,7 +93,11 @@ pub fn find_landing(
   landing_by(room, arc, [aim] + trail + [waist(marker.position, headroom)], marker)
 }
 
-fn waist(feet: Vec3, headroom: F64) -> Vec3 { vec3(feet.x, feet.y + headroom / 2.0, feet.z) }
+fn waist(feet: Vec3, headroom: F64) -> Vec3 {
+  claim is_at_body_height(result.y, feet.y, headroom)
+
+  vec3(feet.x, feet.y + headroom / 2.0, feet.z)
+}
 
 // The route follows the arc, but goes by `ending` in place of the arc's last point. The legs that
 // it shares with the arc have been traced already.

@@ -134,6 +134,7 @@ pub fn Teleporter.update(
       and identical(landing.marker, marker)
       and identical(landing.route[0], result.origin.to_world(head.at))
       and is_open(room, landing.route)
+      and landing.ends_within(headroom_for(head.at.y, @settings))
   }
 
   // A marker's facing is the controller's heading plus the stick's choice, unless a spot sets it.
