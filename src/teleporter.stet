@@ -155,6 +155,20 @@ pub fn Teleporter.update(
     }
   }
 
+  // Nothing else starts one.
+  claim if succeeds
+      and @pending() is some(landing)
+      and not identical(@pending(), (old self).pending()) {
+    readings.stick.length() <= @settings.centered_tilt
+      and readings.hand is not none
+      and identical((old self).shown_landing(), some(landing))
+  }
+
+  // After a cancel there's no jump, in this frame or on its way, and no aim.
+  claim if succeeds and readings.cancel {
+    not result.has_jumped() and @pending() is none and result.target is none
+  }
+
   claim if succeeds and not readings.cancel and (old self).pending() is not none {
     if (old self).fade_level() == 1.0 { result.outcome is not none } else { @pending() is not none }
   }
