@@ -86,15 +86,19 @@ pub fn jumps_where_shown(settings: Settings, inputs: [Input]) -> ProofOnly<Bool>
 }
 
 // Once the stick has been held at an angle, nothing that it does for less than the settle time
-// changes the choice, short of a release or a cancel.
+// changes the choice, short of a release or a cancel. A real thumb never holds one angle exactly,
+// so the second claim asks nothing of what came before: an angle that's new in that time isn't
+// chosen.
 pub fn spring_back(edit teleporter: Teleporter, angle: F64, inputs: [Input]) {
   claim if (old teleporter).has_held(angle, 0s) { identical(teleporter.choice(), some(angle)) }
+  claim if (old teleporter).is_new(angle, 0s) { not identical(teleporter.choice(), some(angle)) }
 
   settings = copy teleporter.settings
   var age = 0s
   for input in inputs {
     invariant identical(teleporter.settings, settings) and age >= 0s
     invariant if (old teleporter).has_held(angle, 0s) { teleporter.has_held(angle, age) }
+    invariant if (old teleporter).is_new(angle, 0s) { teleporter.is_new(angle, age) }
 
     is_over = input.readings.cancel or input.readings.stick.length() <= settings.centered_tilt
     if is_over or age + input.elapsed >= settings.settle_time { return }

@@ -32,6 +32,12 @@ pub spec fn Stick.has_held(self, angle: F64, age: Duration) -> Bool {
     and every sample in @unsettled { identical(sample.angle, angle) or sample.age <= age }
 }
 
+// Whether this angle isn't the choice, and no reading of it has waited for longer than `age`.
+pub spec fn Stick.is_new(self, angle: F64, age: Duration) -> Bool {
+  not identical(@choice(), some(angle))
+    and every sample in @unsettled { not identical(sample.angle, angle) or sample.age <= age }
+}
+
 pub fn is_pushed(tilt: Tilt, settings: Settings) -> Bool { tilt.length() >= settings.pushed_tilt }
 
 pub fn is_centered(tilt: Tilt, settings: Settings) -> Bool {
@@ -55,6 +61,16 @@ pub fn Stick.update(edit self, tilt: Tilt, elapsed: Duration, settings: Settings
         and 0s <= elapsed
         and age + elapsed < settings.settle_time {
       is_centered(tilt, settings) or @has_held(angle, age + elapsed)
+    }
+  }
+
+  // However the thumb has trembled, an angle isn't chosen until it's as old as the settle time.
+  claim every angle: F64, age: Duration {
+    if (old self).is_new(angle, age)
+        and 0s <= age
+        and 0s <= elapsed
+        and age + elapsed < settings.settle_time {
+      @is_new(angle, age + elapsed)
     }
   }
 

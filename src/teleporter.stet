@@ -307,6 +307,10 @@ internal spec fn Teleporter.has_held(self, angle: F64, age: Duration) -> Bool {
   @stick.has_held(angle, age)
 }
 
+internal spec fn Teleporter.is_new(self, angle: F64, age: Duration) -> Bool {
+  @stick.is_new(angle, age)
+}
+
 internal spec fn Teleporter.shown_landing(self) -> Landing? {
   if @shown is some(:landing(landing)) { landing } else { none }
 }
