@@ -121,7 +121,8 @@ doors that close during the fade.
 ## Limits
 - Any opening that the arc fits through counts as a way in (see Openings, above).
 - Someone who walks through a virtual wall in their real room can aim from its other side.
-- Ledges are found by sampling 24 directions every 5 cm. So a smaller hole can be missed, and the
-  corner of a pit can come to three quarters of the margin.
+- Ledges are found by sampling 24 directions every 5 cm. So a hole can be missed if it's narrower
+  than 10 cm, or than a third of the margin, and the corner of a pit can come to three quarters of
+  the margin.
 - On a slope, the body starts above the uphill side of its own ground, if that's higher than a step.
   Anything lower beside the feet isn't in the way.

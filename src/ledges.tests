@@ -218,3 +218,20 @@ test "the corner of a pit is kept at least three quarters of the margin away" (
   local = turned(nudged(room, turned(aim, turn)), -turn)
   expect min(local.x, 0.0).hypot(min(local.z, 0.0)) >= 0.225
 }
+
+// README.md gives this limit. The directions fan out, so a smaller hole can fit between two.
+test "a hole within the margin is found if it's 10 cm wide and a third of the margin" (
+  heading: Degrees,
+  reach: Percent,
+) {
+  margin = each(0.2, 0.3, 1.0, 3.0)
+  half = max(0.1, margin / 3.0) / 2.0
+  distance = 1.5 * half + (margin - 2.5 * half) * F64(reach.abs()) / 99.0
+  hole = toward(radians(heading)) * distance
+  x = (hole.x - half, hole.x + half)
+  z = (hole.z - half, hole.z + half)
+  sides = floor((-9.0, x.0), (-9.0, 9.0)) + floor((x.1, 9.0), (-9.0, 9.0))
+  room = Room.new(sides + floor(x, (-9.0, z.0)) + floor(x, (z.1, 9.0)))
+  start = Ground { point: at(0.0, 0.0), normal: up }
+  expect is_near_ledge(room, start, Settings { ledge_margin: margin })
+}
