@@ -8,6 +8,17 @@
   head, so crouching doesn't open up a place where they couldn't stand.
 - **What counts as an opening in a wall?** Here it's anywhere that the arc gets through, even a slot
   that no body would fit. The spec asks for clearance only at the landing.
+- **May someone who has walked through a wall in their real room aim from its other side?** Here
+  they may. The alternative is to remember the last place where the head was in the open.
+- **Can a moving lift be jumped to?** Here it's refused as `no_ground` if it has moved up or down by
+  over a millimeter since the marker was shown. The alternative is to follow it by up to a step.
+- **Does a marker count as seen while the view is dark?** Here it does, so a quick second push can
+  jump to a marker that was only returned in a fully faded frame. The alternative is to wait for the
+  view to clear, which slows hopping.
+- **How small a hole is a ledge?** Here one that's under 10 cm, or a third of the margin, may be
+  missed. Finding them all would take more time in each frame.
+- **What's in the way on a steep slope?** Here the body starts above its uphill side, all the way
+  around. That changes nothing at 35°, but on a 60° slope a 40 cm post beside the feet is allowed.
 
 ## Rules that must always hold
 1. After a jump my head is above the marker that I saw, wherever I stood in my real room.
@@ -25,6 +36,8 @@
   flick does nothing.
 - The facing is the controller's heading plus the stick's angle, and the head is turned to it. A
   spot's facing overrides that, and with `turns: false` nobody is turned at all.
+- A headset or a controller that's within 10° of straight down or up takes its heading from its top,
+  so rolling it there turns it.
 - A release during a fade out is dropped. A new aim can start during the fade in.
 - A jump that's canceled or refused during the fade out fades back in without moving.
 - A jump's route runs from the head to the hand, along the arc, and on along any nudge or to the
@@ -36,8 +49,7 @@
 - A jump to a spot at the brink is refused if the room no longer has a spot there at the move.
 - A ledge is where gentle walkable ground ends or drops by more than a step, unless a wall or a bank
   rises higher than a step there. A gap between walkable triangles can count as one, so they
-  should meet.
-- A nudge moves a landing by at most twice the ledge margin.
-- A walkable surface wins over an obstacle that's within a millimeter of it.
-- Rule 7 is about the jump. Nothing stops someone from walking through a wall in their real room,
-  and then aiming from the other side.
+  should meet. A crack that's only from rounding an F64 doesn't count, in a floor or a wall.
+- A groove, a bevel or a slanted riser isn't a ledge, if there's gentle ground within a step below
+  it and 40 cm beyond it. A nudge that would end on one goes on past it.
+- A walkable surface wins over an obstacle that's within a millimeter above it.

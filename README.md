@@ -54,18 +54,18 @@ This prints `jumped to z = -5.3`. demo/main.stet is a longer program to start fr
 - **Openings.** The arc has no thickness, and the body only has to fit where it lands. So a person
   can jump through a slot 15 cm high, between bars, or over a wall that the arc clears. To keep them
   out, cover the gap with an obstacle that you don't draw.
-- **Bad numbers,** such as a NaN or a point over 1,000 km out, make `Room.new` or `update` fail and
-  name the input.
+- **Bad numbers,** such as a NaN or a point over 1,000 km out (3,000 km for the origin), make
+  `Room.new` or `update` fail and name the input.
 - **Settings** go to `Teleporter.new`, as in `Teleporter.new(Settings { range: 6.0, turns: false })`.
   src/settings.stet has each one, with its default and range.
 
 | Refusal | When |
 |-|-|
-| `no_ground` | The arc hit nothing, or the ground went away during the fade. |
+| `no_ground` | The arc hit nothing, or the ground went away, rose or sank during the fade. |
 | `not_walkable` | It hit an obstacle, or the underside of a floor. |
 | `too_steep` | The slope is over 35°. |
 | `no_headroom` | Something is overhead, lower than 1.9 m or the top of the person's head. |
-| `too_tight` | Something higher than a step is within 25 cm, or a wall stops the nudge. |
+| `too_tight` | Something higher than a step is within 25 cm, or a wall or a bank stops the nudge. |
 | `too_narrow` | No place nearby was found that's 30 cm from every ledge. |
 | `reaching_through` | A wall or another surface is between the head and the controller. |
 | `not_tracked` | The headset or the controller isn't tracked. |
@@ -81,7 +81,9 @@ under 0.5 ms. That room takes half a second to build.
 - A jump goes to the last marker that was shown, and uses it up.
 - Only a jump changes the origin. That frame is fully faded, and so are the frames before and after
   it, however long they take.
-- There are never more jumps than releases of the stick.
+- There are never more jumps than releases of the stick. A jump only starts in a frame in which the
+  stick is centered and the controller is tracked, straight after one that showed its marker.
+- After a cancel, no jump is made or on its way, and no target is shown in that frame.
 - Letting go at a marker starts a jump, if the controller is tracked. Unless it's canceled, it's made
   or refused in the first frame after the view has fully faded. It's made if the head is tracked and
   the checks below pass, and a check that fails gives its reason.
@@ -91,9 +93,10 @@ under 0.5 ms. That room takes half a second to build.
   or `turns` is off. The jump sets the yaw to that facing less the head's heading in the frame of the
   move, and with no facing it leaves the yaw alone. Reading a heading from a pose, wrapping an angle,
   and that the camera then looks that way, are only tested.
-- The stick's choice of facing doesn't change while the stick is between the rim and the center. Once
-  it has settled on an angle, no movement that's shorter than `settle_time` changes it. That it does
-  settle on the angle at which it's held is only tested.
+- The stick's choice of facing doesn't change while the stick is between the rim and the center. An
+  angle is never chosen until `settle_time` after it was first read, and a stick that was held at
+  exactly one angle keeps that choice for that long. That it does settle on the angle at which it's
+  held is only tested.
 - A nudge moves a landing by at most two ledge margins, seen from above, and only if a ledge was
   found within the margin.
 - An `update` that fails changes nothing.
@@ -106,17 +109,19 @@ inside each check is only tested.
   setting, and at least 15 cm more than the height of this person's headset.
 - No ledge is found within the margin, unless the room has a preferred spot there.
 - An unbroken chain of straight lines leads from the head to a point straight above the marker, and
-  nothing is found on any of them. That the chain follows the arc and the nudges is only tested.
+  nothing is found on any of them. That point is no higher than the headroom when the marker was
+  shown. That the chain follows the arc and the nudges is only tested.
 
 ## What's only tested
 That good input is accepted and good landings get a marker, that each refusal names the true cause,
 the arc's shape, what a line or a body meets among blocks and triangles, finding ledges, which way a
-nudge goes, choosing a preferred spot, what starts an aim, canceling, the fade's timing, and that no
-numbers cause a panic.
+nudge goes, choosing a preferred spot, what starts an aim, the fade's timing, that the view clears
+again, and that no numbers cause a panic.
 
 Two tests jump around random rooms, and judge each landing with separate geometry. One has level
 ground, blocks and spots. The other has a slope, loose triangles, random settings and heights, and
-doors that close during the fade.
+doors that close during the fade. Four more aim near a cliff, over random slopes, steps, grooves and
+terraces, and judge each marker by its distance from the brink.
 
 ## Limits
 - Any opening that the arc fits through counts as a way in (see Openings, above).
@@ -124,5 +129,10 @@ doors that close during the fade.
 - Ledges are found by sampling 24 directions every 5 cm. So a hole can be missed if it's narrower
   than 10 cm, or than a third of the margin, and the corner of a pit can come to three quarters of
   the margin.
+- Steps of up to 45° are stairs. Terraces of 70° or more are a cliff, with a step height of up to
+  30 cm. Any others may count as either.
+- The slope is that of the one triangle that the arc hits, so an aim right at a bevel is too steep.
+- Ground that rises or sinks by over a millimeter during the fade, as a lift does, can't be
+  jumped to.
 - On a slope, the body starts above the uphill side of its own ground, if that's higher than a step.
   Anything lower beside the feet isn't in the way.

@@ -26,7 +26,7 @@ const most_nudges = 8
 // It's too steep if it ends on a steep face. A drop holds how far the walk got.
 type Walk = arrived(Nudged) | too_steep | wall | drop(F64)
 
-// The trail is the way that the nudges took, at knee height. It's empty if there were none.
+// The trail is the way that was walked to get there, at knee height. It's empty if nobody moved.
 pub data Nudged { ground: Ground, trail: List<Vec3> }
 
 // Returns a place near `start` that's the ledge margin away from every drop. That's `start` itself
