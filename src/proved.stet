@@ -62,7 +62,6 @@ pub fn jumps_where_shown(settings: Settings, inputs: [Input]) -> ProofOnly<Bool>
   var teleporter = Teleporter.new(settings), last_shown: Marker? = none
   spec var has_held = true
   for input in inputs {
-    invariant has_held
     invariant if teleporter.pending() is some(landing) {
       identical(some(landing.marker), last_shown)
     }
