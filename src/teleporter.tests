@@ -317,6 +317,46 @@ test "a release during the fade out is dropped, and one during the fade in hops 
   expect frame.fade > 0.0 and quick.let_go() == [:jumped(marker_in(frame))]
 }
 
+// Returns 30 frames of 25 ms. The stick is pushed in frames 1 to 3, and from 5 to `last_push`.
+fn double_tap(last_push: Int) -> List<Frame> {
+  room = Room.new(wide_floor())
+  (head, hand) = (pose(vec3(0.0, 1.6, 0.0)), pose(vec3(0.0, 1.2, -0.2)))
+  var teleporter = Teleporter.new(), origin = Origin {}, frames = List<Frame>()
+  for at in 0..30 {
+    stick = if 1 <= at <= 3 or 5 <= at <= last_push { tilted(0) } else { centered }
+    frame = teleporter.update(room, origin, Readings { head, hand, stick }, 25ms)
+    origin = frame.origin
+    frames.push(frame)
+  }
+
+  frames
+}
+
+fn outcomes_in(frames: [Frame]) -> List<Text> {
+  var outcomes = List<Text>()
+  for at, frame in frames {
+    match frame.outcome {
+      some(:jumped(marker)) => outcomes.push("{at}: z = {marker.position.z.to_fixed(1)}")
+      some(:refused(reason)) => outcomes.push("{at}: {reason.name}")
+      none => {}
+    }
+  }
+
+  outcomes
+}
+
+test "a second tap that ends in the dark shows nothing and does nothing" {
+  frames = double_tap(10)
+  expect outcomes_in(frames) == ["9: z = -5.1"]
+  expect frames[10].fade == 1.0 and frames[10].arc.is_empty() and frames[10].target is none
+}
+
+test "a second tap that lasts until the view starts to clear hops again" {
+  frames = double_tap(11)
+  expect frames[11].fade.is_near(0.83, 0.01) and frames[11].target is some(:marker(_))
+  expect outcomes_in(frames) == ["9: z = -5.1", "15: z = -10.2"]
+}
+
 test "bad input is refused, and the aim goes on" {
   var app = open_floor()
   marker = marker_in(app.aim_with())
