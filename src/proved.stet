@@ -55,7 +55,7 @@ pub fn count_jumps(settings: Settings, inputs: [Input]) -> (Int, Int) {
 }
 
 // A jump goes to the last target that was shown, which was a marker, and that target is then used
-// up. So releases that made no jump can't be saved for later.
+// up. So releases that made no jump can't be saved for later. A fully faded frame shows nothing.
 pub fn jumps_where_shown(settings: Settings, inputs: [Input]) -> ProofOnly<Bool> {
   claim result
 
@@ -76,7 +76,7 @@ pub fn jumps_where_shown(settings: Settings, inputs: [Input]) -> ProofOnly<Bool>
       last_shown = none
     }
 
-    if frame.target is some(target) {
+    if frame.fade < 1.0 and frame.target is some(target) {
       last_shown = if target is :marker(marker) { marker } else { none }
     }
   }

@@ -68,6 +68,7 @@ fn Aim.target(self) -> Target {
 // of the stick jogs the hand.
 pub type Teleporter { pub settings: Settings, stick: Stick, fade: Fade, shown: Aim? }
   claim if @shown is not none { @fade.can_begin() and @stick.choice() is not none }
+  claim if @shown is not none { @fade.level < 1.0 }
   claim if @shown is some(:landing(landing)) { landing.ends_above_marker() }
   claim if @fade.pending() is some(landing) { landing.ends_above_marker() }
 
@@ -185,6 +186,17 @@ pub fn Teleporter.update(
         }
       }
     }
+  }
+
+  // Nothing is offered in the dark, and an aim has its target as soon as the view starts to clear.
+  claim if succeeds and result.fade == 1.0 { result.arc.is_empty() and result.target is none }
+  claim if succeeds and result.fade < 1.0 and @is_aiming() and @pending() is none {
+    result.target is not none
+  }
+
+  // Straight after a fully faded frame, a release does nothing.
+  claim if succeeds and (old self).fade_level() == 1.0 and (old self).pending() is none {
+    result.outcome is none and @pending() is none
   }
 
   // What it remembers showing is what the last frame showed.
