@@ -12,9 +12,6 @@
   they may. The alternative is to remember the last place where the head was in the open.
 - **Can a moving lift be jumped to?** Here it's refused as `no_ground` if it has moved up or down by
   over a millimeter since the marker was shown. The alternative is to follow it by up to a step.
-- **Does a marker count as seen while the view is dark?** Here it does, so a quick second push can
-  jump to a marker that was only returned in a fully faded frame. The alternative is to wait for the
-  view to clear, which slows hopping.
 - **How small a hole is a ledge?** Here one that's under 10 cm, or a third of the margin, may be
   missed. Finding them all would take more time in each frame.
 - **What's in the way on a steep slope?** Here the body starts above its uphill side, all the way
@@ -28,6 +25,7 @@
 5. I arrive facing the way that I chose, whatever the stick did as it sprang back.
 6. I never land on the brink of a drop, unless the room has a preferred spot there.
 7. I can't jump through a wall.
+8. I only ever jump to a marker that was returned while the view was less than fully faded.
 
 ## Other rules
 - An aim starts with a push within 45° of forward. A stick that's already pushed at the start, or
@@ -38,7 +36,9 @@
   spot's facing overrides that, and with `turns: false` nobody is turned at all.
 - A headset or a controller that's within 10° of straight down or up takes its heading from its top,
   so rolling it there turns it.
-- A release during a fade out is dropped. A new aim can start during the fade in.
+- A fully faded frame has no arc and no target. A release straight after one, or during a fade out,
+  is dropped and gives no outcome. A stick that stays pushed gets its arc and target in the first
+  frame of the fade in that's less than fully faded.
 - A jump that's canceled or refused during the fade out fades back in without moving.
 - A jump's route runs from the head to the hand, along the arc, and on along any nudge or to the
   spot. It has to be open in the frame of the move too, and so does the line from where the head is

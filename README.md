@@ -78,7 +78,10 @@ under 0.5 ms. That room takes half a second to build.
 - After a jump, the head is straight above the marker to a micrometer, and the real floor is at the
   marker's height. That's for any head pose and any marker within 2,000 km, and goes by
   `Origin.to_world`. That this matches the camera's transform above is only tested.
-- A jump goes to the last marker that was shown, and uses it up.
+- A jump goes to the last marker that was returned while the view was less than fully faded, and
+  uses it up.
+- A fully faded frame has no arc and no target, and a release straight after one does nothing. In
+  any other frame an aim has a target, unless a jump is on its way.
 - Only a jump changes the origin. That frame is fully faded, and so are the frames before and after
   it, however long they take.
 - There are never more jumps than releases of the stick. A jump only starts in a frame in which the

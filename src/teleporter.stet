@@ -30,9 +30,9 @@ pub type Target = marker(Marker) | refused(Refusal)
 pub type Outcome = jumped(Marker) | refused(Refusal)
 
 pub data Frame {
-  // The points to draw, from the hand onward. There are none unless the person is aiming.
+  // The points to draw, from the hand onward. There are none unless there's a target.
   arc: List<Vec3>,
-  // This is none unless the person is aiming.
+  // This is none unless the person is aiming, and the view is less than fully faded.
   target: Target?,
   // From 0 for a clear view to 1 for a fully faded one.
   fade: F64,
@@ -236,7 +236,8 @@ pub fn Teleporter.update(
     }
   }
 
-  if @stick.choice() is some(angle) and @fade.can_begin() {
+  // Nobody can see a marker in the dark, so there's none to let go at.
+  if @stick.choice() is some(angle) and @fade.can_begin() and @fade.level < 1.0 {
     (frame.arc, @shown) = aim(room, frame.origin, checked, angle, @settings)
     frame.target = @shown?.target()
   }
