@@ -1,24 +1,11 @@
 # Notes
 
 ## Open questions about the spec
-- **Does a preferred spot get nudged from a ledge?** Here it doesn't, so that a designer can offer
-  a stepping stone or a viewpoint. It still needs ground, a gentle slope and clearance.
-- **Does a landing near a wall get nudged?** Here it's refused. The spec nudges only from ledges.
-- **Whose height is the headroom for?** Here it's the greater of a setting and the person's own
-  head, so crouching doesn't open up a place where they couldn't stand.
-- **What counts as an opening in a wall?** Here it's anywhere that the arc gets through, even a slot
-  that no body would fit. The spec asks for clearance only at the landing.
-- **May someone who has walked through a wall in their real room aim from its other side?** Here
-  they may. The alternative is to remember the last place where the head was in the open.
-- **Can a moving lift be jumped to?** Here it's refused as `no_ground` if it has moved up or down by
-  over a millimeter since the marker was shown. The alternative is to follow it by up to a step.
-- **How small a hole is a ledge?** Here one that's under 10 cm, or a third of the margin, may be
-  missed. Finding them all would take more time in each frame.
-- **What's in the way on a steep slope?** Here the body starts above its uphill side, all the way
-  around. That changes nothing at 35°, but on a 60° slope a 40 cm post beside the feet is allowed.
+None.
 
 ## Rules that must always hold
-1. After a jump my head is above the marker that I saw, wherever I stood in my real room.
+1. After a jump my head is straight above the marker that I saw, wherever I stood in my real room,
+   and my feet are on the ground as it is then, at most a step above or below that marker.
 2. I never see the world move: the play area only moves while the view is fully faded.
 3. Letting go of the stick once makes at most one jump, and nothing else makes any.
 4. I never land where I don't fit or can't stand, and I'm told why a landing is refused.
@@ -26,6 +13,7 @@
 6. I never land on the brink of a drop, unless the room has a preferred spot there.
 7. I can't jump through a wall.
 8. I only ever jump to a marker that was returned while the view was less than fully faded.
+9. Ground that moves never lets me land where I don't fit, on a brink with no spot, or through a wall.
 
 ## Other rules
 - An aim starts with a push within 45° of forward. A stick that's already pushed at the start, or
@@ -44,6 +32,17 @@
   spot. It has to be open in the frame of the move too, and so does the line from where the head is
   by then to where it was. Anything that has moved onto it stops the jump, and a door that closes
   below the arc doesn't.
+- At the move, the landing follows the ground straight up or down, to the highest walkable surface
+  within the step height of the marker that was shown. With none, the refusal is `no_ground`. Ground
+  that slides sideways doesn't carry it along, and its facing and its spot stay as they were shown.
+- The outcome has the marker at its new height, with the ground's normal as it is then. Slope,
+  headroom, room for the body and ledges are checked there, and there's no new nudge.
+- Ground that has risen over the last part of the route doesn't block it, and nor does the solid
+  under that ground. Anything else does, along that last part too.
+- The headroom is the greater of the setting and what the person needs, so crouching doesn't open
+  up a place where they couldn't stand.
+- A landing that's too near a wall is refused, and isn't nudged.
+- A preferred spot isn't nudged from a ledge. It still needs ground, a gentle slope and clearance.
 - The nearest usable spot in reach wins, and the first in the list wins a tie. A spot that's blocked,
   or can't be seen from the arc's end, is passed over.
 - A jump to a spot at the brink is refused if the room no longer has a spot there at the move.
