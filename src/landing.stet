@@ -32,8 +32,28 @@ internal spec fn Marker.has_facing(self, chosen: F64?, room: Room) -> Bool {
   }
 }
 
-// The route is the way by which the marker was reached, and ends straight above it.
-pub data Landing { marker: Marker, route: List<Vec3> }
+pub data Landing {
+  marker: Marker,
+  // The way by which the marker was reached, which ends straight above it.
+  route: List<Vec3>,
+  // What `ground_within_step` found when the marker was placed.
+  ground: Ground?,
+}
+
+// Returns the highest walkable point that's at most a step straight above or below this one.
+pub fn ground_within_step(room: Room, point: Vec3, settings: Settings) -> Ground? {
+  // The allowance keeps rounding from refusing ground that has moved by exactly a step.
+  room.ground_near(point, settings.step_height + 1e-9)
+}
+
+// Returns the marker on the ground as it is now, or none if that's gone or is over a step away. On
+// ground that hasn't moved, it's exactly the marker that was shown.
+pub fn Landing.marker_in(self, room: Room, settings: Settings) -> Marker? {
+  found = ground_within_step(room, @marker.position, settings)
+  if found == @ground { return @marker }
+  Ground { point, normal } = try found
+  Marker { ..@marker, position: vec3(@marker.position.x, point.y, @marker.position.z), normal }
+}
 
 pub spec fn Landing.ends_above_marker(self) -> Bool {
   @route.last() is some(end)
@@ -84,16 +104,16 @@ pub fn find_landing(
   hit = arc.hit else fail :no_ground
   aim = arc.just_before_end()
   if marker_on_spot(room, aim, facing, headroom, settings) is some(marker) {
-    return landing_by(room, arc, [aim, waist(marker.position, headroom)], marker)
+    return landing_by(room, arc, [aim, waist(marker.position, headroom)], marker, settings)
   }
 
   Nudged { ground, trail } = away_from_ledges(room, gentle_ground(hit, settings), settings)
   if footing_refusal(room, ground.point, headroom, settings) is some(reason) { fail reason }
   marker = Marker { position: ground.point, normal: ground.normal, facing, spot: none }
-  landing_by(room, arc, [aim] + trail + [waist(marker.position, headroom)], marker)
+  landing_by(room, arc, [aim] + trail + [waist(marker.position, headroom)], marker, settings)
 }
 
-fn waist(feet: Vec3, headroom: F64) -> Vec3 {
+pub fn waist(feet: Vec3, headroom: F64) -> Vec3 {
   claim is_at_body_height(result.y, feet.y, headroom)
 
   vec3(feet.x, feet.y + headroom / 2.0, feet.z)
@@ -101,11 +121,12 @@ fn waist(feet: Vec3, headroom: F64) -> Vec3 {
 
 // The route follows the arc, but goes by `ending` in place of the arc's last point. The legs that
 // it shares with the arc have been traced already.
-fn landing_by(room: Room, arc: Arc, ending: [Vec3], marker: Marker) -> Landing fails Refusal {
+fn landing_by(room: Room, arc: Arc, ending: [Vec3], marker: Marker, settings: Settings) -> Landing
+    fails Refusal {
   traced = arc.points[..arc.points.size - 1]
   route = traced + ending
   if not is_open(room, route[traced.size - 1..]) { fail :too_tight }
-  Landing { marker, route }
+  Landing { marker, route, ground: ground_within_step(room, marker.position, settings) }
 }
 
 // Returns why a marker that was placed earlier won't do now, as when a door has closed on it.

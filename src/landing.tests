@@ -143,7 +143,7 @@ test "a nudge doesn't start from behind a wall that leans over the arc's end" {
 test "a route follows the arc to its end, and then each nudge at knee height" {
   room = Room.new(floor((-5.0, 0.0), (-5.0, 5.0)))
   arc = trace_arc(room, vec3(-0.01, 1.0, 0.0), -up, Settings {})
-  Landing { marker, route } = find_landing(room, arc, none, 1.9, Settings {})
+  Landing { marker, route, .. } = find_landing(room, arc, none, 1.9, Settings {})
   traced = arc.points.size - 1
   expect route[..traced] == arc.points[..traced]
 

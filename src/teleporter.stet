@@ -4,7 +4,7 @@ import ./arc { trace_arc }
 import ./fade { Fade }
 import ./footing { footing_refusal, headroom_for }
 import ./geometry { Pose, Vec3, forward_of, heading_of, is_within, max_coordinate, turned, wrapped }
-import ./landing { Landing, Marker, find_landing, has_spot_at, marker_refusal }
+import ./landing { Landing, Marker, find_landing, has_spot_at, marker_refusal, waist }
 import ./ledges { is_near_ledge }
 import ./play_area { Origin, is_above }
 import ./refusal { Refusal }
@@ -26,7 +26,7 @@ pub data Readings {
 // What letting go of the stick would do.
 pub type Target = marker(Marker) | refused(Refusal)
 
-// How a release turned out.
+// How a release turned out. A jump has the marker that was shown, on the ground as it is now.
 pub type Outcome = jumped(Marker) | refused(Refusal)
 
 pub data Frame {
@@ -296,15 +296,14 @@ fn arrive(
   settings: Settings,
 ) -> (Origin, Outcome) {
   head = tracked_head else return (origin, :refused(:not_tracked))
-  marker = landing.marker
-  if marker_refusal(room, marker, headroom_for(head.at.y, settings), settings) is some(reason) {
+  marker = landing.marker_in(room, settings) else return (origin, :refused(:no_ground))
+  headroom = headroom_for(head.at.y, settings)
+  if marker_refusal(room, marker, headroom, settings) is some(reason) {
     return (origin, :refused(reason))
   }
 
-  if not is_open(room, route_from(origin.to_world(head.at), landing)) {
-    return (origin, :refused(:way_blocked))
-  }
-
+  way = route_from(origin.to_world(head.at), landing) + [waist(marker.position, headroom)]
+  if not is_open(room, way) { return (origin, :refused(:way_blocked)) }
   (origin.moved_to(marker.position, marker.facing, head), :jumped(marker))
 }
 

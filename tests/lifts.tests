@@ -1,0 +1,150 @@
+// Someone jumps to a lift or a boat, which moves while the view fades out.
+
+import teleport {
+  Block, Frame, Marker, Obstacle, Origin, Outcome, Pose, Readings, Room, Settings, Spot, Teleporter,
+  Triangle, Vec3,
+}
+import vectors { vec2, vec3 }
+import extra/space
+
+const head = Pose { at: vec3(0.0, 1.6, 0.0), turn: space.Quat.identity() }
+
+// This puts the marker at z = -5.1 on a floor at y = 0.
+const hand = Pose { at: vec3(0.0, 1.2, -0.2), turn: space.Quat.identity() }
+
+const up: Vec3 = vec3(0.0, 1.0, 0.0)
+
+// A block that's right across the way.
+fn across(y: (F64, F64), z: (F64, F64)) -> Block {
+  Block.between(vec3(-9.0, y.0, z.0), vec3(9.0, y.1, z.1))
+}
+
+fn floor(y: F64, z: (F64, F64)) -> List<Triangle> { across((y, y), z).top() }
+
+fn lift(top: F64, z: (F64, F64) = (-7.0, -3.0)) -> Block {
+  Block.between(vec3(-2.0, top - 0.3, z.0), vec3(2.0, top, z.1))
+}
+
+// A fixed floor ends at z = -3. The decks are solid, with walkable tops.
+fn room_with(
+  decks: [Block],
+  obstacles: [Block] = [],
+  walkable: [Triangle] = [],
+  spots: [Spot] = [],
+) -> Room {
+  Room.new(
+    floor(0.0, (-3.0, 9.0)) + decks.flat_map(deck => deck.top()) + walkable,
+    (decks + obstacles).map(block => Obstacle.block(block)),
+    spots,
+  )
+}
+
+data Jump { shown: Marker, outcome: Outcome, origin: Origin }
+
+// Aims and lets go in one room, which has become the other by the move.
+fn jump(before: Room, after: Room, settings: Settings = Settings {}) -> Jump {
+  var teleporter = Teleporter.new(settings), frames = List<Frame>()
+  for at, tilt in [0.0, 1.0, 1.0, 0.0, 0.0, 0.0] {
+    readings = Readings { head, hand, stick: vec2(0.0, tilt) }
+    frames.push(teleporter.update(if at <= 3 { before } else { after }, Origin {}, readings, 100ms))
+  }
+
+  some(:marker(shown)) = frames[2].target else panic("no marker was shown")
+  Jump { shown, outcome: frames[5].outcome else panic("no outcome"), origin: frames[5].origin }
+}
+
+fn Jump.expect_landed(self, y: F64, normal: Vec3 = up) {
+  expect @outcome is :jumped(_)
+  :jumped(marker) = @outcome else return
+  expect marker.position.xz() == @shown.position.xz() and (marker.position.y - y).abs() <= 1e-9
+  expect (marker.normal - normal).length() <= 1e-9
+  expect marker.facing == @shown.facing and marker.spot == @shown.spot
+  expect @origin.position.y == marker.position.y
+  expect (@origin.to_world(head.at) - marker.position - head.at).length() <= 1e-9
+}
+
+fn Jump.expect_refused(self, reason: teleport.Refusal) {
+  expect @outcome == :refused(reason) and @origin == Origin {}
+}
+
+test "the landing follows a lift by up to a step" {
+  top = each(-0.0005, -0.1, -0.24, -0.25)
+  jump(room_with([lift(0.0)]), room_with([lift(top)])).expect_landed(top)
+}
+
+test "a lift that has moved by over a step, or has gone, is no ground" {
+  decks: List<Block> = each([lift(0.3)], [lift(-0.3)], [lift(0.2501)], [lift(-0.2501)], [])
+  jump(room_with([lift(0.0)]), room_with(decks)).expect_refused(:no_ground)
+}
+
+test "a lift that slides sideways doesn't carry the landing along" {
+  jump(room_with([lift(0.0)]), room_with([lift(-0.1, (-8.0, -4.0))])).expect_landed(-0.1)
+}
+
+test "a low ceiling is measured from the lift's new height" {
+  ceiling = across((1.95, 2.2), (-7.0, -3.0))
+  jump(room_with([lift(0.0)], [ceiling]), room_with([lift(0.1)], [ceiling]))
+    .expect_refused(:no_headroom)
+}
+
+test "a curb that a lift sinks below is in the body's way" {
+  curb = across((0.0, 0.2), (-5.4, -5.3))
+  jump(room_with([lift(0.0)], [curb]), room_with([lift(-0.1)], [curb])).expect_refused(:too_tight)
+}
+
+test "a step that the lift turns into a drop is refused, and isn't nudged from" {
+  beyond = floor(-0.2, (-9.0, -5.2))
+  before = room_with([lift(0.0, (-5.2, -3.0))], walkable: beyond)
+  after = room_with([lift(0.1, (-5.2, -3.0))], walkable: beyond)
+  jump(before, after).expect_refused(:too_narrow)
+}
+
+// A deck through this point that climbs toward -z.
+fn sloping(middle: Vec3, degrees: F64) -> List<Triangle> {
+  along = vec3(0.0, degrees.to_radians().tan(), -1.0)
+  side = vec3(2.0, 0.0, 0.0)
+  teleport.quad(
+    middle + along + side,
+    middle + along - side,
+    middle - along - side,
+    middle - along + side,
+  )
+}
+
+fn normal_of(degrees: F64) -> Vec3 {
+  vec3(0.0, degrees.to_radians().cos(), degrees.to_radians().sin())
+}
+
+test "a deck that tilts gives its new normal, unless that's too steep" {
+  level = room_with([lift(0.0)])
+  y = each(0.0, -0.1)
+  middle = jump(level, level).shown.position + up * y
+  jump(level, Room.new(sloping(middle, 10.0))).expect_landed(y, normal_of(10.0))
+  jump(level, Room.new(sloping(middle, 40.0))).expect_refused(:too_steep)
+}
+
+test "of several surfaces within a step, the highest is landed on" {
+  (other, expected) = each((-0.2, -0.15), (-0.05, -0.05))
+  after = room_with([], walkable: floor(-0.15, (-7.0, -3.0)) + floor(other, (-7.0, -3.0)))
+  jump(room_with([lift(0.0)]), after).expect_landed(expected)
+}
+
+test "a spot at a lift's brink keeps its facing, and has to be there at the move" {
+  lookout = Spot { position: vec3(0.0, 0.0, -5.25), facing: 1.0 }
+  moved = Spot { position: lookout.position - up * 0.2, facing: 2.0 }
+  before = room_with([lift(0.0, (-5.3, -3.0))], spots: [lookout])
+  decks = [lift(-0.2, (-5.3, -3.0))]
+  made = jump(before, room_with(decks, spots: [Spot { position: up }, moved]))
+  expect made.shown.spot == 0 and made.shown.facing == 1.0
+  made.expect_landed(-0.2)
+  jump(before, room_with(decks)).expect_refused(:too_narrow)
+}
+
+test "in a room that doesn't change, the jump has exactly the marker that was shown" {
+  // The arc slips under the edge of a mat, which is then the highest surface over the marker.
+  mat = floor(0.0015, (-7.0, -5.0965))
+  room = room_with([lift(0.0)], walkable: mat)
+  made = jump(room, room)
+  expect made.shown.position.y < 0.001 and made.shown.position.z < -5.0965
+  expect made.outcome == :jumped(made.shown)
+}
