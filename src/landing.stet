@@ -6,6 +6,7 @@ import ./footing { footing_refusal, is_gentle }
 import ./geometry { Vec3 }
 import ./ledges { Nudged, away_from_ledges, is_near_ledge }
 import ./refusal { Refusal }
+import ./rising { over_risen_ground }
 import ./room { Ground, Hit, Room, skin }
 import ./route { hit_on_leg, is_open }
 import ./settings { Settings }
@@ -36,9 +37,14 @@ pub data Landing {
   marker: Marker,
   // The way by which the marker was reached, which ends straight above it.
   route: List<Vec3>,
-  // What `ground_within_step` found when the marker was placed.
+  // How many of the route's points come after the arc's end.
+  after_arc: Size,
+  // What `ground_within_step` found at the marker and at the arc's end, when the marker was placed.
   ground: Ground?,
+  aimed_ground: Ground?,
 }
+
+fn Landing.arc_end(self) -> Int { @route.size - 1 - @after_arc }
 
 // Returns the highest walkable point that's at most a step straight above or below this one.
 pub fn ground_within_step(room: Room, point: Vec3, settings: Settings) -> Ground? {
@@ -53,6 +59,38 @@ pub fn Landing.marker_in(self, room: Room, settings: Settings) -> Marker? {
   if found == @ground { return @marker }
   Ground { point, normal } = try found
   Marker { ..@marker, position: vec3(@marker.position.x, point.y, @marker.position.z), normal }
+}
+
+// Returns how far the ground has risen, at the marker or at the arc's end, whichever is more. The
+// two differ on a boat that rocks.
+pub fn Landing.rise_in(self, room: Room, settings: Settings) -> F64 {
+  max(
+    rise_from(@ground, ground_within_step(room, @marker.position, settings)),
+    rise_from(@aimed_ground, ground_within_step(room, @route[@arc_end()], settings)),
+  )
+}
+
+fn rise_from(before: Ground?, after: Ground?) -> F64 {
+  if (before, after) is (some(was), some(now)) { now.point.y - was.point.y } else { 0.0 }
+}
+
+// Returns the way from the head to the waist at the marker's new height, or none if it's blocked.
+pub fn Landing.open_way(
+  self,
+  room: Room,
+  eyes: Vec3,
+  marker: Marker,
+  headroom: F64,
+  settings: Settings,
+) -> List<Vec3>? {
+  end = waist(marker.position, headroom)
+  as_shown = [eyes] + @route + [end]
+  if is_open(room, as_shown) { return as_shown }
+
+  rise = @rise_in(room, settings)
+  if rise <= 0.0 { return none }
+  lifted = [eyes] + over_risen_ground(room, @route, @arc_end(), marker.ground(), rise) + [end]
+  if is_open(room, lifted) { lifted } else { none }
 }
 
 pub spec fn Landing.ends_above_marker(self) -> Bool {
@@ -113,7 +151,7 @@ pub fn find_landing(
   landing_by(room, arc, [aim] + trail + [waist(marker.position, headroom)], marker, settings)
 }
 
-pub fn waist(feet: Vec3, headroom: F64) -> Vec3 {
+fn waist(feet: Vec3, headroom: F64) -> Vec3 {
   claim is_at_body_height(result.y, feet.y, headroom)
 
   vec3(feet.x, feet.y + headroom / 2.0, feet.z)
@@ -126,7 +164,13 @@ fn landing_by(room: Room, arc: Arc, ending: [Vec3], marker: Marker, settings: Se
   traced = arc.points[..arc.points.size - 1]
   route = traced + ending
   if not is_open(room, route[traced.size - 1..]) { fail :too_tight }
-  Landing { marker, route, ground: ground_within_step(room, marker.position, settings) }
+  Landing {
+    marker,
+    route,
+    after_arc: ending.size - 1,
+    ground: ground_within_step(room, marker.position, settings),
+    aimed_ground: ground_within_step(room, ending[0], settings),
+  }
 }
 
 // Returns why a marker that was placed earlier won't do now, as when a door has closed on it.

@@ -4,7 +4,7 @@ import ./arc { trace_arc }
 import ./fade { Fade }
 import ./footing { footing_refusal, headroom_for }
 import ./geometry { Pose, Vec3, forward_of, heading_of, is_within, max_coordinate, turned, wrapped }
-import ./landing { Landing, Marker, find_landing, has_spot_at, marker_refusal, waist }
+import ./landing { Landing, Marker, find_landing, has_spot_at, marker_refusal }
 import ./ledges { is_near_ledge }
 import ./play_area { Origin, is_above }
 import ./refusal { Refusal }
@@ -302,8 +302,10 @@ fn arrive(
     return (origin, :refused(reason))
   }
 
-  way = route_from(origin.to_world(head.at), landing) + [waist(marker.position, headroom)]
-  if not is_open(room, way) { return (origin, :refused(:way_blocked)) }
+  if landing.open_way(room, origin.to_world(head.at), marker, headroom, settings) is none {
+    return (origin, :refused(:way_blocked))
+  }
+
   (origin.moved_to(marker.position, marker.facing, head), :jumped(marker))
 }
 

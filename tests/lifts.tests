@@ -1,5 +1,6 @@
 // Someone jumps to a lift or a boat, which moves while the view fades out.
 
+import math { tau }
 import teleport {
   Block, Frame, Marker, Obstacle, Origin, Outcome, Pose, Readings, Room, Settings, Spot, Teleporter,
   Triangle, Vec3,
@@ -68,7 +69,7 @@ fn Jump.expect_refused(self, reason: teleport.Refusal) {
 }
 
 test "the landing follows a lift by up to a step" {
-  top = each(-0.0005, -0.1, -0.24, -0.25)
+  top = each(0.0005, 0.002, 0.1, 0.24, 0.25) * each(1.0, -1.0)
   jump(room_with([lift(0.0)]), room_with([lift(top)])).expect_landed(top)
 }
 
@@ -117,14 +118,14 @@ fn normal_of(degrees: F64) -> Vec3 {
 
 test "a deck that tilts gives its new normal, unless that's too steep" {
   level = room_with([lift(0.0)])
-  y = each(0.0, -0.1)
+  y = each(0.1, 0.0, -0.1)
   middle = jump(level, level).shown.position + up * y
   jump(level, Room.new(sloping(middle, 10.0))).expect_landed(y, normal_of(10.0))
   jump(level, Room.new(sloping(middle, 40.0))).expect_refused(:too_steep)
 }
 
 test "of several surfaces within a step, the highest is landed on" {
-  (other, expected) = each((-0.2, -0.15), (-0.05, -0.05))
+  (other, expected) = each((-0.2, -0.15), (-0.05, -0.05), (0.2, 0.2))
   after = room_with([], walkable: floor(-0.15, (-7.0, -3.0)) + floor(other, (-7.0, -3.0)))
   jump(room_with([lift(0.0)]), after).expect_landed(expected)
 }
@@ -147,4 +148,91 @@ test "in a room that doesn't change, the jump has exactly the marker that was sh
   made = jump(room, room)
   expect made.shown.position.y < 0.001 and made.shown.position.z < -5.0965
   expect made.outcome == :jumped(made.shown)
+}
+
+// A lift that starts at z = -5.09 nudges the marker, and the arc then goes in by its side.
+test "a rising lift doesn't block the way, wherever its edge is and however thick it is" {
+  (edge, thickness, top) = (each(-4.7, -4.9, -5.09), each(0.0, 0.05, 3.0), each(0.02, 0.25))
+  before = room_with([across((-thickness, 0.0), (-7.0, edge))])
+  jump(before, room_with([across((top - thickness, top), (-7.0, edge))])).expect_landed(top)
+}
+
+test "nor does a rim of the lift that can't be walked on" {
+  before = room_with([], [lift(0.0)], floor(0.0, (-7.0, -4.9)))
+  jump(before, room_with([], [lift(0.24)], floor(0.24, (-7.0, -4.9)))).expect_landed(0.24)
+}
+
+test "nor does a higher part of its deck, where that covers the arc's last part" {
+  before = room_with([lift(0.0), lift(0.15, (-4.7, -3.0))])
+  jump(before, room_with([lift(0.24), lift(0.39, (-4.7, -3.0))])).expect_landed(0.24)
+}
+
+test "a wall along the part of the arc that the lift covers blocks the way" {
+  wall = across((0.0, each(3.0, 0.25)), (-4.7, -4.6))
+  jump(room_with([lift(0.0)]), room_with([lift(0.24)], [wall])).expect_refused(:way_blocked)
+}
+
+test "a lift that closes the gap under a hanging wall blocks the way" {
+  wall = across((0.2, 3.0), (-4.8, -4.79))
+  before = room_with([lift(0.0)], [wall])
+  jump(before, room_with([lift(0.19)], [wall])).expect_landed(0.19)
+  jump(before, room_with([lift(0.21)], [wall])).expect_refused(:way_blocked)
+}
+
+test "a bar on the arc blocks the way, though it's lower than the lift beyond it" {
+  after = room_with([lift(0.24, (-7.0, -4.78))], [across((0.0, 0.2), (-4.73, -4.72))])
+  jump(room_with([lift(0.0, (-7.0, -4.78))]), after).expect_refused(:way_blocked)
+}
+
+test "other ground that gets into the arc blocks the way" {
+  (top, crate) = each(
+    (0.24, across((0.0, 0.9), (-3.0, -2.9))),
+    (0.24, across((0.0, 0.4), (-4.4, -4.3))),
+    (0.24, across((0.0, 0.6), (-4.7, -4.6))),
+    (0.1, across((0.0, 0.3), (-4.95, -4.9))),
+    (0.0, across((0.0, 0.1), (-4.95, -4.9))),
+  )
+
+  jump(room_with([lift(0.0)]), room_with([lift(top), crate])).expect_refused(:way_blocked)
+}
+
+test "a slot that the arc went through stays open while the lift rises" {
+  walls = [across((0.0, 0.3), (-4.4, -4.39)), across((0.35, 3.0), (-4.4, -4.39))]
+  jump(room_with([lift(0.0)], walls), room_with([lift(0.2)], walls)).expect_landed(0.2)
+}
+
+// The arc ends on a floor that's 10 cm lower, at z = -5.3, either short of the lift or beyond it.
+test "a rising lift doesn't block the way to a spot on it" {
+  (z, middle) = each(((-7.0, -5.5), -6.0), ((-5.0, -4.0), -4.8))
+  spots = [Spot { position: vec3(0.0, 0.0, middle), radius: 1.0 }]
+  lower = floor(-0.1, (-9.0, -3.0))
+  made =
+    jump(room_with([lift(0.0, z)], [], lower, spots), room_with([lift(0.24, z)], [], lower, spots))
+  expect made.shown.spot == 0
+  made.expect_landed(0.24)
+}
+
+test "a boat that rocks about its spot doesn't block the way to it" {
+  spots = [Spot { position: vec3(0.0, 0.0, -5.6) }]
+  degrees = each(-5.0, 5.0)
+  before = Room.new(sloping(spots[0].position, 0.0), [], spots)
+  jump(before, Room.new(sloping(spots[0].position, degrees), [], spots))
+    .expect_landed(0.0, normal_of(degrees))
+}
+
+fn bobbing(time: Duration) -> F64 { 0.05 * (tau * time.float_seconds() / 4.0).sin() }
+
+test "every jump to a bobbing deck is made" {
+  start = 100ms * each(0..40)
+  var teleporter = Teleporter.new(), jumps = 0
+  for at in 0..25 {
+    top = bobbing(start + 11ms * at)
+    readings = Readings { head, hand, stick: vec2(0.0, if 1 <= at <= 8 { 1.0 } else { 0.0 }) }
+    frame = teleporter.update(room_with([lift(top)]), Origin {}, readings, 11ms)
+    if frame.outcome is none { continue }
+    expect frame.has_jumped() and (frame.origin.position.y - top).abs() <= 1e-9
+    jumps += 1
+  }
+
+  expect jumps == 1
 }
