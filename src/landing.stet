@@ -6,7 +6,7 @@ import ./footing { footing_refusal, is_gentle }
 import ./geometry { Vec3 }
 import ./ledges { Nudged, away_from_ledges, is_near_ledge }
 import ./refusal { Refusal }
-import ./rising { over_risen_ground }
+import ./rising { Rise, over_risen_ground }
 import ./room { Ground, Hit, Room, skin }
 import ./route { hit_on_leg, is_open }
 import ./settings { Settings }
@@ -61,17 +61,17 @@ pub fn Landing.marker_in(self, room: Room, settings: Settings) -> Marker? {
   Marker { ..@marker, position: vec3(@marker.position.x, point.y, @marker.position.z), normal }
 }
 
-// Returns how far the ground has risen, at the marker or at the arc's end, whichever is more. The
-// two differ on a boat that rocks.
-pub fn Landing.rise_in(self, room: Room, settings: Settings) -> F64 {
-  max(
-    rise_from(@ground, ground_within_step(room, @marker.position, settings)),
-    rise_from(@aimed_ground, ground_within_step(room, @route[@arc_end()], settings)),
-  )
-}
+// Returns none if the ground is as it was, both at the marker and at the arc's end.
+pub fn Landing.rise_to(self, room: Room, marker: Marker, settings: Settings) -> Rise? {
+  aimed = ground_within_step(room, @route[@arc_end()], settings)
+  if marker == @marker and aimed == @aimed_ground { return none }
 
-fn rise_from(before: Ground?, after: Ground?) -> F64 {
-  if (before, after) is (some(was), some(now)) { now.point.y - was.point.y } else { 0.0 }
+  var height = max(marker.position.y - @marker.position.y, 0.0)
+  if (@aimed_ground, aimed) is (some(was), some(now)) {
+    height = max(height, now.point.y - was.point.y)
+  }
+
+  Rise { was: @marker.ground(), now: marker.ground(), height }
 }
 
 // Returns the way from the head to the waist at the marker's new height, or none if it's blocked.
@@ -87,9 +87,8 @@ pub fn Landing.open_way(
   as_shown = [eyes] + @route + [end]
   if is_open(room, as_shown) { return as_shown }
 
-  rise = @rise_in(room, settings)
-  if rise <= 0.0 { return none }
-  lifted = [eyes] + over_risen_ground(room, @route, @arc_end(), marker.ground(), rise) + [end]
+  rise = try @rise_to(room, marker, settings)
+  lifted = [eyes] + over_risen_ground(room, @route, @arc_end(), rise, settings) + [end]
   if is_open(room, lifted) { lifted } else { none }
 }
 

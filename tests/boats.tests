@@ -1,0 +1,174 @@
+// A sloping deck rises, sinks and rocks during the fade, with all sorts of settings, and sometimes
+// a door closes on the way to it. Each try is judged with none of the package's geometry.
+
+import random
+import teleport {
+  Frame, Obstacle, Origin, Outcome, Pose, Readings, Room, Settings, Spot, Teleporter, Triangle,
+  Vec3,
+}
+import vectors { vec2, vec3 }
+import extra/space
+
+type Vec2 = vectors.Vec2<F64>
+
+const up: Vec3 = vec3(0.0, 1.0, 0.0)
+
+fn between(edit rng: random.Rng, low: F64, high: F64) -> F64 { low + rng.float() * (high - low) }
+
+fn scattered(edit rng: random.Rng, reach: F64) -> Vec2 {
+  vec2(between(edit rng, -reach, reach), between(edit rng, -reach, reach))
+}
+
+// The deck is a square, and the hull is a closed mesh that lies under it. `gradient` is how far the
+// deck rises for each meter along x and z.
+data Boat { middle: Vec3, half_width: F64, gradient: Vec2, depth: F64, spot: Vec2? }
+
+fn Boat.on_deck(self, at: Vec2) -> Vec3 {
+  vec3(at.x, @middle.y + @gradient.dot(at - @middle.xz()), at.y)
+}
+
+fn Boat.to_edge(self, at: Vec2) -> F64 {
+  offset = (at - @middle.xz()).abs()
+  @half_width - max(offset.x, offset.y)
+}
+
+fn Boat.room(self, door: [Triangle] = []) -> Room {
+  tops = [vec2(-1.0, -1.0), vec2(1.0, -1.0), vec2(1.0, 1.0), vec2(-1.0, 1.0)].map(
+    corner => @on_deck(@middle.xz() + corner * @half_width)
+  )
+
+  keel = tops.map(top => top - up * @depth)
+  deck = teleport.quad(tops[0], tops[1], tops[2], tops[3])
+  var solid = deck + teleport.quad(keel[0], keel[1], keel[2], keel[3]) + door
+  for at in 0..4 {
+    solid.append(teleport.quad(tops[at], tops[(at + 1) % 4], keel[(at + 1) % 4], keel[at]))
+  }
+
+  spots: List<Spot> = if @spot is some(at) { [Spot { position: @on_deck(at) }] } else { [] }
+  Room.new(deck, solid.map(each => Obstacle.triangle(each)), spots)
+}
+
+// The arc runs along -z. The boat is put where it passes, so that it often ends near an edge.
+fn random_boat(edit rng: random.Rng, arc: [Vec3], settings: Settings) -> Boat {
+  half_width = between(edit rng, 0.6, 1.5)
+  passed = arc[arc.size / 3 + rng.below(arc.size / 3)]
+  offset = scattered(edit rng, half_width)
+  gradient = scattered(edit rng, 0.65 * settings.max_slope_degrees.to_radians().tan())
+  middle = passed + vec3(offset.x, gradient.dot(offset), offset.y)
+  spot: Vec2? = if rng.chance(0.4) { middle.xz() + scattered(edit rng, half_width) } else { none }
+  Boat { middle, half_width, gradient, depth: between(edit rng, 0.01, 1.0), spot }
+}
+
+// It either heaves by up to a little over a step, or rocks as well and stays within one.
+fn Boat.moved(self, edit rng: random.Rng, step: F64) -> Boat {
+  if rng.chance(0.5) {
+    return Boat { ..self, middle: @middle + up * between(edit rng, -1.2 * step, 1.2 * step) }
+  }
+
+  Boat {
+    ..self,
+    middle: @middle + up * between(edit rng, -0.8 * step, 0.8 * step),
+    gradient: @gradient + scattered(edit rng, 0.03 * step),
+  }
+}
+
+data Door { triangles: List<Triangle>, is_in_the_way: Bool }
+
+// A door across the arc at `point`, whose top is a little over or under both the arc and the deck.
+fn door_at(edit rng: random.Rng, point: Vec3, boat: Boat) -> Door {
+  is_in_the_way = rng.chance(0.5)
+  is_over_deck = boat.to_edge(point.xz()) > if is_in_the_way { -0.03 } else { 0.0 }
+  way = if is_over_deck { max(point.y, boat.on_deck(point.xz()).y) } else { point.y }
+  top = way
+    + between(edit rng, 0.02 * (1.0 + boat.gradient.length()), 0.2)
+      * if is_in_the_way { 1.0 } else { -1.0 }
+  (left, right) = (vec3(-9.0, top, point.z), vec3(9.0, top, point.z))
+  Door { triangles: teleport.quad(left, right, right - up * 9.0, left - up * 9.0), is_in_the_way }
+}
+
+// Returns the frames of an aim, a release and a move. The room changes after the release.
+fn play(settings: Settings, hand: Pose, before: Room, after: Room) -> List<Frame> {
+  head = Pose { at: up * 1.6, turn: space.Quat.identity() }
+  var teleporter = Teleporter.new(settings), frames = List<Frame>()
+  for at, tilt in [0.0, 1.0, 1.0, 0.0, 0.0, 0.0] {
+    readings = Readings { head, hand, stick: vec2(0.0, tilt) }
+    frames.push(teleporter.update(if at <= 3 { before } else { after }, Origin {}, readings, 100ms))
+  }
+
+  frames
+}
+
+// Returns how the try turned out, or none if no marker was shown.
+fn board(seed: Int) -> Outcome? {
+  var rng = random.new(seed)
+  settings = Settings {
+    range: between(edit rng, 5.0, 12.0),
+    max_drop: 2.0,
+    max_slope_degrees: if rng.chance(0.3) { 5.0 } else { between(edit rng, 20.0, 75.0) },
+    body_radius: between(edit rng, 0.05, 0.3),
+    step_height: between(edit rng, 0.02, 0.4),
+    ledge_margin: between(edit rng, 0.0, 0.4),
+  }
+
+  turn = space.Quat.from_euler(:yxz, 0.0, between(edit rng, -0.2, 1.0), 0.0)
+  hand = Pose { at: vec3(0.0, 1.2, -0.2), turn }
+  boat = random_boat(edit rng, play(settings, hand, Room.new([]), Room.new([]))[2].arc, settings)
+  still = play(settings, hand, boat.room(), boat.room())
+  some(:marker(shown)) = still[2].target else return none
+  expect still[5].outcome == :jumped(shown)
+
+  // The door is on one of the arc's last two legs, if that's clear of the body.
+  moved = boat.moved(edit rng, settings.step_height)
+  arc = still[2].arc
+  leg = max(arc.size - 1 - rng.below(2), 1)
+  point = arc[leg - 1].mix(arc[leg], between(edit rng, 0.0, 0.9))
+  has_door = rng.chance(0.6) and point.z > shown.position.z + settings.body_radius
+  door = if has_door {
+    door_at(edit rng, point, moved)
+  } else {
+    Door { triangles: [], is_in_the_way: false }
+  }
+
+  last = play(settings, hand, boat.room(), moved.room(door.triangles))[5]
+  feet = moved.on_deck(shown.position.xz())
+  if (feet.y - shown.position.y).abs() > settings.step_height {
+    expect last.outcome == :refused(:no_ground) and last.origin == Origin {}
+  } else if moved.gradient.length().atan().to_degrees() > settings.max_slope_degrees {
+    expect last.outcome == :refused(:too_steep) and last.origin == Origin {}
+  } else if door.is_in_the_way {
+    expect last.outcome == :refused(:way_blocked) and last.origin == Origin {}
+  } else {
+    expect last.outcome is some(:jumped(marker))
+      and (marker.position - feet).length() <= 1e-9
+      and (marker.normal.xz() / marker.normal.y + moved.gradient).length() <= 1e-9
+      and (marker.facing, marker.spot) == (shown.facing, shown.spot)
+
+    expect (last.origin.to_world(up * 1.6) - feet - up * 1.6).length() <= 1e-9
+  }
+
+  last.outcome
+}
+
+test "a boat is landed on unless it has moved too far, or a door is in the way" (seed: Int) {
+  _ = board(seed)
+}
+
+test "the tries at boats end in every way that they can" {
+  var outcomes = List<Outcome>()
+  for seed in 0..400 {
+    if board(seed) is some(outcome) { outcomes.push(outcome) }
+  }
+
+  expect outcomes.count(outcome => outcome is :jumped(_)) >= 150
+  expect outcomes.has(:refused(:no_ground)) and outcomes.has(:refused(:way_blocked))
+}
+
+test "a rocking boat's near edge may rise into the arc, by more than the marker does" {
+  expect board(each(5196, 6078, 102781)) is some(:jumped(_))
+}
+
+test "the arc may end within 2 mm of a rising boat's edge" {
+  expect board(each(56915, 60817, 72842)) is some(:jumped(_))
+}
+
+test "a boat may rock past the slope limit" { expect board(110798) == :refused(:too_steep) }
