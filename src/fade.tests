@@ -2,7 +2,7 @@ import ./geometry { up }
 import ./landing { Marker }
 
 const marker = Marker { position: up, normal: up, facing: none, spot: none }
-const jump = Landing { marker, route: [], after_arc: 0, ground: none, aimed_ground: none }
+const jump = Landing { marker, route: [up], after_arc: 0, ground: none, aimed_ground: none }
 
 fn begun() -> Fade {
   var fade = Fade.new()

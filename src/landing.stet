@@ -24,6 +24,12 @@ pub data Marker {
 
 internal fn Marker.ground(self) -> Ground { Ground { point: @position, normal: @normal } }
 
+// Whether the two differ at most in their height and their normal.
+internal spec fn Marker.is_in_line_with(self, other: Marker) -> Bool {
+  identical((@position.x, @position.z), (other.position.x, other.position.z))
+    and identical((@facing, @spot), (other.facing, other.spot))
+}
+
 // Whether its facing is the chosen one, or else the one that its spot sets.
 internal spec fn Marker.has_facing(self, chosen: F64?, room: Room) -> Bool {
   if chosen is not none and @spot is some(index) and room.spot_at(index)?.facing is some(fixed) {
@@ -42,7 +48,7 @@ pub data Landing {
   // What `ground_within_step` found at the marker and at the arc's end, when the marker was placed.
   ground: Ground?,
   aimed_ground: Ground?,
-}
+} where after_arc < route.size
 
 fn Landing.arc_end(self) -> Int { @route.size - 1 - @after_arc }
 
@@ -55,6 +61,17 @@ pub fn ground_within_step(room: Room, point: Vec3, settings: Settings) -> Ground
 // Returns the marker on the ground as it is now, or none if that's gone or is over a step away. On
 // ground that hasn't moved, it's exactly the marker that was shown.
 pub fn Landing.marker_in(self, room: Room, settings: Settings) -> Marker? {
+  claim if result is some(marker) { marker.is_in_line_with(@marker) }
+
+  // It's on the ground that's found within a step, unless that's the same as was found before.
+  spec now = ground_within_step(room, @marker.position, settings)
+  claim if now is some(ground) and now != @ground {
+    result is some(marker)
+      and identical((marker.position.y, marker.normal), (ground.point.y, ground.normal))
+  } else {
+    identical(result, if now == @ground { some(@marker) } else { none })
+  }
+
   found = ground_within_step(room, @marker.position, settings)
   if found == @ground { return @marker }
   Ground { point, normal } = try found
@@ -62,7 +79,7 @@ pub fn Landing.marker_in(self, room: Room, settings: Settings) -> Marker? {
 }
 
 // Returns none if the ground is as it was, both at the marker and at the arc's end.
-pub fn Landing.rise_to(self, room: Room, marker: Marker, settings: Settings) -> Rise? {
+fn Landing.rise_to(self, room: Room, marker: Marker, settings: Settings) -> Rise? {
   aimed = ground_within_step(room, @route[@arc_end()], settings)
   if marker == @marker and aimed == @aimed_ground { return none }
 
@@ -83,6 +100,23 @@ pub fn Landing.open_way(
   headroom: F64,
   settings: Settings,
 ) -> List<Vec3>? {
+  // It's open, and leads from the head to a point in the space that the body will fill.
+  claim if result is some(way) {
+    is_open(room, way)
+      and identical(way[0], eyes)
+      and way.last() is some(last)
+      and identical((last.x, last.z), (marker.position.x, marker.position.z))
+      and is_at_body_height(last.y, marker.position.y, headroom)
+  }
+
+  // The route that was shown will do if it's open, and no other will unless the ground has moved.
+  spec is_still_open = is_open(room, [eyes] + @route + [waist(marker.position, headroom)])
+  claim if is_still_open { result is not none }
+  claim if marker == @marker
+      and ground_within_step(room, @route[@arc_end()], settings) == @aimed_ground {
+    (result is not none) == is_still_open
+  }
+
   end = waist(marker.position, headroom)
   as_shown = [eyes] + @route + [end]
   if is_open(room, as_shown) { return as_shown }
@@ -90,6 +124,10 @@ pub fn Landing.open_way(
   rise = try @rise_to(room, marker, settings)
   lifted = [eyes] + over_risen_ground(room, @route, @arc_end(), rise, settings) + [end]
   if is_open(room, lifted) { lifted } else { none }
+}
+
+pub spec fn Landing.remembers(self, room: Room, settings: Settings) -> Bool {
+  identical(@ground, ground_within_step(room, @marker.position, settings))
 }
 
 pub spec fn Landing.ends_above_marker(self) -> Bool {
@@ -123,7 +161,10 @@ pub fn find_landing(
     identical(result.route[0], arc.points[0]) and result.ends_above_marker()
   }
 
-  claim if succeeds { result.ends_within(headroom) }
+  claim if succeeds {
+    result.ends_within(headroom) and result.remembers(room, settings)
+  }
+
   claim if succeeds { result.marker.has_facing(facing, room) }
   claim if succeeds and is_open(room, arc.points[..arc.points.size - 1]) {
     is_open(room, result.route)

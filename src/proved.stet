@@ -56,6 +56,7 @@ pub fn count_jumps(settings: Settings, inputs: [Input]) -> (Int, Int) {
 
 // A jump goes to the last target that was shown, which was a marker, and that target is then used
 // up. So releases that made no jump can't be saved for later. A fully faded frame shows nothing.
+// Only the marker's height and its normal may have changed.
 pub fn jumps_where_shown(settings: Settings, inputs: [Input]) -> ProofOnly<Bool> {
   claim result
 
@@ -72,7 +73,7 @@ pub fn jumps_where_shown(settings: Settings, inputs: [Input]) -> ProofOnly<Bool>
 
     frame = next_frame(edit teleporter, input) catch _ { continue }
     if frame.outcome is some(:jumped(marker)) {
-      spec has_held = has_held and identical(some(marker), last_shown)
+      spec has_held = has_held and last_shown is some(seen) and marker.is_in_line_with(seen)
       last_shown = none
     }
 

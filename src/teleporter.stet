@@ -115,12 +115,13 @@ pub fn Teleporter.update(
     has_spot_at(room, marker, @settings) or not is_near_ledge(room, marker.ground(), @settings)
   }
 
-  // An open route leads from the head to straight above the marker, in the room as it is now.
+  // It's the marker that was let go at, on the ground as it is now, and an open way leads there.
   claim if succeeds and result.outcome is some(:jumped(marker)) and readings.head is some(head) {
     (old self).pending() is some(landing)
-      and identical(landing.marker, marker)
+      and identical(landing.marker_in(room, @settings), some(marker))
+      and marker.is_in_line_with(landing.marker)
       and landing.ends_above_marker()
-      and is_open(room, route_from(origin.to_world(head.at), landing))
+      and way_there(room, origin, head, landing, marker, @settings) is not none
   }
 
   // A marker is only shown if it passes the checks of a jump, for a person of this height.
@@ -137,6 +138,9 @@ pub fn Teleporter.update(
       and is_open(room, landing.route)
       and landing.ends_within(headroom_for(head.at.y, @settings))
   }
+
+  // The ground under it is remembered, to tell at the move whether that has moved.
+  claim if succeeds and @shown_landing() is some(landing) { landing.remembers(room, @settings) }
 
   // A marker's facing is the controller's heading plus the stick's choice, unless a spot sets it.
   claim if succeeds and result.target is some(:marker(marker)) and readings.hand is some(hand) {
@@ -177,12 +181,20 @@ pub fn Teleporter.update(
   // It's made if the landing and the route still pass. If they don't, the outcome says why.
   claim if succeeds and not readings.cancel and (old self).fade_level() == 1.0 {
     if (old self).pending() is some(landing) and readings.head is some(head) {
-      match marker_refusal(room, landing.marker, headroom_for(head.at.y, @settings), @settings) {
-        some(reason) => result.is_refused(reason)
-        none => if is_open(room, route_from(origin.to_world(head.at), landing)) {
-          result.has_jumped()
-        } else {
-          result.is_refused(:way_blocked)
+      match landing.marker_in(room, @settings) {
+        none => result.is_refused(:no_ground)
+        some(marker) => match marker_refusal(
+          room,
+          marker,
+          headroom_for(head.at.y, @settings),
+          @settings,
+        ) {
+          some(reason) => result.is_refused(reason)
+          none => if way_there(room, origin, head, landing, marker, @settings) is none {
+            result.is_refused(:way_blocked)
+          } else {
+            result.has_jumped()
+          }
         }
       }
     }
@@ -310,6 +322,23 @@ fn arrive(
 }
 
 // The claims here and in proved.stet look at a teleporter through these.
+
+spec fn way_there(
+  room: Room,
+  origin: Origin,
+  head: Pose,
+  landing: Landing,
+  marker: Marker,
+  settings: Settings,
+) -> List<Vec3>? {
+  landing.open_way(
+    room,
+    origin.to_world(head.at),
+    marker,
+    headroom_for(head.at.y, settings),
+    settings,
+  )
+}
 
 internal spec fn Teleporter.pending(self) -> Landing? { @fade.pending() }
 internal spec fn Teleporter.fade_level(self) -> F64 { @fade.level }
