@@ -30,15 +30,19 @@ None.
 - A jump that's canceled or refused during the fade out fades back in without moving.
 - A jump's route runs from the head to the hand, along the arc, and on along any nudge or to the
   spot. It has to be open in the frame of the move too, and so does the line from where the head is
-  by then to where it was. Anything that has moved onto it stops the jump, and a door that closes
-  below the arc doesn't.
+  by then to where it was. Anything but rising ground (below) that has moved onto it stops the jump,
+  and a door that closes below the arc doesn't.
 - At the move, the landing follows the ground straight up or down, to the highest walkable surface
   within the step height of the marker that was shown. With none, the refusal is `no_ground`. Ground
   that slides sideways doesn't carry it along, and its facing and its spot stay as they were shown.
 - The outcome has the marker at its new height, with the ground's normal as it is then. Slope,
   headroom, room for the body and ledges are checked there, and there's no new nudge.
 - Ground that has risen over the last part of the route doesn't block it, and nor does the solid
-  under that ground. Anything else does, along that last part too.
+  under that ground. That part of the route runs along the top of the ground instead, and anything
+  that stands on it there, or hangs down to it, does block it. What's wholly under it doesn't.
+- That ground is any top that's flush with the landing's, and any walkable surface that covers the
+  arc without a break back from its end, no deeper than the ground has risen. A railing, or a separate
+  step farther back, that rises into the arc blocks it, even if it's on the same boat.
 - The headroom is the greater of the setting and what the person needs, so crouching doesn't open
   up a place where they couldn't stand.
 - A landing that's too near a wall is refused, and isn't nudged.

@@ -51,6 +51,9 @@ This prints `jumped to z = -5.3`. demo/main.stet is a longer program to start fr
 - **A room** has walkable triangles, obstacles (solid blocks or triangles) and preferred spots.
   `quad` and `Block.top` make triangles. A room can't be edited, but you can pass a different one in
   any frame.
+- **Lifts and boats.** At the move, the landing follows the ground straight up or down, by at most
+  the step height. The outcome has the marker at its new height. Carrying the person along after
+  that is up to you.
 - **Openings.** The arc has no thickness, and the body only has to fit where it lands. So a person
   can jump through a slot 15 cm high, between bars, or over a wall that the arc clears. To keep them
   out, cover the gap with an obstacle that you don't draw.
@@ -61,7 +64,7 @@ This prints `jumped to z = -5.3`. demo/main.stet is a longer program to start fr
 
 | Refusal | When |
 |-|-|
-| `no_ground` | The arc hit nothing, or the ground went away, rose or sank during the fade. |
+| `no_ground` | The arc hit nothing, or during the fade the ground went away, or rose or sank by more than a step. |
 | `not_walkable` | It hit an obstacle, or the underside of a floor. |
 | `too_steep` | The slope is over 35°. |
 | `no_headroom` | Something is overhead, lower than 1.9 m or the top of the person's head. |
@@ -72,14 +75,18 @@ This prints `jumped to z = -5.3`. demo/main.stet is a longer program to start fr
 | `way_blocked` | At the move, something had come between the person and the marker, on the way that the arc took. |
 
 In bench/main.stet, an aiming frame on a million triangles takes about 0.08 ms, and 99 in 100 take
-under 0.5 ms. That room takes half a second to build.
+under 0.5 ms. That room takes half a second to build. A move onto ground that has risen takes about
+0.3 ms.
 
 ## What's proved
 - After a jump, the head is straight above the marker to a micrometer, and the real floor is at the
-  marker's height. That's for any head pose and any marker within 2,000 km, and goes by
-  `Origin.to_world`. That this matches the camera's transform above is only tested.
+  height of the outcome's marker. That's for any head pose and any marker within 2,000 km, and goes
+  by `Origin.to_world`. That this matches the camera's transform above is only tested.
 - A jump goes to the last marker that was returned while the view was less than fully faded, and
-  uses it up.
+  uses it up. Its x and z, its facing and its spot are as they were shown.
+- Its height and its normal are those of the ground that's found there at the move, or are as shown
+  if the same is found as before. Ground that has gone gives `no_ground`. That the ground which is
+  found is the highest within a step is only tested.
 - A fully faded frame has no arc and no target, and a release straight after one does nothing. In
   any other frame an aim has a target, unless a jump is on its way.
 - Only a jump changes the origin. That frame is fully faded, and so are the frames before and after
@@ -106,14 +113,16 @@ under 0.5 ms. That room takes half a second to build.
 
 ## What's checked on every jump
 These checks are made while aiming, and again in the frame of the move, with the room and the head as
-they are then. It's proved that no marker is shown and no jump is made unless they pass. The geometry
-inside each check is only tested.
+they are then, and the marker at its new height. It's proved that no marker is shown and no jump is
+made unless they pass. The geometry inside each check is only tested.
 - There's ground at the marker, its slope is gentle, and the body fits. The headroom is at least the
   setting, and at least 15 cm more than the height of this person's headset.
 - No ledge is found within the margin, unless the room has a preferred spot there.
 - An unbroken chain of straight lines leads from the head to a point straight above the marker, and
-  nothing is found on any of them. That point is no higher than the headroom when the marker was
-  shown. That the chain follows the arc and the nudges is only tested.
+  nothing is found on any of them. That point is between the feet and the headroom. At the move, the
+  chain that was shown will do if it's still open, and no other will unless the ground has moved at
+  the marker or at the arc's end. That the chain follows the arc and the nudges, and only leaves them
+  to go over ground that has risen, is only tested.
 
 ## What's only tested
 That good input is accepted and good landings get a marker, that each refusal names the true cause,
@@ -124,7 +133,8 @@ again, and that no numbers cause a panic.
 Two tests jump around random rooms, and judge each landing with separate geometry. One has level
 ground, blocks and spots. The other has a slope, loose triangles, random settings and heights, and
 doors that close during the fade. Four more aim near a cliff, over random slopes, steps, grooves and
-terraces, and judge each marker by its distance from the brink.
+terraces, and judge each marker by its distance from the brink. Another jumps to random boats that
+heave and rock, with doors that close just over or under the way.
 
 ## Limits
 - Any opening that the arc fits through counts as a way in (see Openings, above).
@@ -135,7 +145,8 @@ terraces, and judge each marker by its distance from the brink.
 - Steps of up to 45° are stairs. Terraces of 70° or more are a cliff, with a step height of up to
   30 cm. Any others may count as either.
 - The slope is that of the one triangle that the arc hits, so an aim right at a bevel is too steep.
-- Ground that rises or sinks by over a millimeter during the fade, as a lift does, can't be
-  jumped to.
+- A room doesn't say which shapes make up a lift, so that's judged from where they are at the move,
+  to a centimeter or two. NOTES.md has the rule.
 - On a slope, the body starts above the uphill side of its own ground, if that's higher than a step.
-  Anything lower beside the feet isn't in the way.
+  Anything lower beside the feet isn't in the way. That changes nothing at 35°, but on a 60° slope a
+  40 cm post beside the feet is allowed.
