@@ -1,7 +1,9 @@
 # Notes
 
 ## Open questions about the spec
-None.
+- What makes a walk "open at the move"? A rail can come down over it, or a gap can open under it,
+  without touching a thin line. Rule 10 says never, so the whole walk has to be possible in the frame
+  of the move too, and the refusal is `way_blocked` if it isn't.
 
 ## Rules that must always hold
 1. After a jump my head is straight above the marker that I saw, wherever I stood in my real room,
@@ -14,6 +16,9 @@ None.
 7. I can't jump through a wall.
 8. I only ever jump to a marker that was returned while the view was less than fully faded.
 9. Ground that moves never lets me land where I don't fit, on a brink with no spot, or through a wall.
+10. Stepping clear never carries me through a wall, under or over a rail, across a gap or down a drop.
+11. An aim that gets a marker without help gets exactly that marker with it.
+12. A helped landing is as safe as any other.
 
 ## Other rules
 - An aim starts with a push within 45° of forward. A stick that's already pushed at the start, or
@@ -28,15 +33,16 @@ None.
   is dropped and gives no outcome. A stick that stays pushed gets its arc and target in the first
   frame of the fade in that's less than fully faded.
 - A jump that's canceled or refused during the fade out fades back in without moving.
-- A jump's route runs from the head to the hand, along the arc, and on along any nudge or to the
-  spot. It has to be open in the frame of the move too, and so does the line from where the head is
-  by then to where it was. Anything but rising ground (below) that has moved onto it stops the jump,
-  and a door that closes below the arc doesn't.
+- A jump's route runs from the head to the hand, along the arc, down any fall, and on along any nudge
+  or walk, or to the spot. It leaves out the part of the arc that a fall backed up over. It has to be
+  open in the frame of the move too, and so does the line from where the head is by then to where it
+  was. Anything but rising ground (below) that has moved onto it stops the jump, and a door that
+  closes below the arc doesn't.
 - At the move, the landing follows the ground straight up or down, to the highest walkable surface
   within the step height of the marker that was shown. With none, the refusal is `no_ground`. Ground
   that slides sideways doesn't carry it along, and its facing and its spot stay as they were shown.
 - The outcome has the marker at its new height, with the ground's normal as it is then. Slope,
-  headroom, room for the body and ledges are checked there, and there's no new nudge.
+  headroom, room for the body and ledges are checked there, and there's no new nudge or help.
 - Ground that has risen over the last part of the route doesn't block it, and nor does the solid
   under that ground. That part of the route runs along the top of the ground instead, and anything
   that stands on it there, or hangs down to it, does block it. What's wholly under it doesn't.
@@ -45,7 +51,18 @@ None.
   step farther back, that rises into the arc blocks it, even if it's on the same boat.
 - The headroom is the greater of the setting and what the person needs, so crouching doesn't open
   up a place where they couldn't stand.
-- A landing that's too near a wall is refused, and isn't nudged.
+- A landing on gentle ground that would be `too_tight` steps clear, to the nearest place that passes
+  every check, seen from above. That's within the help reach of where the arc came down, and not of
+  where a nudge ended. No spot takes it from there, or excuses a ledge.
+- I have to be able to walk there in a straight line of no width, on walkable ground, by at most a
+  step up or down at once, with nothing over the line between the step height and the headroom. A
+  face that's too steep counts as one step, and the line never goes over a ledge.
+- An aim that would be `not_walkable` or `too_steep` backs up along the arc by the body radius, seen
+  from above, or to the hand, and falls straight down, once. The first thing that it meets has to be
+  gentle walkable ground within the help fall, and it's then as if the arc had come down there. It
+  backs up a millimeter extra, so that the body fits at the foot of a wall that it faces.
+- A usable spot in reach of the arc's own end wins before any help. If help finds no landing, the
+  refusal is the one without help. The arc to draw still ends at what it hit.
 - A preferred spot isn't nudged from a ledge. It still needs ground, a gentle slope and clearance.
 - The nearest usable spot in reach wins, and the first in the list wins a tie. A spot that's blocked,
   or can't be seen from the arc's end, is passed over.
