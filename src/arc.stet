@@ -22,6 +22,34 @@ pub fn Arc.just_before_end(self) -> Vec3 {
   end + (previous - end).normalize_or_zero() * (2.0 * skin) + up * lift
 }
 
+// Returns the way that backs up from the hit by the body radius, seen from above, and then falls
+// straight down. It's none if there's nothing within the help fall.
+pub fn Arc.fallen(self, room: Room, settings: Settings) -> Arc? {
+  if settings.help_fall == 0.0 { return none }
+
+  // At exactly its radius from a wall, the body would still touch it.
+  (kept, top) = @backed_up(settings.body_radius + skin)
+  if hit_on_leg(room, @points[kept - 1], top) is not none { return none }
+
+  // The allowance keeps rounding from refusing a fall of exactly the limit.
+  hit = try room.first_hit(top, top - up * (settings.help_fall + 1e-9))
+  Arc { points: @points[..kept] + [top, hit.point()], hit }
+}
+
+// Returns the point that's this far back from the end, seen from above, or else the hand, and how
+// many of the arc's points lead up to it.
+fn Arc.backed_up(self, distance: F64) -> (Int, Vec3) {
+  var left = distance
+  for at in reverse 1..@points.size {
+    (from, to) = (@points[at], @points[at - 1])
+    run = (to - from).xz().length()
+    if run > left { return (at, from.mix(to, left / run)) }
+    left -= run
+  }
+
+  (1, @points[0])
+}
+
 // `direction` is a unit vector.
 pub fn trace_arc(room: Room, hand: Vec3, direction: Vec3, settings: Settings) -> Arc {
   claim result.points.size >= 1 and identical(result.points[0], hand)

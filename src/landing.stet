@@ -170,6 +170,31 @@ pub fn find_landing(
     is_open(room, result.route)
   }
 
+  unhelped_landing(room, arc, facing, headroom, settings) catch reason {
+    if reason is not :not_walkable | :too_steep { fail reason }
+    landing_at_foot(room, arc, facing, headroom, settings) else fail reason
+  }
+}
+
+fn landing_at_foot(
+  room: Room,
+  arc: Arc,
+  facing: F64?,
+  headroom: F64,
+  settings: Settings,
+) -> Landing? {
+  fallen = try arc.fallen(room, settings)
+  _ = gentle_ground(try fallen.hit, settings) catch _ { return none }
+  unhelped_landing(room, fallen, facing, headroom, settings) catch _ { return none }
+}
+
+fn unhelped_landing(
+  room: Room,
+  arc: Arc,
+  facing: F64?,
+  headroom: F64,
+  settings: Settings,
+) -> Landing fails Refusal {
   // Unless a spot takes it, the marker is where the arc hit the ground, or was nudged from there.
   claim if succeeds and result.marker.spot is none {
     arc.hit is some(:ground(aimed))

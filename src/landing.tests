@@ -127,7 +127,8 @@ test "a spot doesn't pull a landing through a wall" {
   wall = block((0.0, 0.0), (0.0, 3.0), (-5.0, 5.0))
   room = Room.new(wide_floor(), [wall], [Spot { position: at(0.3, 0.0), radius: 3.0 }])
   expect landing_at(room, -0.3, 0.0).spot is none
-  expect landing(room, vec3(-1.0, 1.0, 0.0), vec3(1.0, 0.0, 0.0)) fails :not_walkable
+  at_foot = landing(room, vec3(-1.0, 1.0, 0.0), vec3(1.0, 0.0, 0.0))
+  expect at_foot.spot is none and is_near(at_foot.position, at(-0.25, 0.0), 0.002)
   expect landing(room, vec3(1.0, 1.0, 0.0), vec3(-1.0, 0.0, 0.0)).spot == 0
 }
 

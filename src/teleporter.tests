@@ -175,7 +175,7 @@ test "a hand that's put through a wall can't aim" {
   expect app.let_go() == [:refused(:reaching_through)]
 }
 
-test "a mesh wall stops the hand, the arc and the body" {
+test "without help, a mesh wall stops the hand, the arc and the body" {
   var open = open_floor()
   landing = marker_in(open.aim_with()).position
   (z, reason) = each(
@@ -185,6 +185,7 @@ test "a mesh wall stops the hand, the arc and the body" {
   )
 
   var app = App { room: Room.new(wide_floor(), mesh_wall(z)) }
+  app.teleporter.settings.help_fall = 0.0
   expect app.aim_with().target == :refused(reason)
   expect app.let_go() == [:refused(reason)] and app.origin == Origin {}
 }

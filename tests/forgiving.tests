@@ -1,0 +1,210 @@
+// Someone aims at walls, furniture and stairs, and gets the landing that they plainly meant.
+
+import teleport {
+  Block, Frame, Marker, Obstacle, Origin, Outcome, Pose, Readings, Refusal, Room, Settings, Spot,
+  Teleporter, Triangle, Vec3,
+}
+import vectors { vec2, vec3 }
+import extra/space
+
+const head = Pose { at: vec3(0.0, 1.6, 0.0), turn: space.Quat.identity() }
+
+fn block(x: (F64, F64), y: (F64, F64), z: (F64, F64)) -> Block {
+  Block.between(vec3(x.0, y.0, z.0), vec3(x.1, y.1, z.1))
+}
+
+// These are right across the room.
+fn across(y: (F64, F64), z: (F64, F64)) -> Block { block((-9.0, 9.0), y, z) }
+fn wall(face: F64) -> Block { across((0.0, 3.0), (face, face - 0.1)) }
+
+fn floor(
+  x: (F64, F64) = (-9.0, 9.0),
+  z: (F64, F64) = (-20.0, 9.0),
+  y: F64 = 0.0,
+) -> List<Triangle> {
+  block(x, (y, y), z).top()
+}
+
+fn room_with(blocks: [Block], walkable: List<Triangle> = floor(), spots: [Spot] = []) -> Room {
+  Room.new(walkable, blocks.map(each => Obstacle.block(each)), spots)
+}
+
+data Try { aimed: Frame, outcome: Outcome }
+
+// Aims and lets go in one room, which has become `later` by the move. The angles are in degrees,
+// and with neither, the arc comes down at z = -5.1 on a floor at y = 0.
+fn try_in(
+  room: Room,
+  settings: Settings = Settings {},
+  later: Room? = none,
+  pitch: F64 = 0.0,
+  heading: F64 = 0.0,
+) -> Try {
+  turn = space.Quat.from_euler(:yxz, heading.to_radians(), pitch.to_radians(), 0.0)
+  hand = Pose { at: vec3(0.0, 1.2, -0.2), turn }
+  var teleporter = Teleporter.new(settings), frames = List<Frame>()
+  for at, tilt in [0.0, 1.0, 1.0, 0.0, 0.0, 0.0] {
+    readings = Readings { head, hand, stick: vec2(0.0, tilt) }
+    now = if at > 3 and later is some(changed) { changed } else { room }
+    frames.push(teleporter.update(now, Origin {}, readings, 100ms))
+  }
+
+  [outcome] = frames.filter_map(frame => frame.outcome) else panic("a release has one outcome")
+  Try { aimed: frames[2], outcome }
+}
+
+fn Try.shown(self) -> Marker {
+  some(:marker(marker)) = @aimed.target else panic("no marker was shown")
+  marker
+}
+
+fn Try.arc_end(self) -> Vec3 { @aimed.arc.last() else panic("no arc was shown") }
+
+fn is_near(point: Vec3, x: F64, y: F64, z: F64) -> Bool { (point - vec3(x, y, z)).length() <= 0.02 }
+
+fn Try.expect_landed(self, x: F64, y: F64, z: F64) {
+  expect is_near(@shown().position, x, y, z) and @outcome == :jumped(@shown())
+}
+
+fn Try.expect_refused(self, reason: Refusal) {
+  expect @aimed.target == :refused(reason) and @outcome == :refused(reason)
+}
+
+// Landing at the foot
+
+test "an aim at a wall lands at its foot, and the arc still ends on the wall" {
+  made = try_in(room_with([wall(-3.0)]))
+  made.expect_landed(0.0, 0.0, -2.75)
+  expect is_near(made.arc_end(), 0.0, 0.81, -3.0) and made.shown().facing == 0.0
+}
+
+test "a spot in reach of the foot takes the landing" {
+  spots = [Spot { position: vec3(0.5, 0.0, -2.5), radius: 0.75, facing: 1.0 }]
+  made = try_in(room_with([wall(-3.0)], spots: spots))
+  made.expect_landed(0.5, 0.0, -2.5)
+  expect made.shown().spot == 0 and made.shown().facing == 1.0
+}
+
+test "a spot in reach of the arc's own end wins over one at the foot" {
+  spots = [
+    Spot { position: vec3(0.0, 0.0, -2.7), radius: 0.2 },
+    Spot { position: vec3(1.0, 0.0, -2.5), radius: 1.5 },
+  ]
+
+  expect try_in(room_with([wall(-3.0)], spots: spots)).shown().spot == 1
+}
+
+test "an aim falls no farther than the help fall" {
+  room = room_with([wall(-3.0)])
+  try_in(room, pitch: 30.0).expect_refused(:not_walkable)
+  try_in(room, Settings { help_fall: each(0.0, 0.8, 0.87) }).expect_refused(:not_walkable)
+  try_in(room, Settings { help_fall: 0.88 }).expect_landed(0.0, 0.0, -2.75)
+  try_in(room, Settings { help_fall: 10.0 }, pitch: 30.0).expect_landed(0.0, 0.0, -2.75)
+}
+
+fn table_from(z: F64) -> Block { block((-1.0, 1.0), (0.0, 0.75), (z, -4.0)) }
+
+test "an aim at the middle of a table falls only once" {
+  try_in(room_with([table_from(each(-2.5, -2.9))])).expect_refused(:not_walkable)
+}
+
+test "a spot doesn't take an aim that falls on a table" {
+  spots = [Spot { position: vec3(0.0, 0.0, -2.2), radius: 1.15 }]
+  try_in(room_with([table_from(-2.5)], spots: spots)).expect_refused(:not_walkable)
+}
+
+fn stairs() -> List<Block> {
+  List.filled_by(10, at => {
+    front = -2.7 - 0.28 * F64(at)
+    block((-2.0, 2.0), (0.0, 0.18 * F64(at + 1)), (front, front - 0.28))
+  })
+}
+
+fn with_tops(blocks: [Block]) -> List<Triangle> { floor() + blocks.flat_map(each => each.top()) }
+
+test "an aim at a riser lands on the tread below it" {
+  made = try_in(room_with(stairs(), with_tops(stairs())))
+  made.expect_landed(0.0, 0.54, -3.29)
+  expect made.arc_end().z.is_near(-3.54, 1e-6)
+}
+
+// It climbs away at 63 degrees, and the arc hits it about 0.4 m in.
+fn bank(foot: F64, bottom: F64 = 0.0) -> List<Triangle> {
+  teleport.quad(
+    vec3(-9.0, bottom, foot),
+    vec3(9.0, bottom, foot),
+    vec3(9.0, bottom + 4.0, foot - 2.0),
+    vec3(-9.0, bottom + 4.0, foot - 2.0),
+  )
+}
+
+test "an aim at a steep bank lands at its foot, unless it falls on the bank again" {
+  try_in(room_with([], floor() + bank(-4.5))).expect_landed(0.0, 0.0, -4.36)
+  try_in(room_with([], floor() + bank(-2.6))).expect_refused(:too_steep)
+}
+
+test "an aim backs up no farther than the hand" {
+  try_in(room_with([across((1.15, 1.25), (-0.3, -0.4))]), Settings { body_radius: 0.05 })
+    .expect_landed(0.0, 0.0, -0.25)
+
+  // It points up at the underside of the floor above, and the hand is exactly the help fall up.
+  upstairs = room_with([], floor() + floor(y: 2.2))
+  try_in(upstairs, Settings { help_fall: 1.2 }, pitch: each(85.0, 90.0))
+    .expect_landed(0.0, 0.0, -0.2)
+}
+
+test "a fall is nudged from a ledge" {
+  try_in(room_with([wall(-3.0)], floor(x: (-9.0, 0.1)))).expect_landed(-0.2, 0.0, -2.75)
+}
+
+test "a fall that finds no landing leaves the refusal as it was" {
+  room = each(
+    room_with([wall(-3.0)], floor(z: (-2.0, 9.0))),
+    room_with([wall(-3.0)], floor(x: (-0.1, 0.1))),
+    room_with([wall(-3.0), across((1.5, 1.6), (-2.0, -3.0))]),
+    room_with([wall(-3.0), across((0.0, 0.5), (-2.5, -2.6))]),
+  )
+
+  try_in(room).expect_refused(:not_walkable)
+}
+
+test "other refusals get no help" {
+  try_in(room_with([], floor(z: (-5.0, 9.0)))).expect_refused(:no_ground)
+  try_in(room_with([across((1.5, 1.6), (-5.05, -6.0))])).expect_refused(:no_headroom)
+  try_in(room_with([], floor(z: (-4.9, 9.0)) + floor(z: (-5.2, -5.05)))).expect_refused(:too_narrow)
+}
+
+test "the way goes along the arc and down the fall, and not on to what the arc hit" {
+  before = room_with([wall(-3.0)])
+  low_door = across((0.0, 0.7), (-2.0, -2.1))
+  try_in(before, later: room_with([wall(-3.0), low_door])).expect_landed(0.0, 0.0, -2.75)
+  try_in(before, later: room_with([])).expect_landed(0.0, 0.0, -2.75)
+  expect try_in(before, later: room_with([wall(-3.0), wall(-2.0)])).outcome
+    == :refused(:way_blocked)
+
+  // The spot takes the body out from under a shelf that slides into the fall.
+  spots = [Spot { position: vec3(0.6, 0.0, -2.7) }]
+  shelf = block((-0.1, 0.1), (0.5, 0.51), (-2.7, -2.8))
+  made = try_in(
+    room_with([wall(-3.0)], spots: spots),
+    later: room_with([wall(-3.0), shelf], spots: spots),
+  )
+
+  expect made.shown().spot == 0 and made.outcome == :refused(:way_blocked)
+}
+
+// A fixed floor ends at z = -3, where a solid lift begins.
+fn lift_at(top: F64, blocks: [Block]) -> Room {
+  lift = block((-2.0, 2.0), (top - 0.3, top), (-3.0, -7.0))
+  room_with(blocks + [lift], floor(z: (-3.0, 9.0)) + lift.top())
+}
+
+test "a landing at the foot of a wall follows a lift, unless another wall appears" {
+  top = each(0.24, 0.25, 0.165, 0.1, -0.24)
+  made = try_in(lift_at(0.0, [wall(-5.0)]), later: lift_at(top, [wall(-5.0)]))
+  expect is_near(made.shown().position, 0.0, 0.0, -4.75)
+  expect made.outcome is :jumped(marker) and is_near(marker.position, 0.0, top, -4.75)
+
+  blocked = try_in(lift_at(0.0, [wall(-5.0)]), later: lift_at(top, [wall(-5.0), wall(-4.1)]))
+  expect blocked.outcome == :refused(:way_blocked)
+}
