@@ -46,7 +46,7 @@ pub fn Column.meets_triangle(self, triangle: Triangle) -> Bool {
 }
 
 // Returns the part of a convex polygon where `depth` isn't negative.
-fn clipped(corners: [Vec3], depth: fn(Vec3) -> F64) -> List<Vec3> {
+pub fn clipped(corners: [Vec3], depth: fn(Vec3) -> F64) -> List<Vec3> {
   var kept = List<Vec3>()
   for at, from in corners {
     to = corners[(at + 1) % corners.size]

@@ -4,6 +4,7 @@ import extra/space/bvh
 import extra/space/shapes { Ray }
 import ./column { Column }
 import ./geometry { Vec3, is_within, max_coordinate, up }
+import ./sheet { Sheet }
 import ./solids { Obstacle, Triangle }
 
 // Surfaces that are this near each other count as touching. That lets a walkable surface lie on top
@@ -105,6 +106,15 @@ internal fn Room.meets(self, column: Column) -> Bool {
   if nearby.any(at => column.meets_obstacle(@obstacles[at])) { return true }
   @surface_tree.query_box(column.bounds(), edit nearby)
   nearby.any(at => column.meets_triangle(@surfaces[at].triangle))
+}
+
+// Whether anything, walkable or not, crosses the sheet.
+internal fn Room.crosses(self, sheet: Sheet) -> Bool {
+  var nearby = List<Int>()
+  @obstacle_tree.query_box(sheet.bounds(), edit nearby)
+  if nearby.any(at => sheet.meets_obstacle(@obstacles[at])) { return true }
+  @surface_tree.query_box(sheet.bounds(), edit nearby)
+  nearby.any(at => sheet.meets_triangle(@surfaces[at].triangle))
 }
 
 // Returns each spot whose radius takes in the point, with its position in the list, nearest first.
