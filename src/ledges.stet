@@ -141,7 +141,7 @@ fn walk(room: Room, start: Ground, direction: Vec3, distance: F64, settings: Set
 }
 
 // Whether a pace from `here` to `next` is the start of a drop, though it's no deeper than a step.
-fn is_over_brink(
+pub fn is_over_brink(
   room: Room,
   here: Vec3,
   next: Ground,
