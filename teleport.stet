@@ -50,6 +50,7 @@ pub type Refusal = refusal.Refusal
 pub type Settings = settings.Settings
 pub type Distance = settings.Distance
 pub type BodyLength = settings.BodyLength
+pub type HelpReach = settings.HelpReach
 pub type HelpFall = settings.HelpFall
 pub type SlopeDegrees = settings.SlopeDegrees
 pub type PushedTilt = settings.PushedTilt

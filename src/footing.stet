@@ -25,12 +25,20 @@ pub fn is_gentle(ground: Ground, settings: Settings) -> Bool {
 pub fn footing_refusal(room: Room, feet: Vec3, headroom: F64, settings: Settings) -> Refusal? {
   ground = room.ground_near(feet, skin) else return :no_ground
   if not is_gentle(ground, settings) { return :too_steep }
-  if room.is_blocked(feet + up * (2.0 * skin), feet + up * headroom) { return :no_headroom }
+  if is_covered(room, feet, headroom) { return :no_headroom }
+  body = body_on(Ground { ..ground, point: feet }, headroom, settings) else return :too_tight
+  if room.meets(body) { :too_tight } else { none }
+}
 
-  // The body starts above what can be stepped on, and above the uphill side of its own slope.
+pub fn is_covered(room: Room, feet: Vec3, headroom: F64) -> Bool {
+  room.is_blocked(feet + up * (2.0 * skin), feet + up * headroom)
+}
+
+// The body starts above what can be stepped on, and above the uphill side of its own slope. It's
+// none if that leaves nothing of it.
+pub fn body_on(ground: Ground, headroom: F64, settings: Settings) -> Column? {
   uphill = settings.body_radius * ground.normal.xz().length() / ground.normal.y
   bottom = max(settings.step_height, uphill) + skin
-  if bottom >= headroom { return :too_tight }
-  body = Column { feet, radius: settings.body_radius, bottom, top: headroom }
-  if room.meets(body) { :too_tight } else { none }
+  if bottom >= headroom { return none }
+  Column { feet: ground.point, radius: settings.body_radius, bottom, top: headroom }
 }

@@ -79,6 +79,27 @@ pub fn is_near_ledge(room: Room, ground: Ground, settings: Settings) -> Bool {
   nudge_needed(room, ground, settings) is not none
 }
 
+// A drop that was found `distance` from some ground, along a level unit vector.
+pub data Ledge { from: Ground, direction: Vec3, distance: F64 }
+
+// Returns the drops that make `is_near_ledge` true.
+pub fn ledges_near(room: Room, ground: Ground, settings: Settings) -> List<Ledge> {
+  directions.filter_map(
+    direction => ledge_toward(room, ground, direction, settings.ledge_margin, settings)
+  )
+}
+
+pub fn ledge_toward(
+  room: Room,
+  from: Ground,
+  direction: Vec3,
+  reach: F64,
+  settings: Settings,
+) -> Ledge? {
+  :drop(distance) = walk(room, from, direction, reach, settings) else return none
+  Ledge { from, direction, distance }
+}
+
 // Returns none if no drop is within the margin. The nudge is 0 if the drops around it cancel out.
 fn nudge_needed(room: Room, start: Ground, settings: Settings) -> Vec3? {
   var away = vec3(0.0, 0.0, 0.0), deepest = 0.0

@@ -3,6 +3,7 @@
 // The ranges below bound the work that one frame can take.
 pub type Distance = F64 where 0.01 <= it <= 1000.0
 pub type BodyLength = F64 where 0.0 <= it <= 10.0
+pub type HelpReach = F64 where 0.0 <= it <= 2.0
 pub type HelpFall = F64 where 0.0 <= it <= 10.0
 
 // Toward the vertical, a person's own slope would lift their whole body out of the clearance check.
@@ -28,6 +29,8 @@ pub data Settings {
   step_height: BodyLength = 0.25,
   // How far a landing is kept from a ledge. 0 turns nudging off.
   ledge_margin: BodyLength = 0.3,
+  // How far a landing that's too tight may move to step clear. 0 turns that off.
+  help_reach: HelpReach = 0.6,
   // How far an aim may fall to the foot of what it hit, if that can't be stood on. 0 turns that
   // off.
   help_fall: HelpFall = 1.5,

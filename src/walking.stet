@@ -64,7 +64,7 @@ pub fn Footstep.stride_to(
   @cross_to(room, next, headroom, settings)
 }
 
-fn Footstep.ground_at(self, room: Room, ahead: Vec3, settings: Settings) -> Ground? {
+pub fn Footstep.ground_at(self, room: Room, ahead: Vec3, settings: Settings) -> Ground? {
   climb = (ahead - @ground.point).xz().length() * settings.max_slope_degrees.to_radians().tan()
   room.ground_near(vec3(ahead.x, @ground.point.y, ahead.z), settings.step_height + climb + skin)
 }
