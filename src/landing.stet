@@ -2,6 +2,7 @@
 
 import vectors { vec3 }
 import ./arc { Arc }
+import ./clearing { step_clear }
 import ./footing { footing_refusal, is_gentle }
 import ./geometry { Vec3 }
 import ./ledges { Nudged, away_from_ledges, is_near_ledge }
@@ -171,9 +172,28 @@ pub fn find_landing(
   }
 
   unhelped_landing(room, arc, facing, headroom, settings) catch reason {
-    if reason is not :not_walkable | :too_steep { fail reason }
-    landing_at_foot(room, arc, facing, headroom, settings) else fail reason
+    helped = match reason {
+      :too_tight => landing_stepped_clear(room, arc, facing, headroom, settings)
+      :not_walkable | :too_steep => landing_at_foot(room, arc, facing, headroom, settings)
+      else => none
+    }
+
+    helped else fail reason
   }
+}
+
+fn landing_stepped_clear(
+  room: Room,
+  arc: Arc,
+  facing: F64?,
+  headroom: F64,
+  settings: Settings,
+) -> Landing? {
+  aimed = gentle_ground(try arc.hit, settings) catch _ { return none }
+  Nudged { ground, trail } = try step_clear(room, aimed.point, headroom, settings)
+  marker = Marker { position: ground.point, normal: ground.normal, facing, spot: none }
+  ending = [arc.just_before_end()] + trail + [waist(marker.position, headroom)]
+  landing_by(room, arc, ending, marker, settings) catch _ { return none }
 }
 
 fn landing_at_foot(
@@ -185,7 +205,10 @@ fn landing_at_foot(
 ) -> Landing? {
   fallen = try arc.fallen(room, settings)
   _ = gentle_ground(try fallen.hit, settings) catch _ { return none }
-  unhelped_landing(room, fallen, facing, headroom, settings) catch _ { return none }
+  unhelped_landing(room, fallen, facing, headroom, settings) catch reason {
+    if reason is not :too_tight { return none }
+    return landing_stepped_clear(room, fallen, facing, headroom, settings)
+  }
 }
 
 fn unhelped_landing(

@@ -24,13 +24,14 @@ test "open floor is landed on where it's hit" {
 
 test "each bad landing has its reason" {
   crate = block((-1.0, 1.0), (0.0, 0.5), (-1.0, 1.0))
+  fence = block((1.4, 1.4), (0.0, 1.0), (-1.0, 1.0))
   shelf = block((-1.0, 1.0), (1.5, 1.6), (-1.0, 1.0))
   expect landing_at(Room.new([]), 0.0, 0.0) fails :no_ground
   expect landing_at(Room.new(wide_floor(), [crate]), 0.0, 0.0) fails :not_walkable
   expect landing(Room.new(wide_floor()), -up, up) fails :not_walkable
   expect landing_at(Room.new(ramp(40)), 0.0, 0.0) fails :too_steep
   expect landing_at(Room.new(wide_floor(), [shelf]), 0.0, 0.0) fails :no_headroom
-  expect landing_at(Room.new(wide_floor(), [crate]), 1.1, 0.0) fails :too_tight
+  expect landing_at(Room.new(wide_floor(), [crate, fence]), 1.1, 0.0) fails :too_tight
   expect landing_at(Room.new(floor((-0.2, 0.2), (-5.0, 5.0))), 0.0, 0.0) fails :too_narrow
 }
 

@@ -185,7 +185,7 @@ test "without help, a mesh wall stops the hand, the arc and the body" {
   )
 
   var app = App { room: Room.new(wide_floor(), mesh_wall(z)) }
-  app.teleporter.settings.help_fall = 0.0
+  app.teleporter.settings = Settings { help_reach: 0.0, help_fall: 0.0 }
   expect app.aim_with().target == :refused(reason)
   expect app.let_go() == [:refused(reason)] and app.origin == Origin {}
 }

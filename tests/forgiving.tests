@@ -70,10 +70,71 @@ fn Try.expect_refused(self, reason: Refusal) {
   expect @aimed.target == :refused(reason) and @outcome == :refused(reason)
 }
 
+// Stepping clear
+
+// These run along the way, from z = -1 to -9.
+fn beside(x: (F64, F64), y: (F64, F64) = (0.0, 3.0)) -> Block { block(x, y, (-1.0, -9.0)) }
+const side_wall = beside((0.1, 0.2))
+const rail = beside((0.1, 0.12), (1.0, 1.02))
+
+test "an aim beside a wall or in a corner steps clear, within the help reach" {
+  (blocks, z): (List<Block>, F64) = each(([side_wall], -5.1), ([side_wall, wall(-5.2)], -4.95))
+  made = try_in(room_with(blocks))
+  made.expect_landed(-0.15, 0.0, z)
+  expect is_near(made.arc_end(), 0.0, 0.0, -5.1) and made.shown().facing == 0.0
+  try_in(room_with(blocks), Settings { help_reach: each(0.0, 0.1) }).expect_refused(:too_tight)
+}
+
+test "an aim in a doorway stays in the doorway" {
+  jambs = [(-9.0, -0.1), (0.7, 9.0)].map(x => block(x, (0.0, 3.0), (-5.05, -5.15)))
+  try_in(room_with(jambs)).expect_landed(0.15, 0.0, -5.1)
+}
+
+test "it steps away from a rail, and never under it or through a wall" {
+  try_in(room_with([rail])).expect_landed(-0.15, 0.0, -5.1)
+  try_in(room_with([rail, beside((-0.3, -0.32))])).expect_refused(:too_tight)
+}
+
+test "it steps toward a drop as far as the margin, and never down it" {
+  lower = floor(y: -0.5)
+  try_in(room_with([side_wall], floor(x: (-0.55, 9.0)) + lower)).expect_landed(-0.15, 0.0, -5.1)
+  try_in(room_with([side_wall], floor(x: (-0.2, 9.0)) + lower), Settings {
+    help_reach: each(0.6, 2.0),
+  }).expect_refused(:too_tight)
+}
+
+test "it never steps across a gap" {
+  room = room_with([side_wall], floor(x: (-0.1, 9.0)) + floor(x: (-9.0, -0.2)))
+  try_in(room, Settings { help_reach: each(0.6, 2.0) }).expect_refused(:too_tight)
+}
+
+test "a nudge that ends too near a wall steps clear from where the arc came down" {
+  room = room_with([block((-0.45, -0.4), (0.0, 3.0), (-5.1, -9.0))], floor(x: (-9.0, 0.05)))
+  try_in(room).expect_landed(-0.25, 0.0, -4.9)
+  try_in(room, Settings { help_reach: 0.3 }).expect_refused(:too_tight)
+}
+
+test "a usable spot wins first, and a blocked one is passed over and isn't moved" {
+  usable = Spot { position: vec3(-0.6, 0.0, -5.1) }
+  blocked = Spot { position: vec3(0.0, 0.0, -5.4), facing: 1.0 }
+  expect try_in(room_with([side_wall], spots: [blocked, usable])).shown().spot == 1
+
+  // The other spot is in reach of the marker, but not of the arc's end.
+  made = try_in(room_with([side_wall], spots: [blocked, Spot { ..usable, radius: 0.5 }]))
+  made.expect_landed(-0.15, 0.0, -5.1)
+  expect made.shown().spot is none and made.shown().facing == 0.0
+}
+
+test "the marker glides along a wall as the aim sweeps toward it" {
+  heading = F64(each(-11..=11)) / 10.0
+  made = try_in(room_with([side_wall]), heading: heading)
+  expect (made.shown().position - vec3(-0.15, 0.0, made.arc_end().z)).length() <= 0.003
+}
+
 // Landing at the foot
 
 test "an aim at a wall lands at its foot, and the arc still ends on the wall" {
-  made = try_in(room_with([wall(-3.0)]))
+  made = try_in(room_with([wall(-3.0)]), Settings { help_reach: each(0.0, 0.6) })
   made.expect_landed(0.0, 0.0, -2.75)
   expect is_near(made.arc_end(), 0.0, 0.81, -3.0) and made.shown().facing == 0.0
 }
@@ -103,6 +164,11 @@ test "an aim falls no farther than the help fall" {
 }
 
 fn table_from(z: F64) -> Block { block((-1.0, 1.0), (0.0, 0.75), (z, -4.0)) }
+
+test "an aim at a table's edge lands before it, unless it may not step clear" {
+  try_in(room_with([table_from(-3.1)])).expect_landed(0.0, 0.0, -2.85)
+  try_in(room_with([table_from(-3.1)]), Settings { help_reach: 0.0 }).expect_refused(:not_walkable)
+}
 
 test "an aim at the middle of a table falls only once" {
   try_in(room_with([table_from(each(-2.5, -2.9))])).expect_refused(:not_walkable)

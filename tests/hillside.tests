@@ -39,6 +39,8 @@ fn random_scene(edit rng: random.Rng) -> Scene {
     body_radius: between(edit rng, 0.05, 0.5),
     step_height: between(edit rng, 0.0, 0.4),
     ledge_margin: between(edit rng, 0.1, 0.6),
+    help_reach: 0.0,
+    help_fall: 0.0,
   }
 
   eye_height = between(edit rng, 0.9, 2.1)
