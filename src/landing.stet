@@ -4,13 +4,14 @@ import vectors { vec3 }
 import ./arc { Arc }
 import ./clearing { step_clear }
 import ./footing { footing_refusal, is_gentle }
-import ./geometry { Vec3 }
+import ./geometry { Vec3, up }
 import ./ledges { Nudged, away_from_ledges, is_near_ledge }
 import ./refusal { Refusal }
 import ./rising { Rise, over_risen_ground }
 import ./room { Ground, Hit, Room, skin }
 import ./route { hit_on_leg, is_open }
 import ./settings { Settings }
+import ./walking { walk_straight }
 
 pub data Marker {
   // Where the feet will be.
@@ -49,6 +50,8 @@ pub data Landing {
   // What `ground_within_step` found at the marker and at the arc's end, when the marker was placed.
   ground: Ground?,
   aimed_ground: Ground?,
+  // Where the walk to the marker starts, if it stepped clear.
+  walk_from: Vec3? = none,
 } where after_arc < route.size
 
 fn Landing.arc_end(self) -> Int { @route.size - 1 - @after_arc }
@@ -92,6 +95,20 @@ fn Landing.rise_to(self, room: Room, marker: Marker, settings: Settings) -> Rise
   Rise { was: @marker.ground(), now: marker.ground(), height }
 }
 
+// Whether any walk to the marker can still be made. A rail may have come down over it, or a gap
+// have opened under it, without touching the route.
+pub fn Landing.can_walk_to(
+  self,
+  room: Room,
+  marker: Marker,
+  headroom: F64,
+  settings: Settings,
+) -> Bool {
+  from = @walk_from else return true
+  lifted = from + up * (marker.position.y - @marker.position.y)
+  walk_straight(room, lifted, marker.position, headroom, settings) is not none
+}
+
 // Returns the way from the head to the waist at the marker's new height, or none if it's blocked.
 pub fn Landing.open_way(
   self,
@@ -118,6 +135,7 @@ pub fn Landing.open_way(
     (result is not none) == is_still_open
   }
 
+  if not @can_walk_to(room, marker, headroom, settings) { return none }
   end = waist(marker.position, headroom)
   as_shown = [eyes] + @route + [end]
   if is_open(room, as_shown) { return as_shown }
@@ -193,7 +211,8 @@ fn landing_stepped_clear(
   Nudged { ground, trail } = try step_clear(room, aimed.point, headroom, settings)
   marker = Marker { position: ground.point, normal: ground.normal, facing, spot: none }
   ending = [arc.just_before_end()] + trail + [waist(marker.position, headroom)]
-  landing_by(room, arc, ending, marker, settings) catch _ { return none }
+  landing = landing_by(room, arc, ending, marker, settings) catch _ { return none }
+  Landing { ..landing, walk_from: aimed.point }
 }
 
 fn landing_at_foot(

@@ -274,3 +274,46 @@ test "a landing at the foot of a wall follows a lift, unless another wall appear
   blocked = try_in(lift_at(0.0, [wall(-5.0)]), later: lift_at(top, [wall(-5.0), wall(-4.1)]))
   expect blocked.outcome == :refused(:way_blocked)
 }
+
+// The walk at the move
+
+// The arc comes down in a narrow passage, and the marker is half a meter on, past its end.
+const passage = [
+  block((-1.0, -0.15), (0.0, 3.0), (-4.0, -5.4)),
+  block((0.15, 1.0), (0.0, 3.0), (-4.0, -5.4)),
+]
+
+test "whatever comes across the walk during the fade blocks the way, at any height" {
+  (y, is_open) = each((0.24, true), (0.26, false), (1.0, false), (1.89, false), (1.91, true))
+  made = try_in(room_with(passage), later: room_with(passage + [across((y, y), (-5.2, -5.2))]))
+  expect is_near(made.shown().position, 0.0, 0.0, -5.6)
+  expect made.outcome == if is_open { :jumped(made.shown()) } else { :refused(:way_blocked) }
+}
+
+test "so does a gap that opens under the walk" {
+  later = room_with(passage, floor(z: (-5.15, 9.0)) + floor(z: (-9.0, -5.25)))
+  expect try_in(room_with(passage), later: later).outcome == :refused(:way_blocked)
+}
+
+test "a walk follows a lift, along with a curb that's on it" {
+  top = each(0.25, 0.1, -0.25)
+  (before, after) = (across((0.0, 0.2), (-5.2, -5.25)), across((top, top + 0.2), (-5.2, -5.25)))
+  made = try_in(lift_at(0.0, passage + [before]), later: lift_at(top, passage + [after]))
+  expect made.outcome is :jumped(marker) and is_near(marker.position, 0.0, top, -5.6)
+}
+
+test "a walk may go from a fixed floor onto a lift that moves" {
+  top = each(0.25, -0.2)
+  [before, after] = [0.0, top].map(y => {
+    lift = across((y - 0.3, y), (-5.2, -9.0))
+    room_with(passage + [lift], floor(z: (-5.2, 9.0)) + lift.top())
+  }) else panic("there are two rooms")
+
+  made = try_in(before, later: after)
+  expect made.outcome is :jumped(marker) and is_near(marker.position, 0.0, top, -5.6)
+}
+
+test "there's no new help at the move" {
+  made = try_in(room_with([side_wall]), later: room_with([beside((0.09, 0.2))]))
+  expect made.outcome == :refused(:too_tight)
+}
