@@ -1,7 +1,9 @@
 // Times aiming frames on rolling ground of up to a million triangles, with holes and rocks.
 
 import random
-import teleport { Block, Obstacle, Origin, Pose, Readings, Room, Spot, Teleporter, Triangle, Vec3 }
+import teleport {
+  Block, Obstacle, Origin, Pose, Readings, Room, Settings, Spot, Teleporter, Triangle, Vec3,
+}
 import vectors { vec2, vec3 }
 import extra/space
 
@@ -51,6 +53,8 @@ fn time_frames(cells: Int) {
   Console.print("{triangles.size} triangles: built in {Clock.monotonic() - started}")
 
   var teleporter = Teleporter.new(), times = List<Duration>(), markers = 0
+  var unhelped = Teleporter.new(Settings { help_reach: 0.0, help_fall: 0.0 })
+  var help_times = List<Duration>()
   head = Pose { at: vec3(0.0, 1.6, 0.0), turn: space.Quat.identity() }
   for at in 0..frames {
     turn = space.Quat.from_euler(:yxz, rng.float() * 6.3, rng.float() * 2.0 - 0.7, 0.0)
@@ -58,14 +62,24 @@ fn time_frames(cells: Int) {
     readings = Readings { head, hand, stick: vec2(0.0, if at == 0 { 0.0 } else { 1.0 }) }
     before = Clock.monotonic()
     frame = teleporter.update(room, Origin {}, readings, 11ms)
-    times.push(Clock.monotonic() - before)
+    time = Clock.monotonic() - before
     if frame.target is some(:marker(_)) { markers += 1 }
+
+    plain = unhelped.update(room, Origin {}, readings, 11ms).target
+    needs_help = plain is some(:refused(:too_tight | :not_walkable | :too_steep))
+    if needs_help { help_times.push(time) } else { times.push(time) }
   }
 
-  times.sort()
   Console.print("  {markers} of {frames} frames had a marker")
+  report("needed no help", times)
+  report("needed help", help_times)
+}
+
+fn report(title: Str, take times: List<Duration>) {
+  times.sort()
+  (median, high) = (times[times.size / 2], times[times.size * 99 / 100])
   Console.print(
-    "  median {times[frames / 2]}, 99% {times[frames * 99 / 100]}, worst {times[frames - 1]}"
+    "  {times.size} {title}: median {median}, 99% {high}, worst {times[times.size - 1]}"
   )
 }
 
