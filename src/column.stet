@@ -33,6 +33,7 @@ fn Column.meets_block(self, block: Block) -> Bool {
 // Cuts the triangle down to the column's heights, and looks at what's left from above.
 pub fn Column.meets_triangle(self, triangle: Triangle) -> Bool {
   corners = [triangle.a - @feet, triangle.b - @feet, triangle.c - @feet]
+  if @is_beside(corners) { return false }
   outline = clipped(clipped(corners, p => p.y - @bottom), p => @top - p.y).map(p => p.xz())
 
   var is_around_axis = false
@@ -43,6 +44,14 @@ pub fn Column.meets_triangle(self, triangle: Triangle) -> Bool {
   }
 
   is_around_axis
+}
+
+// A quick test for a small triangle, which is wholly beyond the side that faces its first corner.
+// The allowance leaves any that's in doubt to the exact test.
+fn Column.is_beside(self, corners: [Vec3; 3]) -> Bool {
+  outward = corners[0].xz()
+  limit = (@radius + 1e-6) * outward.length()
+  corners.all(corner => corner.xz().dot(outward) > limit)
 }
 
 // Returns the part of a convex polygon where `depth` isn't negative.

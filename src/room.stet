@@ -5,11 +5,14 @@ import extra/space/shapes { Ray }
 import ./column { Column }
 import ./geometry { Vec3, is_within, max_coordinate, up }
 import ./sheet { Sheet }
-import ./solids { Obstacle, Triangle }
+import ./solids { Bounds, Obstacle, Triangle }
 
 // Surfaces that are this near each other count as touching. That lets a walkable surface lie on top
 // of an obstacle, even if the two were rounded differently.
 pub const skin = 0.001
+
+// This is more than rounding can move any point in a room.
+const rounding = 1e-8
 
 pub type Room {
   surfaces: List<Surface>,
@@ -96,7 +99,22 @@ internal fn Room.is_blocked(self, from: Vec3, to: Vec3) -> Bool { @first_hit(fro
 // Returns the highest walkable point that's at most `reach` above or below this one. It ignores
 // obstacles.
 internal fn Room.ground_near(self, point: Vec3, reach: F64) -> Ground? {
-  @first_ground(try Ray.new(point + up * reach, -up), 2.0 * reach)
+  ray = try Ray.new(point + up * reach, -up)
+
+  // Most of a frame's time goes here, and a thin box is searched for faster than a ray is cast.
+  var nearby = List<Int>()
+  line = Bounds { low: point - up * reach, high: point + up * reach }
+  @surface_tree.query_box(line.expand(rounding), edit nearby)
+
+  // As in a cast, the first in the list wins a tie.
+  var first = (2.0 * reach, @surfaces.size)
+  for at in nearby {
+    distance = @surfaces[at].triangle.distance_along(ray) else continue
+    if (distance, at) < first { first = (distance, at) }
+  }
+
+  surface = try @surfaces.get(first.1)
+  Ground { point: ray.at(first.0), normal: facing_ray(surface.normal, ray) }
 }
 
 // Whether anything, walkable or not, is inside the column.

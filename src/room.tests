@@ -90,3 +90,20 @@ test "the top of a block with a bad yaw is refused" {
   crate = Block { center: up, size: vec3(1.0, 1.0, 1.0), yaw: each(F64.nan(), F64.infinity()) }
   expect Room.new(crate.top()) fails :walkable(0)
 }
+
+test "the ground near a point is exactly what a ray finds on its way down" (seed: Int) {
+  var rng = random.new(seed)
+
+  // Round numbers make for ties, and for points that are right on an edge.
+  points =
+    List.filled_by(61, _ => vec3(F64(rng.below(5)), F64(rng.below(3)), F64(rng.below(5))) * 0.1)
+  room = Room.new(List.filled_by(20, at => Triangle {
+    a: points[3 * at],
+    b: points[3 * at + 1],
+    c: points[3 * at + 2],
+  }))
+
+  (point, reach) = (points[60], 0.05 * F64(rng.below(5)))
+  ray = Ray.new(point + up * reach, -up) else panic("it has a direction")
+  expect room.ground_near(point, reach) == room.first_ground(ray, 2.0 * reach)
+}

@@ -78,7 +78,6 @@ fn Footstep.cross_to(
   headroom: F64,
   settings: Settings,
 ) -> Footstep? {
-  // allow(may-not-terminate): each call halves the distance, down to the shortest stride.
   (from, to) = (@ground.point, next.point)
   (rise, fall) = (height_over(@ground, to, settings), height_over(next, from, settings))
   unevenness = max(rise.abs(), fall.abs())
@@ -97,6 +96,8 @@ fn Footstep.cross_to(
 
   if unevenness <= skin / 10.0 or (to - from).xz().length() <= shortest_stride { return none }
   middle = try @ground_at(room, from.mix(to, 0.5), settings)
+
+  // allow(may-not-terminate): each call halves the distance, down to the shortest stride.
   halfway = try @cross_to(room, middle, headroom, settings)
   halfway.cross_to(room, next, headroom, settings)
 }
