@@ -23,6 +23,18 @@ pub fn Column.meets_obstacle(self, obstacle: Obstacle) -> Bool {
   }
 }
 
+// Of the shapes that it meets, returns the one whose middle is nearest to its axis.
+pub fn Column.deepest(self, items: [Int], shape_of: fn(Int) -> Obstacle) -> Obstacle? {
+  var found: Obstacle? = none, least = F64.infinity()
+  for item in items {
+    shape = shape_of(item)
+    distance = (shape.middle() - @feet).xz().length_squared()
+    if distance < least and @meets_obstacle(shape) { (found, least) = (shape, distance) }
+  }
+
+  found
+}
+
 fn Column.meets_block(self, block: Block) -> Bool {
   center = turned(block.center - @feet, -block.yaw)
   half = block.size / 2.0

@@ -79,25 +79,35 @@ pub fn is_near_ledge(room: Room, ground: Ground, settings: Settings) -> Bool {
   nudge_needed(room, ground, settings) is not none
 }
 
-// A drop that was found `distance` from some ground, along a level unit vector.
-pub data Ledge { from: Ground, direction: Vec3, distance: F64 }
+// Returns none if no ledge is within the margin. Otherwise it returns points in order along the
+// brink of one, on the plane of `ground`. They go on past the margin, to show which way it runs.
+pub fn brink_near(room: Room, ground: Ground, settings: Settings) -> List<Vec3>? {
+  margin = settings.ledge_margin
+  for first, direction in directions {
+    var brink: List<Vec3> = [brink_toward(room, ground, direction, margin, settings) else continue]
+    for side in [-1, 1] {
+      brink.reverse()
+      for turns in 1..=directions.size / 2 {
+        next = directions[(first + side * turns).floor_mod(directions.size)]
+        brink.push(brink_toward(room, ground, next, 1.5 * margin, settings) else break)
+      }
+    }
 
-// Returns the drops that make `is_near_ledge` true.
-pub fn ledges_near(room: Room, ground: Ground, settings: Settings) -> List<Ledge> {
-  directions.filter_map(
-    direction => ledge_toward(room, ground, direction, settings.ledge_margin, settings)
-  )
+    return brink
+  }
+
+  none
 }
 
-pub fn ledge_toward(
+fn brink_toward(
   room: Room,
-  from: Ground,
+  start: Ground,
   direction: Vec3,
   reach: F64,
   settings: Settings,
-) -> Ledge? {
-  :drop(distance) = walk(room, from, direction, reach, settings) else return none
-  Ledge { from, direction, distance }
+) -> Vec3? {
+  :drop(distance) = walk(room, start, direction, reach, settings) else return none
+  start.point + (direction - up * (direction.dot(start.normal) / start.normal.y)) * distance
 }
 
 // Returns none if no drop is within the margin. The nudge is 0 if the drops around it cancel out.

@@ -126,17 +126,13 @@ internal fn Room.meets(self, column: Column) -> Bool {
   nearby.any(at => column.meets_triangle(@surfaces[at].triangle))
 }
 
-// Returns one of the shapes that are inside the column, walkable or not.
+// Returns one of the shapes that are in the column, walkable or not.
 internal fn Room.shape_in(self, column: Column) -> Obstacle? {
   var nearby = List<Int>()
   @obstacle_tree.query_box(column.bounds(), edit nearby)
-  if nearby.first_where(at => column.meets_obstacle(@obstacles[at])) is some(at) {
-    return @obstacles[at]
-  }
-
+  if column.deepest(nearby, at => @obstacles[at]) is some(obstacle) { return obstacle }
   @surface_tree.query_box(column.bounds(), edit nearby)
-  at = try nearby.first_where(at => column.meets_triangle(@surfaces[at].triangle))
-  :triangle(@surfaces[at].triangle)
+  column.deepest(nearby, at => :triangle(@surfaces[at].triangle))
 }
 
 // Whether anything, walkable or not, crosses the sheet.

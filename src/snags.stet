@@ -2,41 +2,45 @@
 // whatever spoils one place spoils those around it too, and that's quick to check.
 
 import vectors { vec3 }
+import extra/space/shapes { closest_point_on_segment }
 import ./column { Column }
 import ./footing { body_on, is_covered, is_gentle }
 import ./geometry { Vec3, up }
-import ./ledges { Ledge, ledge_toward, ledges_near }
+import ./ledges { brink_near }
 import ./room { Ground, Room, skin }
 import ./settings { Settings }
 import ./solids { Obstacle }
+import ./walking { height_over }
 
 // A place is kept this much farther off than it has to be, so that rounding can't spoil it later.
 const spare = skin
 
-// Ground that's this near the plane from which a ledge was found counts as the same level.
+// A fine mesh may have thousands of triangles in the body, so it's checked from the bottom up, in
+// slices that end at these shares of its height.
+const slices = [0.01, 0.1, 0.4, 1.0]
+
+// Ground that's this near to where a ledge was found, or to its plane, has the same view of it.
+const same_place = 0.1
 const same_level = 0.05
 
 pub type Snags {
   shapes: List<Obstacle>,
-  ledges: List<Ledge>,
-  // For each place that was near a ledge, the direction of the nearest.
-  ledge_directions: List<Vec3>,
+  brinks: List<Brink>,
+  // Whether any place has had something low over the feet, which few rooms are worth checking for.
+  has_cover: Bool,
 }
 
-pub fn Snags.new() -> Snags { Snags { shapes: [], ledges: [], ledge_directions: [] } }
+// A straight piece of a ledge, and the ground from which it was found.
+data Brink { from: Vec3, to: Vec3, seen_from: Ground }
+
+pub fn Snags.new() -> Snags { Snags { shapes: [], brinks: [], has_cover: false } }
 
 // Whether this is already known to be no place to stand.
 pub fn Snags.rule_out(self, room: Room, ground: Ground, headroom: F64, settings: Settings) -> Bool {
   body = roomy_body_on(ground, headroom, settings) else return true
   @shapes.any(shape => body.meets_obstacle(shape))
-    or @ledges.any(ledge => is_within_margin(room, ledge, ground, settings))
-    or is_covered(room, ground.point, headroom)
-}
-
-// This is slower than `rule_out`, but goes right up to the margin of the ledges that are known.
-pub fn Snags.has_ledge_near(self, room: Room, ground: Ground, settings: Settings) -> Bool {
-  reach = settings.ledge_margin + spare
-  @ledge_directions.any(toward => ledge_toward(room, ground, toward, reach, settings) is not none)
+    or @brinks.any(brink => brink.is_near(room, ground, settings))
+    or (@has_cover and is_covered(room, ground.point, headroom))
 }
 
 // Checks against the room that the body fits here, and remembers what's in its way if it doesn't.
@@ -48,16 +52,32 @@ pub fn Snags.check_body(
   settings: Settings,
 ) -> Bool {
   body = roomy_body_on(ground, headroom, settings) else return false
-  @shapes.push(room.shape_in(body) else return true)
+  var bottom = body.bottom
+  for share in slices {
+    top = body.bottom + share * (body.top - body.bottom)
+    if room.shape_in(Column { ..body, bottom, top }) is some(shape) {
+      @shapes.push(shape)
+      return false
+    }
+
+    bottom = top
+  }
+
+  if not is_covered(room, ground.point, headroom) { return true }
+  @has_cover = true
   false
 }
 
-// Checks against the room that no ledge is near, and remembers any that are.
+// Checks against the room that no ledge is near, and remembers the ledge if one is.
 pub fn Snags.check_ledges(edit self, room: Room, ground: Ground, settings: Settings) -> Bool {
-  found = ledges_near(room, ground, settings)
-  nearest = found.min_by(ledge => ledge.distance) else return true
-  @ledge_directions.push_unique(nearest.direction)
-  @ledges.extend(found)
+  points = brink_near(room, ground, settings) else return true
+  for at, from in points {
+    // Points that are far apart may have good ground between them.
+    next = points.get(at + 1) else from
+    to = if (next - from).length() <= settings.ledge_margin / 2.0 { next } else { from }
+    @brinks.push(Brink { from, to, seen_from: ground })
+  }
+
   false
 }
 
@@ -67,14 +87,21 @@ fn roomy_body_on(ground: Ground, headroom: F64, settings: Settings) -> Column? {
   Column { ..body, radius: body.radius + spare }
 }
 
-// A ledge is a bank from another level, and doesn't count from behind a wall.
-fn is_within_margin(room: Room, ledge: Ledge, ground: Ground, settings: Settings) -> Bool {
-  brink = ledge.from.point + ledge.direction * ledge.distance
+// A ledge may be a bank from another level, and doesn't count from behind a wall.
+fn Brink.is_near(self, room: Room, ground: Ground, settings: Settings) -> Bool {
+  feet = ground.point
+  nearest =
+    closest_point_on_segment(feet, vec3(@from.x, feet.y, @from.z), vec3(@to.x, feet.y, @to.z))
+  distance = (nearest - feet).length()
+  if distance >= settings.ledge_margin + spare { return false }
+  if height_over(@seen_from, feet, settings).abs() > same_level { return false }
 
-  // Ledges are looked for in 24 directions, so a straight one may be 1% nearer than the margin.
-  if (brink - ground.point).xz().length() >= 0.99 * settings.ledge_margin - skin { return false }
-
-  knee = ground.point + up * (settings.step_height + skin)
-  (ground.point - ledge.from.point).dot(ledge.from.normal).abs() <= same_level
-    and not room.is_blocked(knee, vec3(brink.x, knee.y, brink.z))
+  // Where the body fits, there's no wall within its radius.
+  knee = up * (settings.step_height + skin)
+  distance <= settings.body_radius
+    or (feet - @seen_from.point).length() <= same_place
+    or not room.is_blocked(
+      feet + knee,
+      nearest + knee - up * height_over(@seen_from, nearest, settings),
+    )
 }

@@ -104,6 +104,13 @@ internal fn Obstacle.bounds(self) -> Bounds {
   }
 }
 
+internal fn Obstacle.middle(self) -> Vec3 {
+  match self {
+    :block(block) => block.center
+    :triangle(triangle) => (triangle.a + triangle.b + triangle.c) / 3.0
+  }
+}
+
 internal fn Obstacle.distance_along(self, ray: Ray) -> F64? {
   match self {
     :block(block) => block.distance_along(ray)

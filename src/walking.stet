@@ -10,7 +10,7 @@ import ./settings { Settings }
 import ./sheet { Sheet }
 
 // A gap that's narrower than this may be stepped over.
-pub const longest_stride = 0.03
+const longest_stride = 0.03
 
 // Uneven ground is followed this closely, where that decides whether the way is open.
 const shortest_stride = skin / 4.0
@@ -104,7 +104,7 @@ fn Footstep.cross_to(
 
 // Returns how far a point is straight above the ground's plane. A steep face counts as level, since
 // nobody follows its slope.
-fn height_over(ground: Ground, point: Vec3, settings: Settings) -> F64 {
+pub fn height_over(ground: Ground, point: Vec3, settings: Settings) -> F64 {
   normal = if is_gentle(ground, settings) { ground.normal } else { up }
   (point - ground.point).dot(normal) / normal.y
 }
