@@ -217,3 +217,88 @@ test "the tries on a hillside end in every way that they can" {
     if reason is not :not_tracked | :too_narrow { expect outcomes.has(:refused(reason)) }
   }
 }
+
+// With help
+
+fn Scene.is_pierced(self, way: [Vec3]) -> Bool {
+  any at in 1..way.size { @panels.any(panel => pierces(way[at - 1], way[at], panel)) }
+}
+
+// Returns the arc as far as the point that's this far before its end as seen from above, and then
+// the deck under that point.
+fn Scene.fall_from(self, arc: [Vec3], distance: F64) -> List<Vec3> {
+  along = arc.map(point => (point - arc[0]).xz().length())
+  wanted = max(along[arc.size - 1] - distance, 0.0)
+  at = along.find_where(each => each > wanted) else panic("the arc isn't upright")
+  top = arc[at - 1].mix(arc[at], (wanted - along[at - 1]) / (along[at] - along[at - 1]))
+  arc[..at] + [top, @on_deck(top)]
+}
+
+// `way` runs from the head to where the arc came down or fell.
+fn Scene.expect_safe_help(self, way: [Vec3], marker: Marker) {
+  (from, feet) = (way[way.size - 1], marker.position)
+  expect (feet - @on_deck(feet)).length() <= 1e-9 and not @is_too_steep()
+  expect not @has_panel_in_body(feet, 0.0) and not @is_pierced(way)
+  expect to_edge(feet) >= 0.99 * @settings.ledge_margin
+
+  is_nudged = to_edge(from) < @settings.ledge_margin
+  reach = max(@settings.help_reach, if is_nudged { 2.0 * @settings.ledge_margin } else { 0.0 })
+  expect (feet - from).xz().length() <= reach + 1e-6
+
+  // No panel is over the walk, at any centimeter from the step height to the headroom.
+  var height = @settings.step_height + 0.002
+  while height < max(@settings.headroom, @eye_height + 0.15) {
+    expect not @is_pierced([@on_deck(from, height), @on_deck(feet, height)])
+    height += 0.01
+  }
+}
+
+// Returns the refusals that were helped.
+fn wander_with_help(seed: Int, tries: Int) -> List<teleport.Refusal> {
+  var rng = random.new(seed), helped = List<teleport.Refusal>()
+  var scene = random_scene(edit rng)
+  unhelped = copy scene.settings
+  scene.settings.help_reach = between(edit rng, 0.0, 2.0)
+  scene.settings.help_fall = between(edit rng, 0.0, 3.0)
+
+  room = scene.room()
+  head = Pose { at: vec3(0.0, scene.eye_height, 0.0), turn: space.Quat.identity() }
+  for _ in 0..tries {
+    origin = Origin {
+      position: scene.on_deck(scattered(edit rng, 3.5)),
+      yaw: between(edit rng, -3.2, 3.2),
+    }
+
+    turn = space.Quat.from_euler(:yxz, 0.0, between(edit rng, -1.2, 0.5), 0.0)
+    hand = Pose { at: head.at + vec3(0.2, -0.4, -0.3), turn }
+    (plain, _) = aim_and_let_go(unhelped, room, room, origin, head, hand)
+    (aimed, ended) = aim_and_let_go(scene.settings, room, room, origin, head, hand)
+    expect aimed.arc == plain.arc
+    if aimed.target == plain.target { continue }
+
+    (some(:refused(reason)), some(:marker(marker))) =
+      (plain.target, aimed.target) else panic("help only turns a refusal into a marker")
+    expect ended == [:jumped(marker)] and reason is :too_tight | :not_walkable | :too_steep
+
+    var way = copy aimed.arc
+    if reason is not :too_tight {
+      way = scene.fall_from(aimed.arc, unhelped.body_radius + 0.001)
+      expect way[way.size - 2].y - way[way.size - 1].y <= scene.settings.help_fall
+    }
+
+    scene.expect_safe_help([origin.position + head.at] + way, marker)
+    helped.push(reason)
+  }
+
+  helped
+}
+
+test "on a hillside, help changes no marker, and each one that it adds is safe" (seed: Int) {
+  _ = wander_with_help(seed, 10)
+}
+
+test "both kinds of help are given on a hillside" {
+  helped = [1, 2, 3, 4, 5, 6, 7, 8].flat_map(seed => wander_with_help(seed, 100))
+  expect helped.count(reason => reason == :too_tight) >= 10
+  expect helped.count(reason => reason == :not_walkable) >= 10
+}
