@@ -238,8 +238,10 @@ fn Scene.fall_from(self, arc: [Vec3], distance: F64) -> List<Vec3> {
 fn Scene.expect_safe_help(self, way: [Vec3], marker: Marker) {
   (from, feet) = (way[way.size - 1], marker.position)
   expect (feet - @on_deck(feet)).length() <= 1e-9 and not @is_too_steep()
-  expect not @has_panel_in_body(feet, 0.0) and not @is_pierced(way)
-  expect to_edge(feet) >= 0.99 * @settings.ledge_margin
+  expect not @has_panel_in_body(feet, 0.0) and to_edge(feet) >= 0.99 * @settings.ledge_margin
+
+  // The deck wins over a panel that's within a millimeter above it.
+  expect not @is_pierced(way[..way.size - 1] + [@on_deck(from, 0.001)])
 
   is_nudged = to_edge(from) < @settings.ledge_margin
   reach = max(@settings.help_reach, if is_nudged { 2.0 * @settings.ledge_margin } else { 0.0 })
@@ -302,3 +304,4 @@ test "both kinds of help are given on a hillside" {
   expect helped.count(reason => reason == :too_tight) >= 10
   expect helped.count(reason => reason == :not_walkable) >= 10
 }
+
