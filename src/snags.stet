@@ -30,8 +30,8 @@ pub type Snags {
   has_cover: Bool,
 }
 
-// A straight piece of a ledge, and the ground from which it was found.
-data Brink { from: Vec3, to: Vec3, seen_from: Ground }
+// Points in order along a ledge, and the ground from which they were found.
+data Brink { points: List<Vec3>, seen_from: Ground }
 
 pub fn Snags.new() -> Snags { Snags { shapes: [], brinks: [], has_cover: false } }
 
@@ -71,13 +71,7 @@ pub fn Snags.check_body(
 // Checks against the room that no ledge is near, and remembers the ledge if one is.
 pub fn Snags.check_ledges(edit self, room: Room, ground: Ground, settings: Settings) -> Bool {
   points = brink_near(room, ground, settings) else return true
-  for at, from in points {
-    // Points that are far apart may have good ground between them.
-    next = points.get(at + 1) else from
-    to = if (next - from).length() <= settings.ledge_margin / 2.0 { next } else { from }
-    @brinks.push(Brink { from, to, seen_from: ground })
-  }
-
+  @brinks.push(Brink { points, seen_from: ground })
   false
 }
 
@@ -90,11 +84,10 @@ fn roomy_body_on(ground: Ground, headroom: F64, settings: Settings) -> Column? {
 // A ledge may be a bank from another level, and doesn't count from behind a wall.
 fn Brink.is_near(self, room: Room, ground: Ground, settings: Settings) -> Bool {
   feet = ground.point
-  nearest =
-    closest_point_on_segment(feet, vec3(@from.x, feet.y, @from.z), vec3(@to.x, feet.y, @to.z))
+  if height_over(@seen_from, feet, settings).abs() > same_level { return false }
+  nearest = @nearest_to(feet, settings)
   distance = (nearest - feet).length()
   if distance >= settings.ledge_margin + spare { return false }
-  if height_over(@seen_from, feet, settings).abs() > same_level { return false }
 
   // Where the body fits, there's no wall within its radius.
   knee = up * (settings.step_height + skin)
@@ -104,4 +97,20 @@ fn Brink.is_near(self, room: Room, ground: Ground, settings: Settings) -> Bool {
       feet + knee,
       nearest + knee - up * height_over(@seen_from, nearest, settings),
     )
+}
+
+// Returns the point of it that's nearest as seen from above, at the height of the feet.
+fn Brink.nearest_to(self, feet: Vec3, settings: Settings) -> Vec3 {
+  var last = vec3(@points[0].x, feet.y, @points[0].z), nearest = last
+  for point in @points[1..] {
+    next = vec3(point.x, feet.y, point.z)
+
+    // Points that are far apart may have good ground between them.
+    is_joined = (next - last).length() <= settings.ledge_margin / 2.0
+    found = if is_joined { closest_point_on_segment(feet, last, next) } else { next }
+    if (found - feet).length_squared() < (nearest - feet).length_squared() { nearest = found }
+    last = next
+  }
+
+  nearest
 }

@@ -304,4 +304,3 @@ test "both kinds of help are given on a hillside" {
   expect helped.count(reason => reason == :too_tight) >= 10
   expect helped.count(reason => reason == :not_walkable) >= 10
 }
-
