@@ -30,6 +30,7 @@ fn furniture() -> List<Block> {
     box((-4.0, 3.0), (0.0, 2.6), (-3.1, -3.0)),
     box((-4.1, -4.0), (0.0, 2.6), (-3.0, 3.0)),
     box((2.9, 2.92), (1.0, 1.02), (-3.0, 0.0)),
+    box((-2.7, -2.68), (1.0, 1.02), (-2.4, 0.0)),
     // A sofa, a coffee table, a cupboard and a dining table.
     box((-2.0, 0.2), (0.0, 0.45), (1.7, 2.6)),
     box((-2.0, 0.2), (0.45, 0.9), (2.4, 2.6)),
@@ -134,8 +135,8 @@ fn time_aims(room: Room, yaw: F64) {
   }
 
   report("needed no help", unhelped)
-  report("were helped", found)
-  report("found no help", missed)
+  report("needed help", found + missed)
+  Console.print("  {found.size} of those got a marker")
 }
 
 fn main() {

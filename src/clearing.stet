@@ -29,16 +29,7 @@ const precision = 1e-6
 pub fn step_clear(room: Room, from: Vec3, headroom: F64, settings: Settings) -> Nudged? {
   if settings.help_reach == 0.0 { return none }
   start = try first_footstep(room, from, settings)
-
-  // Most things that are in the way stand on the ground, and it's far quicker to look only there.
-  var site = Site {
-    room,
-    start,
-    headroom,
-    lookout: min(settings.step_height + 0.01, headroom),
-    settings,
-  }
-
+  site = Site { room, start, headroom, settings }
   var snags = Snags.new(), fan = Fan.new(site)
   _ = snags.check_body(room, start.ground, headroom, settings)
 
@@ -46,13 +37,7 @@ pub fn step_clear(room: Room, from: Vec3, headroom: F64, settings: Settings) -> 
     fan.advance(site, snags)
     nearest = try fan.nearest
     walk = walk_straight(room, from, fan.probes[nearest].point(site), headroom, settings) else {
-      if site.lookout < headroom {
-        site.lookout = headroom
-        fan = Fan.new(site)
-      } else {
-        fan.probes[nearest].give_up()
-      }
-
+      fan.probes[nearest].give_up()
       continue
     }
 
@@ -104,24 +89,24 @@ fn Fan.add_probes(edit self, site: Site, snags: Snags, is_closing_in: Bool) -> B
     if probe.distance() <= @distance { (@nearest, @distance) = (at, probe.distance()) }
   }
 
-  var finer = List<Probe>()
+  var added = List<Probe>()
   for at, probe in @probes {
     next = (at + 1) % @probes.size
     angle = (if next == 0 { tau } else { @probes[next].heading }) - probe.heading
     gap = angle * @distance
-    finer.push(probe)
     if gap > widest_gap or (is_closing_in and @may_hide_nearer(at, next, gap)) {
       var between =
         Probe.between(site, probe.heading + angle / 2.0, probe, @probes[next], widest_gap / angle)
       between.advance(site, snags, @distance)
       @distance = min(@distance, between.distance())
-      finer.push(between)
+      added.push(between)
     }
   }
 
-  has_grown = finer.size > @probes.size
-  @probes = finer
-  has_grown
+  if added.is_empty() { return false }
+  @probes.append(added)
+  @probes.sort_by(probe => probe.heading)
+  true
 }
 
 // Whether a nearer place may lie between two neighbors that are this far apart.

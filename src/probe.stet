@@ -7,27 +7,20 @@ import ./snags { Snags }
 import ./walking { Footstep, first_footstep, height_over }
 
 // How far apart the points are that a probe tries. It looks at the ground under every other one.
-pub const spacing = 0.03
+const spacing = 0.03
 const stride_length = 2.0 * spacing
 
 // A probe goes this far past the nearest place, to show whether there's a corner beside it.
 const lookahead = 0.025
 
 // A place that can't be the nearest is only found this closely.
-pub const rough = 0.004
+const rough = 0.004
 
 // Ground that's this near the plane that the probes start on counts as smooth.
 const smooth_within = 0.02
 
 // What all the probes of one search share.
-pub data Site {
-  room: read Room,
-  start: Footstep,
-  headroom: F64,
-  // How high the probes look for things in their way.
-  lookout: F64,
-  settings: Settings,
-}
+pub data Site { room: read Room, start: Footstep, headroom: F64, settings: Settings }
 
 pub type Probe {
   pub readonly heading: F64,
@@ -35,8 +28,8 @@ pub type Probe {
   // There's no place nearer than `low`, and `high` is the point to try. Both are within the stride.
   pub readonly low: F64,
   high: F64,
-  // Whether nothing was known against that point, when it was last tried.
-  is_hopeful: Bool,
+  // How many snags were known when that point was tried, if none of them ruled it out.
+  cleared: Int?,
   stride: Stride,
   // How far out the way is known to be open, on smooth ground.
   smooth: F64,
@@ -45,36 +38,48 @@ pub type Probe {
 // The ground may be this uneven between its two ends, which are `near` and `far` along the line.
 data Stride { from: Footstep, to: Footstep, near: F64, far: F64, unevenness: F64 }
 
-pub fn Probe.new(site: Site, heading: F64) -> Probe { Probe.starting(heading, site.start, 0.0) }
+fn Stride.between(from: Footstep, to: Footstep, near: F64, far: F64, settings: Settings) -> Stride {
+  unevenness = max(
+    height_over(from.ground, to.ground.point, settings).abs(),
+    height_over(to.ground, from.ground.point, settings).abs(),
+  )
 
-// Returns a probe that skips as much of the way as its two neighbors have found smooth and useless,
-// up to `limit`. If anything is on that part, it's found when the walk is checked.
-pub fn Probe.between(site: Site, heading: F64, a: Probe, b: Probe, limit: F64) -> Probe {
-  distance = min(min(limit, min(a.smooth, b.smooth)), min(a.low, b.low) - stride_length)
-  ahead = site.start.ground.point + toward(heading) * distance
-  guess = ahead - up * height_over(site.start.ground, ahead, site.settings)
-  if distance > 0.0 and first_footstep(site.room, guess, site.settings) is some(footstep) {
-    return Probe.starting(heading, footstep, distance)
-  }
-
-  Probe.new(site, heading)
+  Stride { from, to, near, far, unevenness }
 }
 
-fn Probe.starting(heading: F64, here: Footstep, distance: F64) -> Probe {
+pub fn Probe.new(site: Site, heading: F64) -> Probe {
   Probe {
     heading,
     direction: toward(heading),
-    low: distance,
-    high: distance,
-    is_hopeful: false,
-    stride: Stride { from: here, to: here, near: distance, far: distance, unevenness: 0.0 },
-    smooth: distance,
+    low: 0.0,
+    high: 0.0,
+    cleared: none,
+    stride: Stride { from: site.start, to: site.start, near: 0.0, far: 0.0, unevenness: 0.0 },
+    smooth: 0.0,
   }
+}
+
+// Returns a probe that leans on its two neighbors, which are close enough to it out to `limit`. It
+// skips the points that they've ruled out, and takes one long stride over the smooth ground that
+// they've walked. If anything is on that part, it's found when the walk is checked.
+pub fn Probe.between(site: Site, heading: F64, a: Probe, b: Probe, limit: F64) -> Probe {
+  Site { room, start, settings, .. } = site
+  var probe = Probe.new(site, heading)
+  far = min(2.0 * limit, min(a.smooth, b.smooth))
+  ahead = probe.point_at(site, far)
+  guess = ahead - up * height_over(start.ground, ahead, settings)
+  if far > 0.0 and first_footstep(room, guess, settings) is some(to) {
+    (probe.stride, probe.smooth) = (Stride.between(start, to, 0.0, far, settings), far)
+    probe.low = (min(a.low, b.low) - stride_length).clamp(0.0, min(limit, far))
+    probe.high = probe.low
+  }
+
+  probe
 }
 
 // How far out its place is, or infinity if it hasn't found one.
 pub fn Probe.distance(self) -> F64 {
-  if @is_hopeful { @high } else { F64.infinity() }
+  if @cleared is not none { @high } else { F64.infinity() }
 }
 
 pub fn Probe.point(self, site: Site) -> Vec3 { @point_at(site, @high) }
@@ -85,10 +90,11 @@ fn Probe.point_at(self, site: Site, distance: F64) -> Vec3 {
 
 // Goes on to the first place that no snag rules out, or to just past `nearest`.
 pub fn Probe.advance(edit self, site: Site, snags: Snags, nearest: F64) {
-  @is_hopeful = false
+  if @cleared == snags.count() { return }
+  @cleared = none
   while @low < nearest + lookahead {
     if @high > @low and @may_stand_at(site, snags, @high) {
-      @is_hopeful = true
+      @cleared = snags.count()
       @narrow(site, snags, rough)
       return
     }
@@ -104,7 +110,7 @@ pub fn Probe.advance(edit self, site: Site, snags: Snags, nearest: F64) {
 
 // Closes in on where the places begin.
 pub fn Probe.narrow(edit self, site: Site, snags: Snags, precision: F64) {
-  while @is_hopeful and @high - @low > precision {
+  while @cleared is not none and @high - @low > precision {
     middle = (@low + @high) / 2.0
     if @may_stand_at(site, snags, middle) { @high = middle } else { @low = middle }
   }
@@ -114,10 +120,10 @@ pub fn Probe.narrow(edit self, site: Site, snags: Snags, precision: F64) {
 pub fn Probe.pass_over(edit self, site: Site, snags: Snags) {
   @stride.unevenness = F64.infinity()
   if @may_stand_at(site, snags, @high) { @high = min(@high + rough, @stride.far) }
-  @low = @high
+  (@low, @cleared) = (@high, none)
 }
 
-pub fn Probe.give_up(edit self) { (@low, @is_hopeful) = (F64.infinity(), false) }
+pub fn Probe.give_up(edit self) { (@low, @cleared) = (F64.infinity(), none) }
 
 fn Probe.may_stand_at(self, site: Site, snags: Snags, distance: F64) -> Bool {
   ground = @ground_at(site, distance) else return false
@@ -138,20 +144,18 @@ fn Probe.ground_at(self, site: Site, distance: F64) -> Ground? {
 }
 
 fn Probe.take_stride(edit self, site: Site) -> Bool {
-  Site { room, lookout, settings, .. } = site
+  Site { room, settings, .. } = site
   (from, near) = (@stride.to, @stride.far)
 
   // With a small body or margin, there may be a place right up against whatever ends the line.
   shortest = max(min(settings.body_radius, settings.ledge_margin), rough)
+
+  // Most things that are in the way stand on the ground, and it's far quicker to look only there.
+  lookout = min(settings.step_height + 0.01, site.headroom)
   var length = stride_length
   loop {
     if from.stride_to(room, @point_at(site, near + length), lookout, settings) is some(to) {
-      unevenness = max(
-        height_over(from.ground, to.ground.point, settings).abs(),
-        height_over(to.ground, from.ground.point, settings).abs(),
-      )
-
-      @stride = Stride { from, to, near, far: near + length, unevenness }
+      @stride = Stride.between(from, to, near, near + length, settings)
       is_smooth = height_over(site.start.ground, to.ground.point, settings).abs() <= smooth_within
       if is_smooth and @smooth == near { @smooth = near + length }
       return true

@@ -35,6 +35,8 @@ data Brink { points: List<Vec3>, seen_from: Ground }
 
 pub fn Snags.new() -> Snags { Snags { shapes: [], brinks: [], has_cover: false } }
 
+pub fn Snags.count(self) -> Int { @shapes.size + @brinks.size + Int(@has_cover) }
+
 // Whether this is already known to be no place to stand.
 pub fn Snags.rule_out(self, room: Room, ground: Ground, headroom: F64, settings: Settings) -> Bool {
   body = roomy_body_on(ground, headroom, settings) else return true
