@@ -1,7 +1,7 @@
 // A line that leads out from where the arc came down, in search of its first place to stand.
 
 import ./geometry { Vec3, toward, up }
-import ./room { Ground, Room }
+import ./room { Ground, Room, skin }
 import ./settings { Settings }
 import ./snags { Snags }
 import ./walking { Footstep, first_footstep, height_over }
@@ -82,7 +82,8 @@ pub fn Probe.distance(self) -> F64 {
   if @cleared is not none { @high } else { F64.infinity() }
 }
 
-pub fn Probe.point(self, site: Site) -> Vec3 { @point_at(site, @high) }
+// It's a little way in, so that rounding can't tip a place off the edge of a step.
+pub fn Probe.point(self, site: Site) -> Vec3 { @point_at(site, @high + skin / 10.0) }
 
 fn Probe.point_at(self, site: Site, distance: F64) -> Vec3 {
   site.start.ground.point + @direction * distance

@@ -208,3 +208,11 @@ test "the aims among furniture end in every way that they can" {
   endings = List.filled_by(400, seed => aim_in(seed))
   expect Ending.all.all(ending => endings.count(each => each == ending) >= 10)
 }
+
+test "a walk may clip the platform's corner under a low ceiling" {
+  expect aim_in(14390) == :stepped_clear
+}
+
+test "a marker isn't balanced on the very edge of the platform" {
+  expect aim_in(24344) == :stepped_clear
+}
