@@ -25,6 +25,14 @@ pub fn Arc.just_before_end(self) -> Vec3 {
 // Returns the way that backs up from the hit by the body radius, seen from above, and then falls
 // straight down. It's none if there's nothing within the help fall.
 pub fn Arc.fallen(self, room: Room, settings: Settings) -> Arc? {
+  claim if result is some(fallen) {
+    settings.help_fall > 0.0
+      and identical(fallen.points[0], @points[0])
+      and if is_open(room, @points[..@points.size - 1]) {
+        is_open(room, fallen.points[..fallen.points.size - 1])
+      }
+  }
+
   if settings.help_fall == 0.0 { return none }
 
   // At exactly its radius from a wall, the body would still touch it.

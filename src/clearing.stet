@@ -6,12 +6,12 @@
 import math { tau }
 import ./footing { footing_refusal }
 import ./geometry { Vec3 }
-import ./ledges { Nudged }
+import ./ledges { Nudged, is_near_ledge }
 import ./probe { Probe, Site }
 import ./room { Room }
 import ./settings { Settings }
 import ./snags { Snags }
-import ./walking { first_footstep, walk_straight }
+import ./walking { can_walk, first_footstep, walk_straight }
 
 // With a probe's spacing, this leaves no room for a circle 5 cm across between the points tried.
 const widest_gap = 0.04
@@ -27,6 +27,14 @@ const precision = 1e-6
 
 // Returns the walk to the nearest place within the help reach that passes every check.
 pub fn step_clear(room: Room, from: Vec3, headroom: F64, settings: Settings) -> Nudged? {
+  claim if result is some(walk) {
+    settings.help_reach > 0.0
+      and (walk.ground.point - from).xz().length() <= settings.help_reach
+      and can_walk(room, from, walk.ground.point, headroom, settings)
+      and footing_refusal(room, walk.ground.point, headroom, settings) is none
+      and not is_near_ledge(room, walk.ground, settings)
+  }
+
   if settings.help_reach == 0.0 { return none }
   start = try first_footstep(room, from, settings)
   site = Site { room, start, headroom, settings }
@@ -44,9 +52,12 @@ pub fn step_clear(room: Room, from: Vec3, headroom: F64, settings: Settings) -> 
     if snags.check_body(room, walk.ground, headroom, settings) {
       // The other checks are slow, so they wait until the place has been found closely.
       if fan.close_in(site, snags) { continue }
-      is_good = snags.check_ledges(room, walk.ground, settings)
+
+      // The last of them is the very one that's made at the move.
+      is_good = (walk.ground.point - from).xz().length() <= settings.help_reach
+        and snags.check_ledges(room, walk.ground, settings)
         and footing_refusal(room, walk.ground.point, headroom, settings) is none
-        and (walk.ground.point - from).xz().length() <= settings.help_reach
+        and can_walk(room, from, walk.ground.point, headroom, settings)
       if is_good { return walk }
     }
 

@@ -11,7 +11,7 @@ import ./rising { Rise, over_risen_ground }
 import ./room { Ground, Hit, Room, skin }
 import ./route { hit_on_leg, is_open }
 import ./settings { Settings }
-import ./walking { walk_straight }
+import ./walking { can_walk }
 
 pub data Marker {
   // Where the feet will be.
@@ -106,7 +106,7 @@ pub fn Landing.can_walk_to(
 ) -> Bool {
   from = @walk_from else return true
   lifted = from + up * (marker.position.y - @marker.position.y)
-  walk_straight(room, lifted, marker.position, headroom, settings) is not none
+  can_walk(room, lifted, marker.position, headroom, settings)
 }
 
 // Returns the way from the head to the waist at the marker's new height, or none if it's blocked.
@@ -127,17 +127,20 @@ pub fn Landing.open_way(
       and is_at_body_height(last.y, marker.position.y, headroom)
   }
 
+  claim if result is not none { @can_walk_to(room, marker, headroom, settings) }
+
   // The route that was shown will do if it's open, and no other will unless the ground has moved.
   spec is_still_open = is_open(room, [eyes] + @route + [waist(marker.position, headroom)])
+    and @can_walk_to(room, marker, headroom, settings)
   claim if is_still_open { result is not none }
   claim if marker == @marker
       and ground_within_step(room, @route[@arc_end()], settings) == @aimed_ground {
     (result is not none) == is_still_open
   }
 
-  if not @can_walk_to(room, marker, headroom, settings) { return none }
   end = waist(marker.position, headroom)
   as_shown = [eyes] + @route + [end]
+  if not @can_walk_to(room, marker, headroom, settings) { return none }
   if is_open(room, as_shown) { return as_shown }
 
   rise = try @rise_to(room, marker, settings)
@@ -158,6 +161,40 @@ pub spec fn Landing.ends_above_marker(self) -> Bool {
 // Whether the route ends in the space that the body will fill, and not on another story.
 pub spec fn Landing.ends_within(self, headroom: F64) -> Bool {
   @route.last() is some(end) and is_at_body_height(end.y, @marker.position.y, headroom)
+}
+
+// Whether it's at the end of a straight walk from where the arc came down, within the help reach.
+spec fn Landing.has_stepped_from(
+  self,
+  arc: Arc,
+  room: Room,
+  headroom: F64,
+  settings: Settings,
+) -> Bool {
+  arc.hit is some(:ground(aimed))
+    and identical(@walk_from, some(aimed.point))
+    and can_walk(room, aimed.point, @marker.position, headroom, settings)
+    and (@marker.position - aimed.point).xz().length() <= settings.help_reach
+    and not is_near_ledge(room, @marker.ground(), settings)
+    and @marker.spot is none
+}
+
+// Whether it's as if this arc had come down on gentle ground, with no fall after that.
+spec fn Landing.is_at_end_of(
+  self,
+  arc: Arc,
+  room: Room,
+  facing: F64?,
+  headroom: F64,
+  settings: Settings,
+) -> Bool {
+  arc.hit is some(:ground(aimed))
+    and is_gentle(aimed, settings)
+    and if unhelped_landing(room, arc, facing, headroom, settings) returns plain {
+      identical(self, plain)
+    } else {
+      @has_stepped_from(arc, room, headroom, settings)
+    }
 }
 
 spec fn is_at_body_height(y: F64, feet: F64, headroom: F64) -> Bool {
@@ -187,6 +224,23 @@ pub fn find_landing(
   claim if succeeds { result.marker.has_facing(facing, room) }
   claim if succeeds and is_open(room, arc.points[..arc.points.size - 1]) {
     is_open(room, result.route)
+  }
+
+  // Help never changes a marker or a reason, and only three refusals get any.
+  claim if unhelped_landing(room, arc, facing, headroom, settings) returns plain {
+    succeeds and identical(result, plain)
+  }
+
+  claim if unhelped_landing(room, arc, facing, headroom, settings) fails refusal {
+    fails refusal
+      or (succeeds and match refusal {
+        :too_tight =>
+          settings.help_reach > 0.0 and result.has_stepped_from(arc, room, headroom, settings)
+        :not_walkable | :too_steep => settings.help_fall > 0.0
+          and arc.fallen(room, settings) is some(fallen)
+          and result.is_at_end_of(fallen, room, facing, headroom, settings)
+        else => false
+      })
   }
 
   unhelped_landing(room, arc, facing, headroom, settings) catch reason {

@@ -82,8 +82,12 @@ pub fn is_near_ledge(room: Room, ground: Ground, settings: Settings) -> Bool {
 // Returns none if no ledge is within the margin. Otherwise it returns points in order along the
 // brink of one, on the plane of `ground`. They go on past the margin, to show which way it runs.
 pub fn brink_near(room: Room, ground: Ground, settings: Settings) -> List<Vec3>? {
+  claim if result is none { not is_near_ledge(room, ground, settings) }
+
   margin = settings.ledge_margin
   for first, direction in directions {
+    invariant has_no_drop(room, ground, first, settings)
+
     var brink: List<Vec3> = [brink_toward(room, ground, direction, margin, settings) else continue]
     for side in [-1, 1] {
       brink.reverse()
@@ -112,8 +116,12 @@ fn brink_toward(
 
 // Returns none if no drop is within the margin. The nudge is 0 if the drops around it cancel out.
 fn nudge_needed(room: Room, start: Ground, settings: Settings) -> Vec3? {
+  claim if has_no_drop(room, start, directions.size, settings) { result is none }
+
   var away = vec3(0.0, 0.0, 0.0), deepest = 0.0
-  for direction in directions {
+  for at, direction in directions {
+    invariant if has_no_drop(room, start, at, settings) { deepest == 0.0 }
+
     if walk(room, start, direction, settings.ledge_margin, settings) is :drop(distance) {
       depth = settings.ledge_margin - distance + overshoot
       away -= direction * depth
@@ -122,6 +130,13 @@ fn nudge_needed(room: Room, start: Ground, settings: Settings) -> Vec3? {
   }
 
   if deepest > 0.0 { away.normalize_or_zero() * deepest } else { none }
+}
+
+// Whether there's no drop within the margin in the first `count` directions.
+spec fn has_no_drop(room: Room, start: Ground, count: Int, settings: Settings) -> Bool {
+  every at in 0..min(count, directions.size) {
+    walk(room, start, directions[at], settings.ledge_margin, settings) is not :drop(_)
+  }
 }
 
 fn rise_per_pace(settings: Settings) -> F64 {

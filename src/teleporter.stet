@@ -124,6 +124,12 @@ pub fn Teleporter.update(
       and way_there(room, origin, head, landing, marker, @settings) is not none
   }
 
+  // If it stepped clear, that walk can still be made.
+  claim if succeeds and result.outcome is some(:jumped(marker)) and readings.head is some(head) {
+    (old self).pending() is some(landing)
+      and landing.can_walk_to(room, marker, headroom_for(head.at.y, @settings), @settings)
+  }
+
   // A marker is only shown if it passes the checks of a jump, for a person of this height.
   claim if succeeds and result.target is some(:marker(marker)) {
     readings.head is some(head)

@@ -48,6 +48,10 @@ pub fn walk_straight(
   Nudged { ground: here.ground, trail }
 }
 
+pub fn can_walk(room: Room, from: Vec3, to: Vec3, headroom: F64, settings: Settings) -> Bool {
+  walk_straight(room, from, to, headroom, settings) is not none
+}
+
 // Takes one stride, to the ground that's straight above or below `ahead`.
 pub fn Footstep.stride_to(
   self,
