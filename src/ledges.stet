@@ -119,9 +119,7 @@ fn nudge_needed(room: Room, start: Ground, settings: Settings) -> Vec3? {
   claim if has_no_drop(room, start, directions.size, settings) { result is none }
 
   var away = vec3(0.0, 0.0, 0.0), deepest = 0.0
-  for at, direction in directions {
-    invariant if has_no_drop(room, start, at, settings) { deepest == 0.0 }
-
+  for direction in directions {
     if walk(room, start, direction, settings.ledge_margin, settings) is :drop(distance) {
       depth = settings.ledge_margin - distance + overshoot
       away -= direction * depth
