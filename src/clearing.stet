@@ -7,8 +7,8 @@ import math { tau }
 import ./footing { footing_refusal }
 import ./geometry { Vec3 }
 import ./ledges { Nudged, is_near_ledge }
-import ./probe { Probe, Site }
-import ./room { Room }
+import ./probe { Probe, Site, stride_length }
+import ./room { Room, skin }
 import ./settings { Settings }
 import ./snags { Snags }
 import ./walking { can_walk, first_footstep, walk_straight }
@@ -44,21 +44,27 @@ pub fn step_clear(room: Room, from: Vec3, headroom: F64, settings: Settings) -> 
   loop {
     fan.advance(site, snags)
     nearest = try fan.nearest
-    walk = walk_straight(room, from, fan.probes[nearest].point(site), headroom, settings) else {
+    point = fan.probes[nearest].point(site)
+    ground = walk_straight(room, from, point, headroom, settings, stride_length)?.ground else {
       fan.probes[nearest].give_up()
       continue
     }
 
-    if snags.check_body(room, walk.ground, headroom, settings) {
+    if snags.check_body(room, ground, headroom, settings) {
       // The other checks are slow, so they wait until the place has been found closely.
       if fan.close_in(site, snags) { continue }
 
-      // The last of them is the very one that's made at the move.
-      is_good = (walk.ground.point - from).xz().length() <= settings.help_reach
-        and snags.check_ledges(room, walk.ground, settings)
-        and footing_refusal(room, walk.ground.point, headroom, settings) is none
-        and can_walk(room, from, walk.ground.point, headroom, settings)
-      if is_good { return walk }
+      // A probe's long strides may have missed a gap.
+      walk = walk_straight(room, from, ground.point, headroom, settings) else {
+        fan.probes[nearest].give_up()
+        continue
+      }
+
+      is_good = (walk.ground.point - ground.point).length() <= skin
+        and (ground.point - from).xz().length() <= settings.help_reach
+        and snags.check_ledges(room, ground, settings)
+        and footing_refusal(room, ground.point, headroom, settings) is none
+      if is_good { return Nudged { ground, trail: walk.trail } }
     }
 
     fan.probes[nearest].pass_over(site, snags)

@@ -92,3 +92,9 @@ test "the side of a step is a ledge from above, and not from below" {
   expect place_in(Room.new(ground, walls)) is some(point)
     and is_near(point, vec3(-0.295, -0.18, -0.05), 0.008)
 }
+
+test "it doesn't cross a narrow gap to the room beyond" (yaw: Degrees) {
+  halves = [(-0.06, 5.0), (-5.0, -0.095)].flat_map(x => swung(x, (0.0, 0.0), long, yaw).top())
+  room = Room.new(halves, [wall((0.1, 1.0), long, yaw)])
+  expect place_in(room, Settings { ledge_margin: each(0.0, 0.3) }) is none
+}

@@ -46,6 +46,7 @@ fn Column.meets_block(self, block: Block) -> Bool {
 pub fn Column.meets_triangle(self, triangle: Triangle) -> Bool {
   corners = [triangle.a - @feet, triangle.b - @feet, triangle.c - @feet]
   if @is_beside(corners) { return false }
+  if corners.any(corner => @holds(corner)) { return true }
   outline = clipped(clipped(corners, p => p.y - @bottom), p => @top - p.y).map(p => p.xz())
 
   var is_around_axis = false
@@ -58,8 +59,12 @@ pub fn Column.meets_triangle(self, triangle: Triangle) -> Bool {
   is_around_axis
 }
 
-// A quick test for a small triangle, which is wholly beyond the side that faces its first corner.
-// The allowance leaves any that's in doubt to the exact test.
+// These two quickly settle most small triangles, and leave any that's in doubt to the exact test.
+fn Column.holds(self, offset: Vec3) -> Bool {
+  @bottom <= offset.y <= @top and offset.xz().length() < @radius - 1e-6
+}
+
+// Whether it's wholly beyond the side of the column that faces its first corner.
 fn Column.is_beside(self, corners: [Vec3; 3]) -> Bool {
   outward = corners[0].xz()
   limit = (@radius + 1e-6) * outward.length()

@@ -8,7 +8,7 @@ import ./walking { Footstep, first_footstep, height_over }
 
 // How far apart the points are that a probe tries. It looks at the ground under every other one.
 const spacing = 0.03
-const stride_length = 2.0 * spacing
+pub const stride_length = 2.0 * spacing
 
 // A probe goes this far past the nearest place, to show whether there's a corner beside it.
 const lookahead = 0.025

@@ -32,8 +32,9 @@ pub fn walk_straight(
   to: Vec3,
   headroom: F64,
   settings: Settings,
+  stride: F64 = longest_stride,
 ) -> Nudged? {
-  strides = ((to - from).xz().length() / longest_stride).ceil().to_int()
+  strides = ((to - from).xz().length() / stride).ceil().to_int()
     else panic("a walk is a few meters at most")
   lift = up * ((settings.step_height + headroom) / 2.0)
 
