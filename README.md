@@ -54,6 +54,11 @@ This prints `jumped to z = -5.3`. demo/main.stet is a longer program to start fr
 - **Lifts and boats.** At the move, the landing follows the ground straight up or down, by at most
   the step height. The outcome has the marker at its new height. Carrying the person along after
   that is up to you.
+- **Forgiving aim.** A landing that's too near a wall or furniture steps clear, to the nearest place
+  within `help_reach` (0.6 m) that the person could walk to in a straight line. An aim that hits a
+  wall, a riser or a steep slope backs up by the body radius, and falls by up to `help_fall` (1.5 m)
+  to the ground at its foot. The arc still ends at what it hit, so draw the marker apart from it. A
+  setting of 0 turns that help off.
 - **Openings.** The arc has no thickness, and the body only has to fit where it lands. So a person
   can jump through a slot 15 cm high, between bars, or over a wall that the arc clears. To keep them
   out, cover the gap with an obstacle that you don't draw.
@@ -65,18 +70,22 @@ This prints `jumped to z = -5.3`. demo/main.stet is a longer program to start fr
 | Refusal | When |
 |-|-|
 | `no_ground` | The arc hit nothing, or during the fade the ground went away, or rose or sank by more than a step. |
-| `not_walkable` | It hit an obstacle, or the underside of a floor. |
-| `too_steep` | The slope is over 35°. |
+| `not_walkable` | It hit an obstacle, or the underside of a floor, and found no landing at its foot. |
+| `too_steep` | The slope is over 35°, and there's no landing at its foot. |
 | `no_headroom` | Something is overhead, lower than 1.9 m or the top of the person's head. |
-| `too_tight` | Something higher than a step is within 25 cm, or a wall or a bank stops the nudge. |
+| `too_tight` | Something higher than a step is within 25 cm, or a wall or a bank stops the nudge, and there's nowhere to step clear to. |
 | `too_narrow` | No place nearby was found that's 30 cm from every ledge. |
 | `reaching_through` | A wall or another surface is between the head and the controller. |
 | `not_tracked` | The headset or the controller isn't tracked. |
-| `way_blocked` | At the move, something had come between the person and the marker, on the way that the arc took. |
+| `way_blocked` | At the move, something had come between the person and the marker, on the way that the arc took, or the walk that stepped clear could no longer be made. |
 
-In bench/main.stet, an aiming frame on a million triangles takes about 0.08 ms, and 99 in 100 take
-under 0.5 ms. That room takes half a second to build. A move onto ground that has risen takes about
-0.3 ms.
+In bench/main.stet, an aiming frame on a million triangles takes about 0.06 ms, and 99 in 100 take
+under 0.5 ms. That room takes under a second to build. A move onto ground that has risen takes about
+0.3 ms. A frame that needs help takes about 0.2 ms there, and 99 in 100 take under 1.3 ms. In the
+furnished rooms of bench/indoors.stet, that's 1.1 to 1.6 ms, and up to twice that on a busy machine.
+
+Wider settings cost more. In those rooms, with a help reach of 2 m, it's about 5 ms. With a ledge
+margin of 1.5 m as well, a frame beside the stairs can take 0.1 s, and with one of 10 m, 2 s.
 
 ## What's proved
 - After a jump, the head is straight above the marker to a micrometer, and the real floor is at the
@@ -109,20 +118,30 @@ under 0.5 ms. That room takes half a second to build. A move onto ground that ha
   held is only tested.
 - A nudge moves a landing by at most two ledge margins, seen from above, and only if a ledge was
   found within the margin.
+- Only an arc that would be `too_tight`, `not_walkable` or `too_steep` gets help. So help never
+  changes a marker, and if it finds no landing the reason is the one without it. A setting of 0 turns
+  that help off. That the two settings change nothing else is only tested.
+- Stepping clear ends within the help reach of where the arc came down or fell, seen from above, and
+  not near a ledge, and the walk there passes its check. That it's the nearest place is only tested.
+- An aim falls at most once, onto gentle walkable ground. Where it falls from, and that it's by no
+  more than the help fall, are only tested.
 - An `update` that fails changes nothing.
 
 ## What's checked on every jump
 These checks are made while aiming, and again in the frame of the move, with the room and the head as
 they are then, and the marker at its new height. It's proved that no marker is shown and no jump is
-made unless they pass. The geometry inside each check is only tested.
+made unless they pass, with help or without. The geometry inside each check is only tested.
 - There's ground at the marker, its slope is gentle, and the body fits. The headroom is at least the
   setting, and at least 15 cm more than the height of this person's headset.
 - No ledge is found within the margin, unless the room has a preferred spot there.
 - An unbroken chain of straight lines leads from the head to a point straight above the marker, and
   nothing is found on any of them. That point is between the feet and the headroom. At the move, the
   chain that was shown will do if it's still open, and no other will unless the ground has moved at
-  the marker or at the arc's end. That the chain follows the arc and the nudges, and only leaves them
-  to go over ground that has risen, is only tested.
+  the marker or at the arc's end. That the chain follows the arc, any fall and the nudges or the
+  walk, and only leaves them to go over ground that has risen, is only tested.
+- If the marker stepped clear, the straight line to it follows walkable ground by at most a step at
+  once, and nothing is found over it between the step height and the headroom. That the walk is
+  remembered until the move, and starts at the same place then, is only tested.
 
 ## What's only tested
 That good input is accepted and good landings get a marker, that each refusal names the true cause,
@@ -136,15 +155,28 @@ doors that close during the fade. Four more aim near a cliff, over random slopes
 terraces, and judge each marker by its distance from the brink. Another jumps to random boats that
 heave and rock, with doors that close just over or under the way.
 
+One test steps clear among random walls, rails, curbs and ledges, and compares the marker with a
+plain search of a grid. Another aims across the slope with help and without, and judges each marker,
+fall and walk that the help adds.
+
 ## Limits
 - Any opening that the arc fits through counts as a way in (see Openings, above).
 - Someone who walks through a virtual wall in their real room can aim from its other side.
 - Ledges are found by sampling 24 directions every 5 cm. So a hole can be missed if it's narrower
   than 10 cm, or than a third of the margin, and the corner of a pit can come to three quarters of
   the margin.
+- Stepping clear finds the nearest place to within 2 cm, but may miss one with under 5 cm to spare on
+  every side. That includes the thin end of a space, and the strip that can be reached through a
+  narrow slit. Where two places are within 2 cm of being equally near it may take either, and the
+  same aim always takes the same one.
+- It may miss the small holes above too. Its walk looks at the ground every 3 cm, so it can step over
+  a gap or a low bump that's narrower than that. What's over the walk is found however thin it is.
+  A ledge that only some of the 24 directions find, such as the corner of a pit, may keep the marker
+  the whole margin away or not, so it glides less smoothly there.
 - Steps of up to 45° are stairs. Terraces of 70° or more are a cliff, with a step height of up to
   30 cm. Any others may count as either.
-- The slope is that of the one triangle that the arc hits, so an aim right at a bevel is too steep.
+- The slope is that of the one triangle that the arc hits, so an aim right at a bevel is too steep,
+  and lands at its foot if it can.
 - A room doesn't say which shapes make up a lift, so that's judged from where they are at the move,
   to a centimeter or two. NOTES.md has the rule.
 - On a slope, the body starts above the uphill side of its own ground, if that's higher than a step.
