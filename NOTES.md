@@ -1,9 +1,14 @@
 # Notes
 
 ## Open questions about the spec
-- What makes a walk "open at the move"? A rail can come down over it, or a gap can open under it,
-  without touching a thin line. Rule 10 says never, so the whole walk has to be possible in the frame
-  of the move too, and the refusal is `way_blocked` if it isn't.
+- Should letting go at a marker jump while the controller is missing, within the tracking grace? A
+  controller that drops out can read as a centered stick, which would make a jump that nobody asked
+  for. Rule 3 says never, so it gives `not_tracked` and ends the aim. The stick is always this
+  frame's, so with such a controller the grace doesn't save the arc.
+- Should the move use a kept headset pose? I may have stepped, turned or stood up since, so I could
+  arrive off the marker, facing wrongly, or where I don't fit. Rules 1, 4, 5 and 7 say never, so a
+  headset that's missing in the frame of the move gives `not_tracked`, however short the loss. The
+  jump could instead wait in the dark for up to the grace.
 
 ## Rules that must always hold
 1. After a jump my head is straight above the marker that I saw, wherever I stood in my real room,
@@ -19,6 +24,8 @@
 10. Stepping clear never carries me through a wall, under or over a rail, across a gap or down a drop.
 11. An aim that gets a marker without help gets exactly that marker with it.
 12. A helped landing is as safe as any other.
+13. While I hold the stick, a loss of tracking within the grace never makes my arc or my marker blink.
+14. With a grace of 0, or while nothing has been missing, the grace changes no answer.
 
 ## Other rules
 - An aim starts with a push within 45° of forward. A stick that's already pushed at the start, or
@@ -29,6 +36,13 @@
   spot's facing overrides that, and with `turns: false` nobody is turned at all.
 - A headset or a controller that's within 10° of straight down or up takes its heading from its top,
   so rolling it there turns it.
+- A controller or a headset that's missing for no longer than the tracking grace aims with its last
+  tracked pose, if it has had one. That's relative to the play area, and the room, the origin and the
+  stick are this frame's. A grace of 0 turns this off, even in a frame that takes no time.
+- The time missing is the sum of the elapsed times of the frames in a row without that pose, this one
+  included. Each has its own count, which runs whether or not I'm aiming, and which one tracked frame
+  starts afresh.
+- Letting go at a refused target within the grace gives the reason that was shown.
 - A fully faded frame has no arc and no target. A release straight after one, or during a fade out,
   is dropped and gives no outcome. A stick that stays pushed gets its arc and target in the first
   frame of the fade in that's less than fully faded.
@@ -57,6 +71,7 @@
 - I have to be able to walk there in a straight line of no width, on walkable ground, by at most a
   step up or down at once, with nothing over the line between the step height and the headroom. A
   face that's too steep counts as one step, and the line never goes over a ledge.
+- The whole walk has to be possible in the frame of the move too, or the refusal is `way_blocked`.
 - An aim that would be `not_walkable` or `too_steep` backs up along the arc by the body radius, seen
   from above, or to the hand, and falls straight down, once. The first thing that it meets has to be
   gentle walkable ground within the help fall, and it's then as if the arc had come down there. It
