@@ -44,4 +44,7 @@ pub data Settings {
   turns: Bool = true,
   fade_out: Span = 100ms,
   fade_in: Span = 150ms,
+  // How long an aim carries on with the last pose of a headset or a controller that's missing. 0
+  // turns that off.
+  tracking_grace: Span = 150ms,
 }

@@ -12,6 +12,7 @@ import ./room { Room }
 import ./route { hit_on_leg, is_open }
 import ./settings { Settings }
 import ./stick { Stick, Tilt, is_centered }
+import ./tracking { Tracking }
 
 // The poses are as the tracker gives them: relative to the play area, with y = 0 on the real floor.
 // A pose is none while it isn't tracked.
@@ -66,15 +67,33 @@ fn Aim.target(self) -> Target {
 
 // `shown` is the last frame's aim. A release acts on that and not on a new arc, since letting go
 // of the stick jogs the hand.
-pub type Teleporter { pub settings: Settings, stick: Stick, fade: Fade, shown: Aim? }
+pub type Teleporter {
+  pub settings: Settings,
+  head: Tracking,
+  hand: Tracking,
+  stick: Stick,
+  fade: Fade,
+  shown: Aim?,
+}
   claim if @shown is not none { @fade.can_begin() and @stick.choice() is not none }
   claim if @shown is not none { @fade.level < 1.0 }
   claim if @shown is some(:landing(landing)) { landing.ends_above_marker() }
   claim if @fade.pending() is some(landing) { landing.ends_above_marker() }
 
 pub fn Teleporter.new(settings: Settings = Settings {}) -> Teleporter {
-  Teleporter { settings, stick: Stick.new(), fade: Fade.new(), shown: none }
+  Teleporter {
+    settings,
+    head: Tracking.new(),
+    hand: Tracking.new(),
+    stick: Stick.new(),
+    fade: Fade.new(),
+    shown: none,
+  }
 }
+
+// The poses to aim with, which are the latest frame's, or else kept from within the grace.
+internal fn Teleporter.aiming_head(self) -> Pose? { @head.pose(@settings.tracking_grace) }
+internal fn Teleporter.aiming_hand(self) -> Pose? { @hand.pose(@settings.tracking_grace) }
 
 // Call this once for each frame that's drawn, with the time since the last one. The room may be a
 // different one each time. A call that fails changes nothing.
@@ -130,14 +149,25 @@ pub fn Teleporter.update(
       and landing.can_walk_to(room, marker, headroom_for(head.at.y, @settings), @settings)
   }
 
+  // A pose that's tracked is the one to aim with.
+  claim if succeeds and readings.head is some(head) {
+    @aiming_head() is some(pose)
+      and identical(checked_pose(head), some(pose))
+      and identical(pose.at, head.at)
+  }
+
+  claim if succeeds and readings.hand is some(hand) {
+    @aiming_hand() is some(pose) and identical(checked_pose(hand), some(pose))
+  }
+
   // A marker is only shown if it passes the checks of a jump, for a person of this height.
   claim if succeeds and result.target is some(:marker(marker)) {
-    readings.head is some(head)
+    @aiming_head() is some(head)
       and marker_refusal(room, marker, headroom_for(head.at.y, @settings), @settings) is none
   }
 
   // It also has an open route from the head.
-  claim if succeeds and result.target is some(:marker(marker)) and readings.head is some(head) {
+  claim if succeeds and result.target is some(:marker(marker)) and @aiming_head() is some(head) {
     @shown_landing() is some(landing)
       and identical(landing.marker, marker)
       and identical(landing.route[0], result.origin.to_world(head.at))
@@ -149,8 +179,8 @@ pub fn Teleporter.update(
   claim if succeeds and @shown_landing() is some(landing) { landing.remembers(room, @settings) }
 
   // A marker's facing is the controller's heading plus the stick's choice, unless a spot sets it.
-  claim if succeeds and result.target is some(:marker(marker)) and readings.hand is some(hand) {
-    checked_pose(hand) is some(pose)
+  claim if succeeds and result.target is some(:marker(marker)) {
+    @aiming_hand() is some(pose)
       and @choice() is some(angle)
       and if @settings.turns {
         marker.has_facing(wrapped(result.origin.yaw + heading_of(pose) + angle), room)
@@ -223,7 +253,7 @@ pub fn Teleporter.update(
   // Letting go at a refused target gives the reason that was shown, and starts no jump.
   claim if succeeds and not readings.cancel and is_centered(readings.stick, @settings) {
     if (old self).shown_target() is some(:refused(reason)) {
-      result.is_refused(if readings.hand is none { :not_tracked } else { reason })
+      result.is_refused(if @aiming_hand() is none { :not_tracked } else { reason })
         and @pending() is none
     }
   }
@@ -231,6 +261,10 @@ pub fn Teleporter.update(
   checked = checked_readings(readings)
   if not origin.is_in_range() { fail :origin }
   if elapsed < 0s { fail :elapsed }
+
+  @head.update(checked.head, elapsed)
+  @hand.update(checked.hand, elapsed)
+  (head, hand) = (@aiming_head(), @aiming_hand())
 
   last_aim = @shown.take()
   if checked.cancel {
@@ -240,6 +274,7 @@ pub fn Teleporter.update(
 
   var frame = Frame { arc: [], target: none, fade: 0.0, origin, outcome: none }
   if @fade.advance(elapsed, @settings) is some(landing) {
+    // A kept pose won't do here, since the person may have stepped, turned or stood up since.
     (frame.origin, frame.outcome) = arrive(room, origin, landing, checked.head, @settings)
   }
 
@@ -248,15 +283,16 @@ pub fn Teleporter.update(
   if is_released and last_aim is some(released) {
     match released {
       // A controller that drops out reads as a centered stick, which nobody meant as a release.
-      _ if checked.hand is none => frame.outcome = :refused(:not_tracked)
-      :refused(reason) => frame.outcome = :refused(reason)
-      :landing(landing) => @fade.begin(landing)
+      // So a kept pose never starts a jump.
+      :landing(landing) if checked.hand is not none => @fade.begin(landing)
+      :refused(reason) if hand is not none => frame.outcome = :refused(reason)
+      else => frame.outcome = :refused(:not_tracked)
     }
   }
 
   // Nobody can see a marker in the dark, so there's none to let go at.
   if @stick.choice() is some(angle) and @fade.can_begin() and @fade.level < 1.0 {
-    (frame.arc, @shown) = aim(room, frame.origin, checked, angle, @settings)
+    (frame.arc, @shown) = aim(room, frame.origin, head, hand, angle, @settings)
     frame.target = @shown?.target()
   }
 
@@ -280,11 +316,12 @@ fn checked_pose(pose: Pose) -> Pose? {
 fn aim(
   room: Room,
   origin: Origin,
-  readings: Readings,
+  aiming_head: Pose?,
+  aiming_hand: Pose?,
   angle: F64,
   settings: Settings,
 ) -> (List<Vec3>, Aim) {
-  (some(head), some(hand)) = (readings.head, readings.hand) else return ([], :refused(:not_tracked))
+  (some(head), some(hand)) = (aiming_head, aiming_hand) else return ([], :refused(:not_tracked))
   (eyes, start) = (origin.to_world(head.at), origin.to_world(hand.at))
   if hit_on_leg(room, eyes, start) is not none { return ([], :refused(:reaching_through)) }
 

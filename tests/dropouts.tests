@@ -1,0 +1,188 @@
+// The tracker loses the controller or the headset for a few frames, while someone aims.
+
+import teleport {
+  Block, Frame, Marker, Obstacle, Origin, Outcome, Pose, Readings, Room, Settings, Teleporter, Tilt,
+  Vec3,
+}
+import vectors { vec2, vec3 }
+import extra/space
+
+const head = Pose { at: vec3(0.0, 1.6, 0.0), turn: space.Quat.identity() }
+const hand = Pose { at: vec3(0.0, 1.2, -0.2), turn: space.Quat.identity() }
+const centered: Tilt = vec2(0.0, 0.0)
+const forward: Tilt = vec2(0.0, 1.0)
+
+const tracked = Readings { head, hand, stick: forward }
+const no_hand = Readings { ..tracked, hand: none }
+const no_head = Readings { ..tracked, head: none }
+const neither = Readings { ..no_hand, head: none }
+
+fn room_with(blocks: [Block]) -> Room {
+  floor = Block.between(vec3(-20.0, 0.0, -20.0), vec3(20.0, 0.0, 20.0))
+  Room.new(floor.top(), blocks.map(each => Obstacle.block(each)))
+}
+
+fn wall(face: F64) -> Block {
+  Block.between(vec3(-20.0, 0.0, face), vec3(20.0, 3.0, face - 0.1))
+}
+
+data App { teleporter: Teleporter, room: Room = room_with([]), origin: Origin = Origin {} }
+
+fn App.step(edit self, readings: Readings, elapsed: Duration = 10ms) -> Frame {
+  frame = @teleporter.update(@room, @origin, readings, elapsed)
+  @origin = frame.origin
+  frame
+}
+
+fn App.run(edit self, readings: Readings, count: Int) -> List<Frame> {
+  List.filled_by(count, _ => @step(readings))
+}
+
+// Centers the stick until any fade is over.
+fn App.let_go(edit self, readings: Readings = tracked) -> List<Outcome> {
+  @run(Readings { ..readings, stick: centered }, 40).filter_map(frame => frame.outcome)
+}
+
+// Returns an app whose stick has been held forward for 10 frames, and the last of those.
+fn aiming(settings: Settings = Settings {}) -> (App, Frame) {
+  var app = App { teleporter: Teleporter.new(settings) }
+  _ = app.step(Readings { ..tracked, stick: centered })
+  shown = app.run(tracked, 10)[9]
+  expect is_at(shown, 0.0, -5.1)
+  (app, shown)
+}
+
+fn marker_in(frame: Frame) -> Marker {
+  some(:marker(marker)) = frame.target else panic("no marker was shown")
+  marker
+}
+
+fn is_near(a: Vec3, b: Vec3) -> Bool { (a - b).length() <= 0.01 }
+
+fn is_at(frame: Frame, x: F64, z: F64) -> Bool {
+  is_near(marker_in(frame).position, vec3(x, 0.0, z))
+}
+
+fn is_lost(frame: Frame) -> Bool {
+  frame.arc.is_empty() and frame.target == :refused(:not_tracked)
+}
+
+test "the arc and the marker stay for exactly the grace, and come back with the tracking" {
+  var (app, shown) = aiming()
+  missing = each(no_hand, no_head, neither)
+  expect app.run(missing, 15).all(frame => frame == shown)
+  expect is_lost(app.step(missing))
+  expect app.step(tracked) == shown
+}
+
+test "one tracked frame starts the count afresh" {
+  var (app, shown) = aiming()
+  missing = each(no_hand, no_head)
+  frames = app.run(missing, 10) + app.run(tracked, 1) + app.run(missing, 10)
+  expect frames.all(frame => frame == shown)
+}
+
+test "the controller and the headset each have their own count" {
+  var (app, shown) = aiming()
+  expect (app.run(no_hand, 10) + app.run(no_head, 10)).all(frame => frame == shown)
+}
+
+test "letting go as the tracking comes back makes the jump" {
+  var (app, shown) = aiming()
+  _ = app.run(each(no_hand, no_head), 5)
+  expect app.let_go() == [:jumped(marker_in(shown))]
+}
+
+test "a kept pose goes with the play area, until the real one is back" {
+  var (app, _) = aiming()
+  _ = app.run(no_hand, 2)
+  app.origin.position = vec3(2.0, 0.0, 0.0)
+  expect app.run(no_hand, 3).all(frame => is_at(frame, 2.0, -5.1))
+  moved = Pose { ..hand, at: vec3(1.0, 1.2, -0.2) }
+  expect is_at(app.step(Readings { ..tracked, hand: moved }), 3.0, -5.1)
+}
+
+test "a facing can be chosen while the controller is missing" {
+  var (app, _) = aiming()
+  last = app.run(Readings { ..no_hand, stick: vec2(1.0, 0.0) }, 10)[9]
+  expect is_at(last, 0.0, -5.1)
+  expect marker_in(last).facing is some(facing) and facing.to_degrees().is_near(-90.0, 1e-9)
+}
+
+test "the arc is traced anew in this frame's room" {
+  var (app, _) = aiming()
+  _ = app.run(no_hand, 2)
+  app.room = room_with([wall(-3.0)])
+  expect app.run(no_hand, 3).all(frame => is_at(frame, 0.0, -2.75))
+}
+
+test "one long frame is past the grace, and so is any frame with a grace of 0" {
+  (tracking_grace, elapsed) = each((150ms, 200ms), (0s, 0s))
+  var (app, _) = aiming(Settings { tracking_grace })
+  expect is_lost(app.step(each(no_hand, no_head), elapsed))
+}
+
+test "a pose that has never been tracked can't aim" {
+  var app = App { teleporter: Teleporter.new() }
+  missing = each(no_head, no_hand)
+  _ = app.step(Readings { ..missing, stick: centered })
+  expect is_lost(app.run(missing, 10)[9])
+}
+
+test "a pose is kept, and its time is counted, from before the aim starts" {
+  var (app, shown) = aiming()
+  _ = app.step(Readings { ..tracked, stick: centered, cancel: true })
+  _ = app.run(Readings { ..neither, stick: centered }, 5)
+  expect app.run(neither, 10)[9] == shown
+  expect is_lost(app.step(neither))
+}
+
+test "a frame that fails neither replaces a kept pose nor adds to its time" {
+  var (app, shown) = aiming()
+  _ = app.run(no_hand, 14)
+  moved = Pose { ..hand, at: vec3(1.0, 1.2, -0.2) }
+  bad = Readings { head, hand: each(some(moved), none), stick: vec2(F64.nan(), 0.0) }
+  expect app.step(bad) fails :stick
+  expect app.step(no_hand) == shown and is_lost(app.step(no_hand))
+}
+
+test "letting go at a refused target gives its reason within the grace, and not past it" {
+  var (app, _) = aiming()
+  app.room = room_with([wall(-0.05)])
+  (count, outcome): (Int, Outcome) =
+    each((14, :refused(:reaching_through)), (15, :refused(:not_tracked)))
+  expect app.run(no_hand, count).all(frame => frame.target == :refused(:reaching_through))
+  expect app.let_go(no_hand) == [outcome]
+}
+
+// What the grace never does
+
+test "a controller that drops out and reads as centered makes no jump, then or when it's back" {
+  var (app, _) = aiming()
+  _ = app.run(no_hand, each(0, 5))
+  expect app.step(Readings { ..no_hand, stick: centered }).outcome == :refused(:not_tracked)
+  expect app.let_go().is_empty() and app.origin == Origin {}
+}
+
+test "a headset that's missing in just the frame of the move stops the jump" {
+  var (app, _) = aiming()
+  expect app.run(Readings { ..tracked, stick: centered }, 12)[11].fade == 1.0
+  expect app.step(Readings { ..no_head, stick: centered }).outcome == :refused(:not_tracked)
+  expect app.let_go().is_empty() and app.origin == Origin {}
+}
+
+test "a jump that starts with a kept headset goes by where the head is at the move" {
+  var (app, shown) = aiming()
+  _ = app.run(no_head, 5) + app.run(Readings { ..no_head, stick: centered }, 5)
+  stepped = Pose { ..head, at: vec3(0.3, 1.6, 0.4) }
+  expect app.let_go(Readings { ..tracked, head: stepped }) == [:jumped(marker_in(shown))]
+  expect is_near(app.origin.to_world(stepped.at), vec3(0.0, 1.6, -5.1))
+}
+
+test "someone who steps behind a wall while the headset is missing doesn't jump through it" {
+  var (app, shown) = aiming()
+  app.room = room_with([wall(0.3)])
+  expect app.run(no_head, 5).all(frame => frame == shown)
+  behind = Pose { ..head, at: vec3(0.0, 1.6, 0.4) }
+  expect app.let_go(Readings { ..tracked, head: behind }) == [:refused(:way_blocked)]
+}
