@@ -1,5 +1,6 @@
 // The tracker loses the controller or the headset for a few frames, while someone aims.
 
+import random
 import teleport {
   Block, Frame, Marker, Obstacle, Origin, Outcome, Pose, Readings, Room, Settings, Teleporter, Tilt,
   Vec3,
@@ -185,4 +186,86 @@ test "someone who steps behind a wall while the headset is missing doesn't jump 
   expect app.run(no_head, 5).all(frame => frame == shown)
   behind = Pose { ..head, at: vec3(0.0, 1.6, 0.4) }
   expect app.let_go(Readings { ..tracked, head: behind }) == [:refused(:way_blocked)]
+}
+
+// Against a plain model
+
+data Tick { readings: Readings, elapsed: Duration }
+
+// Looks back from the latest frame for a pose, as far as the grace allows.
+fn last_pose(ticks: [Tick], grace: Duration, pose_in: fn(Readings) -> Pose?) -> Pose? {
+  var missing_for = 0s
+  for tick in reverse ticks {
+    if pose_in(tick.readings) is some(pose) { return pose }
+    missing_for += tick.elapsed
+    if grace == 0s or missing_for > grace { return none }
+  }
+
+  none
+}
+
+fn jogged(edit rng: random.Rng, pose: Pose) -> Pose {
+  Pose {
+    at: pose.at + vec3(rng.float() - 0.5, rng.float() - 0.5, rng.float() - 0.5) * 0.4,
+    turn: space.Quat.from_euler(:yxz, rng.float() * 4.0 - 2.0, rng.float() - 0.9, 0.0),
+  }
+}
+
+// The stick and each loss go on for several frames, and no two poses are alike.
+fn random_ticks(edit rng: random.Rng) -> List<Tick> {
+  var ticks = List<Tick>(), has_head = false, has_hand = false, stick = centered
+  for _ in 0..200 {
+    if rng.chance(0.2) { has_head = rng.chance(0.6) }
+    if rng.chance(0.2) { has_hand = rng.chance(0.6) }
+    if rng.chance(0.3) {
+      stick = [centered, centered, forward, forward, vec2(1.0, 0.0), forward * 0.5][rng.below(6)]
+    }
+
+    var readings = Readings { head: none, hand: none, stick, cancel: rng.chance(0.01) }
+    if has_head { readings.head = jogged(edit rng, head) }
+    if has_hand { readings.hand = jogged(edit rng, hand) }
+    ticks.push(Tick { readings, elapsed: 10ms * rng.below(6) })
+  }
+
+  ticks
+}
+
+// Plays the same frames to an app with no grace, which fills in the missing poses by itself. It
+// leaves out those that would start or make a jump. Returns the frames.
+fn compare_with_model(seed: Int, tracking_grace: Duration) -> List<Frame> {
+  var rng = random.new(seed)
+  ticks = random_ticks(edit rng)
+  room = room_with([wall(-3.0), wall(0.25)])
+  var app = App { teleporter: Teleporter.new(Settings { tracking_grace }), room }
+  var model = App { teleporter: Teleporter.new(Settings { tracking_grace: 0s }), room }
+  var frames = List<Frame>(), is_jumping = false
+  for at, Tick { readings, elapsed } in ticks {
+    lets_go = readings.stick == centered and frames.last()?.target is some(:marker(_))
+    var filled = copy readings
+    if not lets_go {
+      filled.hand = last_pose(ticks[..=at], tracking_grace, each => each.hand)
+    }
+
+    if not is_jumping {
+      filled.head = last_pose(ticks[..=at], tracking_grace, each => each.head)
+    }
+
+    frame = app.step(readings, elapsed)
+    expect frame == model.step(filled, elapsed)
+    is_jumping = (is_jumping or lets_go) and frame.outcome is none and not readings.cancel
+    frames.push(frame)
+  }
+
+  frames
+}
+
+test "every frame is as if the app had filled in the poses that are within the grace" (seed: Int) {
+  _ = compare_with_model(seed, each(0s, 10ms, 150ms, 1h))
+}
+
+test "the random frames have plenty of jumps, and of losses both within the grace and past it" {
+  with_grace = [1, 2, 3, 4, 5].flat_map(seed => compare_with_model(seed, 150ms))
+  without = [1, 2, 3, 4, 5].flat_map(seed => compare_with_model(seed, 0s))
+  expect with_grace.count(frame => frame.has_jumped()) >= 3
+  expect 50 <= with_grace.count(is_lost) <= without.count(is_lost) - 50
 }
