@@ -1,5 +1,6 @@
 // Laws about several frames, as an app sees them. This file is only here for its proofs.
 
+import ./geometry { Pose }
 import ./landing { Marker }
 import ./play_area { Origin }
 import ./room { Room }
@@ -105,4 +106,90 @@ pub fn spring_back(edit teleporter: Teleporter, angle: F64, inputs: [Input]) {
     _ = next_frame(edit teleporter, input) catch _ { continue }
     age += input.elapsed
   }
+}
+
+// A missing pose is the last tracked one for as long as the grace, and is none after that or if it
+// was never tracked. This counts the time from the raw readings alone, for each pose by itself.
+pub fn aims_with_last_poses(settings: Settings, inputs: [Input]) -> ProofOnly<Bool> {
+  claim result
+
+  var teleporter = Teleporter.new(settings), head_age = 0s, hand_age = 0s
+  var head: Pose? = none, hand: Pose? = none
+  spec var has_held = true
+  for input in inputs {
+    invariant has_held and identical(teleporter.settings, settings)
+    invariant teleporter.head_tracking().has_kept(head, head_age)
+    invariant teleporter.hand_tracking().has_kept(hand, hand_age)
+
+    _ = next_frame(edit teleporter, input) catch _ { continue }
+    if input.readings.head is none {
+      head_age += input.elapsed
+      spec has_held = has_held and is_carried_on(teleporter.aiming_head(), head, head_age, settings)
+    } else {
+      (head, head_age) = (teleporter.aiming_head(), 0s)
+    }
+
+    if input.readings.hand is none {
+      hand_age += input.elapsed
+      spec has_held = has_held and is_carried_on(teleporter.aiming_hand(), hand, hand_age, settings)
+    } else {
+      (hand, hand_age) = (teleporter.aiming_hand(), 0s)
+    }
+  }
+
+  proof_only(has_held)
+}
+
+spec fn is_carried_on(used: Pose?, last: Pose?, age: Duration, settings: Settings) -> Bool {
+  if 0s < settings.tracking_grace and age <= settings.tracking_grace {
+    identical(used, last)
+  } else {
+    used is none
+  }
+}
+
+// Nothing blinks. After a tracked frame that shows an aim, either pose or both may come and go
+// within the grace. While the stick stays out and nothing moves, every frame has the same arc and
+// a target, which is the same one unless the stick has chosen another facing.
+pub fn never_blinks(edit teleporter: Teleporter, first: Input, later: [Input]) -> ProofOnly<Bool> {
+  claim if succeeds { result }
+
+  settings = copy teleporter.settings
+  shown = next_frame(edit teleporter, first)
+  is_tracked = first.readings.head is not none and first.readings.hand is not none
+  if not is_tracked or shown.target is none or settings.tracking_grace == 0s {
+    return proof_only(true)
+  }
+
+  spec start = teleporter
+  var head_age = 0s, hand_age = 0s
+  spec var has_held = true
+  for input in later {
+    invariant has_held and identical(teleporter.settings, settings)
+    invariant teleporter.shown_target() is not none
+    invariant teleporter.head_tracking().has_kept(start.aiming_head(), head_age)
+    invariant teleporter.hand_tracking().has_kept(start.aiming_hand(), hand_age)
+
+    var readings = Readings { ..first.readings, stick: input.readings.stick, cancel: false }
+    if input.readings.head is none { readings.head = none }
+    if input.readings.hand is none { readings.hand = none }
+    head_age = if readings.head is none { head_age + input.elapsed } else { 0s }
+    hand_age = if readings.hand is none { hand_age + input.elapsed } else { 0s }
+    is_let_go = readings.stick.length() <= settings.centered_tilt
+    if is_let_go or max(head_age, hand_age) > settings.tracking_grace { break }
+
+    frame = teleporter.update(first.room, shown.origin, readings, input.elapsed)
+    prove frame.target is not none and identical(frame.origin, shown.origin)
+    prove identical(teleporter.aiming_head(), start.aiming_head())
+    prove identical(teleporter.aiming_hand(), start.aiming_hand())
+    prove identical(frame.arc, shown.arc)
+    spec has_held = has_held
+      and identical(frame.arc, shown.arc)
+      and frame.target is not none
+      and if identical(teleporter.choice(), start.choice()) {
+        identical(frame.target, shown.target)
+      }
+  }
+
+  proof_only(has_held)
 }

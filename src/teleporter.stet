@@ -160,6 +160,24 @@ pub fn Teleporter.update(
     @aiming_hand() is some(pose) and identical(checked_pose(hand), some(pose))
   }
 
+  // With a grace of 0, there's no other.
+  claim if succeeds and @settings.tracking_grace == 0s {
+    (readings.head is none) == (@aiming_head() is none)
+      and (readings.hand is none) == (@aiming_hand() is none)
+  }
+
+  // The arc and the target are traced anew from those poses, in this frame's room and play area.
+  claim if succeeds and result.target is not none {
+    @choice() is some(angle) and @shows_aim(result, room, angle)
+  }
+
+  // An aim goes on until a release or a cancel, whatever is tracked.
+  claim if succeeds and not readings.cancel and not is_centered(readings.stick, @settings) {
+    if (old self).shown_target() is not none {
+      result.target is not none and result.outcome is none
+    }
+  }
+
   // A marker is only shown if it passes the checks of a jump, for a person of this height.
   claim if succeeds and result.target is some(:marker(marker)) {
     @aiming_head() is some(head)
@@ -278,6 +296,7 @@ pub fn Teleporter.update(
     (frame.origin, frame.outcome) = arrive(room, origin, landing, checked.head, @settings)
   }
 
+  prove if readings.cancel { frame.outcome is none and @pending() is none }
   frame.fade = @fade.level
   is_released = @stick.update(checked.stick, elapsed, @settings)
   if is_released and last_aim is some(released) {
@@ -383,6 +402,13 @@ spec fn way_there(
   )
 }
 
+spec fn Teleporter.shows_aim(self, frame: Frame, room: Room, angle: F64) -> Bool {
+  (arc, aimed) = aim(room, frame.origin, @aiming_head(), @aiming_hand(), angle, @settings)
+  identical(frame.arc, arc) and identical(frame.target, some(aimed.target()))
+}
+
+internal spec fn Teleporter.head_tracking(self) -> Tracking { @head }
+internal spec fn Teleporter.hand_tracking(self) -> Tracking { @hand }
 internal spec fn Teleporter.pending(self) -> Landing? { @fade.pending() }
 internal spec fn Teleporter.fade_level(self) -> F64 { @fade.level }
 internal spec fn Teleporter.shown_target(self) -> Target? { @shown?.target() }

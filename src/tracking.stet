@@ -22,3 +22,8 @@ pub fn Tracking.update(edit self, reading: Pose?, elapsed: Span) {
 pub fn Tracking.pose(self, grace: Span) -> Pose? {
   if @missing_for is some(time) and (time > grace or grace == 0s) { none } else { @last }
 }
+
+// Whether the latest frame had this pose, or it's the last one that was tracked, this long ago.
+pub spec fn Tracking.has_kept(self, pose: Pose?, age: Duration) -> Bool {
+  identical(@last, pose) and (@missing_for else 0s) == age
+}
