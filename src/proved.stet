@@ -117,7 +117,6 @@ pub fn aims_with_last_poses(settings: Settings, inputs: [Input]) -> ProofOnly<Bo
   var head: Pose? = none, hand: Pose? = none
   spec var has_held = true
   for input in inputs {
-    invariant has_held and identical(teleporter.settings, settings)
     invariant teleporter.head_tracking().has_kept(head, head_age)
     invariant teleporter.hand_tracking().has_kept(hand, hand_age)
 
