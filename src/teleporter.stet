@@ -296,7 +296,12 @@ pub fn Teleporter.update(
     (frame.origin, frame.outcome) = arrive(room, origin, landing, checked.head, @settings)
   }
 
+  // No jump is on its way after a cancel, or while an aim is shown.
   prove if readings.cancel { frame.outcome is none and @pending() is none }
+  prove if last_aim is not none {
+    frame.outcome is none and @fade.can_begin() and @fade.level < 1.0
+  }
+
   frame.fade = @fade.level
   is_released = @stick.update(checked.stick, elapsed, @settings)
   if is_released and last_aim is some(released) {
