@@ -59,6 +59,11 @@ This prints `jumped to z = -5.3`. demo/main.stet is a longer program to start fr
   wall, a riser or a steep slope backs up by the body radius, and falls by up to `help_fall` (1.5 m)
   to the ground at its foot. The arc still ends at what it hit, so draw the marker apart from it. A
   setting of 0 turns that help off.
+- **Short losses of tracking.** While a pose is missing for no longer than `tracking_grace` (150 ms),
+  the aim carries on with the last one that was tracked. A grace of 0 turns that off. A kept pose only
+  aims: a jump needs the controller to be tracked as the stick is let go, and the headset in the frame
+  of the move. The stick is always this frame's, so if yours reads as centered while the controller is
+  missing, that ends the aim. Pass its last reading instead.
 - **Openings.** The arc has no thickness, and the body only has to fit where it lands. So a person
   can jump through a slot 15 cm high, between bars, or over a wall that the arc clears. To keep them
   out, cover the gap with an obstacle that you don't draw.
@@ -76,7 +81,7 @@ This prints `jumped to z = -5.3`. demo/main.stet is a longer program to start fr
 | `too_tight` | Something higher than a step is within 25 cm, or a wall or a bank stops the nudge, and there's nowhere to step clear to. |
 | `too_narrow` | No place nearby was found that's 30 cm from every ledge. |
 | `reaching_through` | A wall or another surface is between the head and the controller. |
-| `not_tracked` | The headset or the controller isn't tracked. |
+| `not_tracked` | The headset or the controller has been missing for longer than the grace, or was never tracked. Or the controller is missing on letting go at a marker, or the headset at the move. |
 | `way_blocked` | At the move, something had come between the person and the marker, on the way that the arc took, or the walk that stepped clear could no longer be made. |
 
 In bench/main.stet, an aiming frame on a million triangles takes about 0.06 ms, and 99 in 100 take
@@ -107,7 +112,15 @@ margin of 1.5 m as well, a frame beside the stairs can take 0.1 s, and with one 
   or refused in the first frame after the view has fully faded. It's made if the head is tracked and
   the checks below pass, and a check that fails gives its reason.
 - Letting go at a refused target gives the reason that was shown, or `not_tracked` if the controller
-  has dropped out, and starts no jump. A cancel in that frame gives no reason.
+  is missing past the grace, and starts no jump. A cancel in that frame gives no reason.
+- The arc and the target come from this frame's room and origin, and from each pose that's tracked.
+  For one that's missing, they use the last tracked one for exactly the grace, by its own count, and
+  none after that, or with a grace of 0. That having none gives `not_tracked`, and that the grace
+  changes nothing else, are only tested.
+- An aim that's shown goes on until a release or a cancel. While the stick is held and nothing moves,
+  losses within the grace leave the arc exactly as it was, and the target too unless the stick has
+  chosen another facing. That the marker stays in place then is only tested.
+- No jump is made unless the headset is tracked in the frame of the move, and it goes by that pose.
 - A marker's facing is the controller's heading plus the stick's choice, unless its spot has a facing
   or `turns` is off. The jump sets the yaw to that facing less the head's heading in the frame of the
   move, and with no facing it leaves the yaw alone. Reading a heading from a pose, wrapping an angle,
@@ -129,8 +142,9 @@ margin of 1.5 m as well, a frame beside the stairs can take 0.1 s, and with one 
 
 ## What's checked on every jump
 These checks are made while aiming, and again in the frame of the move, with the room and the head as
-they are then, and the marker at its new height. It's proved that no marker is shown and no jump is
-made unless they pass, with help or without. The geometry inside each check is only tested.
+they are then, and the marker at its new height. While aiming, the head may be a kept pose. It's
+proved that no marker is shown and no jump is made unless they pass, with help or without. The
+geometry inside each check is only tested.
 - There's ground at the marker, its slope is gentle, and the body fits. The headroom is at least the
   setting, and at least 15 cm more than the height of this person's headset.
 - No ledge is found within the margin, unless the room has a preferred spot there.
@@ -158,6 +172,9 @@ heave and rock, with doors that close just over or under the way.
 One test steps clear among random walls, rails, curbs and ledges, and compares the marker with a
 plain search of a grid. Another aims across the slope with help and without, and judges each marker,
 fall and walk that the help adds.
+
+One loses the poses at random, and compares every frame with an app that has no grace and fills them
+in by itself.
 
 ## Limits
 - Any opening that the arc fits through counts as a way in (see Openings, above).
