@@ -93,75 +93,96 @@ Wider settings cost more. In those rooms, with a help reach of 2 m, it's about 5
 margin of 1.5 m as well, a frame beside the stairs can take 0.1 s, and with one of 10 m, 2 s.
 
 ## What's proved
-- After a jump, the head is straight above the marker to a micrometer, and the real floor is at the
-  height of the outcome's marker. That's for any head pose and any marker within 2,000 km, and goes
-  by `Origin.to_world`. That this matches the camera's transform above is only tested.
-- A jump goes to the last marker that was returned while the view was less than fully faded, and
-  uses it up. Its x and z, its facing and its spot are as they were shown.
-- Its height and its normal are those of the ground that's found there at the move, or are as shown
-  if the same is found as before. Ground that has gone gives `no_ground`. That the ground which is
-  found is the highest within a step is only tested.
-- A fully faded frame has no arc and no target, and a release straight after one does nothing. In
-  any other frame an aim has a target, unless a jump is on its way.
+These rules take the package's own geometry on trust. Where the arc goes, what it hits, and where the
+ground, walls and ledges are found are all only tested. So are the parts that are named after each
+group of rules.
+
+**Where you arrive**
+- A jump goes to the last marker that was returned while the view was less than fully faded, and no
+  marker is used twice. Its x and z, its facing and its spot are as they were shown.
+- Its height and its normal follow the ground that's found there at the move. If that ground has
+  gone, the refusal is `no_ground`.
+- The head ends up straight above the marker, to a micrometer, and the real floor is at the marker's
+  height. That's for any head pose, and any marker within 2,000 km.
+- A marker's facing is the controller's heading plus the angle chosen with the stick, unless its spot
+  has a facing or `turns` is off.
+- The jump sets the origin's yaw so that the head's heading, in the frame of the move, is that facing.
+  With no facing, it leaves the yaw alone.
+
+Only tested: that the ground at the move is the highest within a step, working out headings from
+poses, and that `Origin.to_world`, which these rules go by, matches the camera's transform above.
+
+**Letting go, and the fade**
 - Only a jump changes the origin. That frame is fully faded, and so are the frames before and after
   it, however long they take.
-- There are never more jumps than releases of the stick. A jump only starts in a frame in which the
-  stick is centered and the controller is tracked, straight after one that showed its marker.
-- After a cancel, no jump is made or on its way, and no target is shown in that frame.
-- Letting go at a marker starts a jump, if the controller is tracked. Unless it's canceled, it's made
-  or refused in the first frame after the view has fully faded. It's made if the head is tracked and
-  the checks below pass, and a check that fails gives its reason.
-- Letting go at a refused target gives the reason that was shown, or `not_tracked` if the controller
-  is missing past the grace, and starts no jump. A cancel in that frame gives no reason.
-- The arc and the target come from this frame's room and origin, and from each pose that's tracked.
-  For one that's missing, they use the last tracked one for exactly the grace, by its own count, and
-  none after that, or with a grace of 0. That having none gives `not_tracked`, and that the grace
-  changes nothing else, are only tested.
-- An aim that's shown goes on until a release or a cancel. While the stick is held and nothing moves,
-  losses within the grace leave the arc exactly as it was, and the target too unless the stick has
-  chosen another facing. That the marker stays in place then is only tested.
-- No jump is made unless the headset is tracked in the frame of the move, and it goes by that pose.
-- A marker's facing is the controller's heading plus the stick's choice, unless its spot has a facing
-  or `turns` is off. The jump sets the yaw to that facing less the head's heading in the frame of the
-  move, and with no facing it leaves the yaw alone. Reading a heading from a pose, wrapping an angle,
-  and that the camera then looks that way, are only tested.
-- The stick's choice of facing doesn't change while the stick is between the rim and the center. An
-  angle is never chosen until `settle_time` after it was first read, and a stick that was held at
-  exactly one angle keeps that choice for that long. That it does settle on the angle at which it's
-  held is only tested.
-- A nudge moves a landing by at most two ledge margins, seen from above, and only if a ledge was
-  found within the margin.
-- Only an arc that would be `too_tight`, `not_walkable` or `too_steep` gets help. So help never
-  changes a marker, and if it finds no landing the reason is the one without it. A setting of 0 turns
-  that help off. That the two settings change nothing else is only tested.
-- Stepping clear ends within the help reach of where the arc came down or fell, seen from above, and
-  not near a ledge, and the walk there passes its check. That it's the nearest place is only tested.
-- An aim falls at most once, onto gentle walkable ground. Where it falls from, and that it's by no
-  more than the help fall, are only tested.
+- There are never more jumps than releases of the stick.
+- Letting go at a marker starts a jump if the controller is tracked, and nothing else starts one.
+- Unless it's canceled, that jump is made or refused in the first frame after the view has fully
+  faded. It's made if the headset is tracked in that frame and the checks below pass, and not
+  otherwise. A check that fails gives its reason.
+- Letting go at a refused target starts no jump. Unless it's canceled, it gives the reason that was
+  shown, or `not_tracked` if the controller has been missing for longer than the grace.
+- After a cancel, no jump is made or on its way, and that frame has no target.
+- A fully faded frame has no arc and no target, and a release straight after one does nothing. In
+  any other frame an aim has a target, unless a jump is on its way.
 - An `update` that fails changes nothing.
 
+Only tested: that the view does fade out and clear again, and how long that takes.
+
+**The stick**
+- An aim that's shown goes on until a release or a cancel.
+- The chosen angle doesn't change while the stick is between the rim and the center.
+- An angle is never chosen until `settle_time` after it was first read. A stick that was held at
+  exactly one angle keeps that choice for that long, so springing back doesn't change it.
+
+Only tested: what starts an aim, and that the angle at which the stick is held does get chosen.
+
+**Losses of tracking**
+- Each frame's arc and target are worked out afresh, from that frame's room, origin and tracked poses.
+- A missing pose is replaced by the last tracked one for exactly the grace, and never with a grace
+  of 0. The headset and the controller each have their own count.
+- While the stick is held and nothing moves, a loss within the grace leaves the arc exactly as it
+  was. It leaves the target too, unless the stick has chosen another facing.
+
+Only tested: that the marker stays in place as that facing changes, that having no pose gives
+`not_tracked`, and that the grace changes nothing else.
+
+**Nudges and help**
+- A nudge moves a landing by at most two ledge margins, seen from above, and only if a ledge was
+  found within the margin.
+- Only an aim that would be `too_tight`, `not_walkable` or `too_steep` gets help, so help never
+  changes a marker. If it finds no landing, the reason stays the same. A setting of 0 turns that kind
+  of help off.
+- Stepping clear ends within the help reach of where the arc came down or fell, seen from above, and
+  not near a ledge.
+- An aim falls at most once, onto gentle walkable ground.
+
+Only tested: which way a nudge goes, that stepping clear finds the nearest place, where a fall starts
+and how far it goes, and that the two help settings change nothing else.
+
 ## What's checked on every jump
-These checks are made while aiming, and again in the frame of the move, with the room and the head as
-they are then, and the marker at its new height. While aiming, the head may be a kept pose. It's
-proved that no marker is shown and no jump is made unless they pass, with help or without. The
-geometry inside each check is only tested.
-- There's ground at the marker, its slope is gentle, and the body fits. The headroom is at least the
-  setting, and at least 15 cm more than the height of this person's headset.
-- No ledge is found within the margin, unless the room has a preferred spot there.
-- An unbroken chain of straight lines leads from the head to a point straight above the marker, and
-  nothing is found on any of them. That point is between the feet and the headroom. At the move, the
-  chain that was shown will do if it's still open, and no other will unless the ground has moved at
-  the marker or at the arc's end. That the chain follows the arc, any fall and the nudges or the
-  walk, and only leaves them to go over ground that has risen, is only tested.
-- If the marker stepped clear, the straight line to it follows walkable ground by at most a step at
-  once, and nothing is found over it between the step height and the headroom. That the walk is
-  remembered until the move, and starts at the same place then, is only tested.
+These checks are made while aiming, when the head may be a kept pose. They're made again in the frame
+of the move, with the room, the head and the marker's height as they are then. It's proved that no
+marker is shown and no jump is made unless they pass, with help or without. That each check finds
+what it looks for is only tested.
+- **You can stand there.** There's ground at the marker, its slope is gentle, and the body fits. The
+  headroom is at least the setting, and at least 15 cm more than the headset's height in that frame.
+  So a tall person who crouches can land where they can't stand up.
+- **It's not on a brink.** No ledge is within the margin, unless the room has a preferred spot there.
+- **There's an open way to it.** A chain of straight lines, with nothing on them, leads from the head
+  to where the body will be. At the move it has to be the same chain, unless the ground has moved at
+  the marker or at the arc's end.
+- **You could walk there,** if the marker stepped clear. The straight line to it follows walkable
+  ground, by at most a step at once, with nothing over it between the step height and the headroom.
+
+The proof accepts any open chain, even one over a fence that the arc didn't clear. It's only tested
+that the chain follows the arc and any fall, nudge or walk, and only leaves them to go over ground
+that has risen. It's also only tested that the walk which is checked at the move is the same one.
 
 ## What's only tested
-That good input is accepted and good landings get a marker, that each refusal names the true cause,
-the arc's shape, what a line or a body meets among blocks and triangles, finding ledges, which way a
-nudge goes, choosing a preferred spot, what starts an aim, the fade's timing, that the view clears
-again, and that no numbers cause a panic.
+Besides the parts above: that good input is accepted and good landings get a marker, that each refusal
+names the true cause, that the arc starts at the controller and goes the way that it points, choosing
+a preferred spot, and that no numbers cause a panic. REVIEWS.md has the known bugs.
 
 Two tests jump around random rooms, and judge each landing with separate geometry. One has level
 ground, blocks and spots. The other has a slope, loose triangles, random settings and heights, and
