@@ -62,3 +62,70 @@ These are as README.md or NOTES.md says, but could hurt a user. I saw each of th
 - **Accepted in an earlier ticket:** a jump went through a slot 4 cm high in a wall. Someone who had
   walked through a wall jumped on from its other side. A marker was 20 cm from a narrow, bottomless
   crack.
+
+## 2027-01-09, again, at b605760
+The code is as it was for the review above, and I didn't retry its bugs. I read the code, added the
+package to a new project as README.md says, ran its example, and tried these from callers that aren't
+committed:
+- 180,000 aims on rough ground with holes, spots and upper floors, 80,000 of them with other body
+  sizes, steps, margins and slopes. Each room was also mirrored, and rebuilt from triangles in another
+  order, both while aiming and during the fade.
+- 55,000 jumps onto level or sloping ground that rose or sank, with ranges from 1 to 1,000 m and steps
+  of up to 1 m. All were made.
+- Stepping clear on rough ground, against a plain search. With nudging off, it missed nothing in
+  200,000 tries. With the defaults it missed the nearest place 10 times in 51,000, which I put down to
+  the limit on ledges in README.md.
+- Pointed decks, narrow open stairs, terraces, mats, sloping roofs and doors with a gap under them.
+- Times on grass, planks, posts and floors of long, thin triangles. With the defaults, the worst frame
+  took 0.2 s, among posts on a round floor cut into 20,000 slices. With a help reach of 2 m, it took 2 s.
+
+Nothing panicked or hung. There are three more bugs. The cases start from the same settings, floor,
+poses and frames as those above.
+
+### Bugs
+1. **On ground that rises, I jump through a door that has just closed.**
+   - Input: from the frame after the release, the floor and the origin are at y = 0.2, and there's a
+     door with a gap of 5 mm under it. It's a block from x = -9 to 9, y = 0.205 to 3 and z = -4.78
+     to -4.82.
+   - Right answer: `way_blocked`. That's the answer with no gap, and with the same gap if the floor
+     stays put or rises by 0.1. Rules 7 and 9 say that moving ground never lets me through a wall, and
+     the arc that I saw never went through that gap.
+   - What it did: it jumped to (0, 0.2, -5.097), behind the door.
+   - With a flatter arc, 4 cm is enough. Add a walkable deck at y = 1.1, from z = -1 to -9, and let
+     only that rise, to 1.14. The door is from y = 1.15 to 4 and z = -1.29 to -1.33. It jumped to
+     (0, 1.14, -1.606).
+   - A test in tests/lifts.tests does allow a 1 cm gap, but under a wall that was there all along, and
+     that the arc was seen to pass under.
+2. **Near a sharp corner, an aim isn't nudged to a good place that's 13 cm away.**
+   - Input: the only ground is a deck with a 44° point, like a boat's bow. It's one triangle at y = 0,
+     whose corners' x and z are (0.05, -5.8), (-3.95, 4.2) and (4.05, 4.2). The arc comes down at
+     (0, 0, -5.097).
+   - Right answer: a marker near (0.05, 0, -4.98), which is over 30 cm from every edge, and gets a
+     marker if it's aimed at. SPEC.md says that landings are nudged away from ledges, and README.md
+     lets a nudge go 60 cm.
+   - What it did: `too_narrow`. With the deck's middle exactly on x = 0, it jumped to (0, 0, -4.995),
+     but 1 cm to the side it was refused again, so the marker blinks as the aim crosses the middle.
+   - Of the aims within 20 cm of the last good place, 1 in 4 were refused in a 45° corner, and 1 in 3
+     in a 30° one. In the 30° one, so were 1 in 7 of those within 5 cm. In a 60° one, none of these were.
+3. **An aim at the edge of a mat is refused for lack of headroom.**
+   - Input: a walkable mat with no sides lies just over the floor, at y = 0.01, from x = -2 to 2 and
+     z = -3 to -6. There are no obstacles. The controller is pitched 15.4° down.
+   - Right answer: a marker on the mat or before it, as at 15.3° and 15.6°, and as when the mat is a
+     solid block too. There's nothing in the room over 1 cm high, and rule 4 says that I'm told why.
+   - What it did: the arc ended on the floor under the mat, and the refusal was `no_headroom`. That's
+     so for 0.18° of pitch, and 0.9° if the mat is 5 cm up. It's like bug 4 above, but needs no ledge
+     and no obstacle.
+
+### Gaps for the owner to decide
+README.md or NOTES.md allows each of these, but they could hurt a user. I saw each of them.
+- **A marker that was moved has only a millimeter or so to spare at the move.** With the head at
+  y = 1.8, an aim under a 45° roof stepped clear. The head then rose by 2 mm during the fade, and the
+  jump was refused in the dark, as `too_tight`. So was one beside a wall that drifted by 2 mm, and a
+  nudged one was `too_narrow` when its deck drifted by 5 mm.
+- **A nudge goes under a wall, though the arc didn't.** A wall from y = 0.3 to 3 stood 3 cm in from the
+  near edge of a balcony. The arc came down on that strip, and the jump went to the wall's far side.
+  Rule 10 only forbids this for stepping clear.
+- **A nudge climbs a cliff.** On terraces 20 cm high and 5 cm deep, which README.md calls a cliff, the
+  arc ended at y = 2.8, and the jump went to the top, at y = 4.
+- **One lost frame can undo a cancel.** I held the stick through a cancel, and the controller then
+  dropped out for one frame and read as centered. The aim came back, and letting go made a jump.
