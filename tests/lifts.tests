@@ -42,12 +42,14 @@ fn room_with(
 
 data Jump { shown: Marker, outcome: Outcome, origin: Origin }
 
-// Aims and lets go in one room, which has become the other by the move.
-fn jump(before: Room, after: Room, settings: Settings = Settings {}) -> Jump {
+// Aims and lets go in one room, which has become the other by the move. The app has then `carried`
+// the play area up by this much.
+fn jump(before: Room, after: Room, settings: Settings = Settings {}, carried: F64 = 0.0) -> Jump {
   var teleporter = Teleporter.new(settings), frames = List<Frame>()
   for at, tilt in [0.0, 1.0, 1.0, 0.0, 0.0, 0.0] {
     readings = Readings { head, hand, stick: vec2(0.0, tilt) }
-    frames.push(teleporter.update(if at <= 3 { before } else { after }, Origin {}, readings, 100ms))
+    origin = Origin { position: up * if at <= 3 { 0.0 } else { carried } }
+    frames.push(teleporter.update(if at <= 3 { before } else { after }, origin, readings, 100ms))
   }
 
   some(:marker(shown)) = frames[2].target else panic("no marker was shown")
@@ -177,6 +179,29 @@ test "a lift that closes the gap under a hanging wall blocks the way" {
   before = room_with([lift(0.0)], [wall])
   jump(before, room_with([lift(0.19)], [wall])).expect_landed(0.19)
   jump(before, room_with([lift(0.21)], [wall])).expect_refused(:way_blocked)
+}
+
+fn hall(y: F64, doors: [Block] = [], deck: [Triangle] = []) -> Room {
+  Room.new(floor(y, (-20.0, 9.0)) + deck, doors.map(door => Obstacle.block(door)))
+}
+
+test "a door that closes to under a step above a risen floor blocks the way" {
+  door = across((each(0.205, 0.44), 3.0), (-4.82, -4.78))
+  made = jump(hall(0.0), hall(0.2, [door]), carried: 0.2)
+  expect made.outcome == :refused(:way_blocked) and made.origin == Origin { position: up * 0.2 }
+
+  doors: List<Block> = each([], [across((0.46, 3.0), (-4.82, -4.78))])
+  jump(hall(0.0), hall(0.2, doors), carried: 0.2).expect_landed(0.2)
+}
+
+test "so does one on a deck that rises by only 4 cm into a flat arc" {
+  (before, risen) = (hall(0.0, [], floor(1.1, (-9.0, -1.0))), floor(1.14, (-9.0, -1.0)))
+  door = across((1.15, 4.0), (-1.33, -1.29))
+  jump(before, hall(0.0, [door], risen)).expect_refused(:way_blocked)
+
+  made = jump(before, hall(0.0, [], risen))
+  expect made.shown.position.z.is_near(-1.61, 0.01)
+  made.expect_landed(1.14)
 }
 
 test "a bar on the arc blocks the way, though it's lower than the lift beyond it" {
