@@ -172,3 +172,83 @@ test "the arc may end within 2 mm of a rising boat's edge" {
 }
 
 test "a boat may rock past the slope limit" { expect board(110798) == :refused(:too_steep) }
+
+// Things that hang over a rising deck
+
+// It's right across the deck at this z, and hangs by `gap` above it.
+fn Boat.hung(self, z: F64, gap: F64, height: F64) -> List<Triangle> {
+  (left, right) = (@on_deck(vec2(-9.0, z)) + up * gap, @on_deck(vec2(9.0, z)) + up * gap)
+  teleport.quad(left, right, right + up * height, left + up * height)
+}
+
+type Place = covered_arc | open_arc | nudge | way_to_spot
+
+// The deck rises, and a door or a bar comes down over some part of the way. Returns which part, and
+// whether that blocked it, or none if the try can't be judged.
+fn duck(seed: Int) -> (Place, Bool)? {
+  var rng = random.new(seed)
+  settings = Settings {
+    max_drop: 2.0,
+    body_radius: 0.02,
+    step_height: between(edit rng, 0.1, 0.4),
+    ledge_margin: between(edit rng, 0.2, 0.5),
+  }
+
+  turn = space.Quat.from_euler(:yxz, 0.0, between(edit rng, -0.2, 0.5), 0.0)
+  hand = Pose { at: vec3(0.0, 1.2, -0.2), turn }
+  boat = random_boat(edit rng, play(settings, hand, Room.new([]), Room.new([]))[2].arc, settings)
+  aimed = play(settings, hand, boat.room(), boat.room())[2]
+  some(:marker(shown)) = aimed.target else return none
+  (end, step) = (aimed.arc[aimed.arc.size - 1], settings.step_height)
+  rise = step * between(edit rng, 0.1, 1.0)
+  risen = Boat { ..boat, middle: boat.middle + up * rise }
+
+  is_on_arc = shown.position.z > end.z - 0.1 or rng.chance(0.3)
+  (share, leg) = (rng.float(), max(aimed.arc.size - 1 - rng.below(3), 1))
+  point = if is_on_arc {
+    aimed.arc[leg - 1].mix(aimed.arc[leg], share)
+  } else {
+    end.mix(shown.position, share)
+  }
+
+  // README.md allows a centimeter or two, so nothing that's nearer than this to a limit is judged.
+  slack = 0.02
+  gap = between(edit rng, 0.004, 1.5 * step)
+  is_near_ends = point.z < shown.position.z + 0.03 or (point.z - end.z).abs() < slack
+  if is_near_ends or risen.to_edge(point.xz()) < slack or (gap - step).abs() < slack { return none }
+
+  // After the arc, the way has this height above a deck that's still.
+  height = if shown.spot is none { step } else { share * 0.95 }
+  depth = risen.on_deck(point.xz()).y - point.y
+  (place, is_blocked): (Place, Bool) = if not is_on_arc {
+    if gap > min(height, step) - slack and gap < max(height, step) + slack { return none }
+    (if shown.spot is none { :nudge } else { :way_to_spot }, gap < step)
+  } else if depth > slack {
+    (:covered_arc, gap < step)
+  } else if slack < -depth < gap - slack {
+    (:open_arc, false)
+  } else {
+    return none
+  }
+
+  door = risen.hung(point.z, gap, if is_on_arc and rng.chance(0.5) { slack } else { 9.0 })
+  outcome = play(settings, hand, boat.room(), risen.room(door))[5].outcome
+  expect if is_blocked { outcome == :refused(:way_blocked) } else { outcome is some(:jumped(_)) }
+  (place, is_blocked)
+}
+
+test "rising ground never takes me under anything that's less than a step above it" (seed: Int) {
+  _ = duck(seed)
+}
+
+test "things are hung over every part of the way, both low enough to block it and not" {
+  tries = List.filled_by(3000, seed => duck(seed)).filter_map(each => each)
+  for place in Place.all {
+    expect tries.count(each => each == (place, false)) >= 5
+    expect place == :open_arc or tries.count(each => each == (place, true)) >= 5
+  }
+}
+
+test "a door across a nudge blocks it, even if the arc only just reached the deck" {
+  expect duck(24712) == (:nudge, true)
+}
