@@ -26,6 +26,7 @@
 12. A helped landing is as safe as any other.
 13. While I hold the stick, a loss of tracking within the grace never makes my arc or my marker blink.
 14. With a grace of 0, or while nothing has been missing, the grace changes no answer.
+15. Neither rising ground nor an aim at its foot ever takes me through a closed door, a wall or a fence.
 
 ## Other rules
 - An aim starts with a push within 45° of forward. A stick that's already pushed at the start, or
@@ -59,7 +60,11 @@
   headroom, room for the body and ledges are checked there, and there's no new nudge or help.
 - Ground that has risen over the last part of the route doesn't block it, and nor does the solid
   under that ground. That part of the route runs along the top of the ground instead, and anything
-  that stands on it there, or hangs down to it, does block it. What's wholly under it doesn't.
+  that stands on it there, or hangs less than a step above it, does block it, whether or not it was
+  there before. What's wholly under it doesn't.
+- Over risen ground that's flush with the landing, a nudge or the way to a spot also needs the height
+  that it had above the ground before, up to a step. Otherwise the ground could bring the gap under a
+  closed door up to it, against rule 15.
 - That ground is any top that's flush with the landing's, and any walkable surface that covers the
   arc without a break back from its end, no deeper than the ground has risen. A railing, or a separate
   step farther back, that rises into the arc blocks it, even if it's on the same boat.

@@ -188,7 +188,8 @@ Two tests jump around random rooms, and judge each landing with separate geometr
 ground, blocks and spots. The other has a slope, loose triangles, random settings and heights, and
 doors that close during the fade. Four more aim near a cliff, over random slopes, steps, grooves and
 terraces, and judge each marker by its distance from the brink. Another jumps to random boats that
-heave and rock, with doors that close just over or under the way.
+heave and rock, with doors that close just over or under the way, and another hangs doors and bars
+over a rising deck.
 
 One test steps clear among random walls, rails, curbs and ledges, and compares the marker with a
 plain search of a grid. Another aims across the slope with help and without, and judges each marker,
@@ -217,6 +218,10 @@ in by itself.
   and lands at its foot if it can.
 - A room doesn't say which shapes make up a lift, so that's judged from where they are at the move,
   to a centimeter or two. NOTES.md has the rule.
+- Nor does it say what was there before. Where risen ground has covered the route, anything that hangs
+  less than a step above that ground gives `way_blocked`, even a fixed wall that the arc was seen to
+  pass under. That's to a centimeter or two as well. Where the arc is still above the ground, any gap
+  that it fits through will do, as on a still floor.
 - On a slope, the body starts above the uphill side of its own ground, if that's higher than a step.
   Anything lower beside the feet isn't in the way. That changes nothing at 35°, but on a 60° slope a
   40 cm post beside the feet is allowed.

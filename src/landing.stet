@@ -129,10 +129,17 @@ pub fn Landing.open_way(
 
   claim if result is not none { @can_walk_to(room, marker, headroom, settings) }
 
-  // The route that was shown will do if it's open, and no other will unless the ground has moved.
+  // Nothing hangs low over ground that has risen.
+  spec is_hung_over = @rise_to(room, marker, settings) is some(rise)
+    and rise.height > 0.0
+    and over_risen_ground(room, @route, @arc_end(), rise, settings) is none
+  claim if is_hung_over { result is none }
+
+  // Otherwise the route that was shown will do if it's open, and no other will unless the ground
+  // has moved.
   spec is_still_open = is_open(room, [eyes] + @route + [waist(marker.position, headroom)])
     and @can_walk_to(room, marker, headroom, settings)
-  claim if is_still_open { result is not none }
+  claim if is_still_open and not is_hung_over { result is not none }
   claim if marker == @marker
       and ground_within_step(room, @route[@arc_end()], settings) == @aimed_ground {
     (result is not none) == is_still_open
@@ -141,11 +148,13 @@ pub fn Landing.open_way(
   end = waist(marker.position, headroom)
   as_shown = [eyes] + @route + [end]
   if not @can_walk_to(room, marker, headroom, settings) { return none }
-  if is_open(room, as_shown) { return as_shown }
+  is_as_shown = is_open(room, as_shown)
+  moved = @rise_to(room, marker, settings)
+  has_risen = moved is some(ground) and ground.height > 0.0
+  if is_as_shown and not has_risen { return as_shown }
 
-  rise = try @rise_to(room, marker, settings)
-  lifted = [eyes] + over_risen_ground(room, @route, @arc_end(), rise, settings) + [end]
-  if is_open(room, lifted) { lifted } else { none }
+  lifted = [eyes] + (try over_risen_ground(room, @route, @arc_end(), try moved, settings)) + [end]
+  if is_as_shown { as_shown } else if is_open(room, lifted) { lifted } else { none }
 }
 
 pub spec fn Landing.remembers(self, room: Room, settings: Settings) -> Bool {

@@ -174,11 +174,11 @@ test "a wall along the part of the arc that the lift covers blocks the way" {
   jump(room_with([lift(0.0)]), room_with([lift(0.24)], [wall])).expect_refused(:way_blocked)
 }
 
-test "a lift that closes the gap under a hanging wall blocks the way" {
+test "a lift that covers the arc under a hanging wall blocks the way" {
   wall = across((0.2, 3.0), (-4.8, -4.79))
   before = room_with([lift(0.0)], [wall])
-  jump(before, room_with([lift(0.19)], [wall])).expect_landed(0.19)
-  jump(before, room_with([lift(0.21)], [wall])).expect_refused(:way_blocked)
+  jump(before, room_with([lift(0.13)], [wall])).expect_landed(0.13)
+  jump(before, room_with([lift(each(0.19, 0.21))], [wall])).expect_refused(:way_blocked)
 }
 
 fn hall(y: F64, doors: [Block] = [], deck: [Triangle] = []) -> Room {
