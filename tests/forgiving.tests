@@ -139,6 +139,23 @@ test "an aim at a wall lands at its foot, and the arc still ends on the wall" {
   expect is_near(made.arc_end(), 0.0, 0.81, -3.0) and made.shown().facing == 0.0
 }
 
+// It's two triangles, and has no thickness.
+fn fence(height: F64) -> Room {
+  (left, right, top) = (vec3(-9.0, 0.0, -3.0), vec3(9.0, 0.0, -3.0), vec3(0.0, height, 0.0))
+  triangles = teleport.quad(left, right, right + top, left + top)
+  Room.new(floor(), triangles.map(each => Obstacle.triangle(each)))
+}
+
+test "an aim at the very foot of a fence or a wall lands before it" {
+  room = each(fence(0.5), fence(1.0), room_with([wall(-3.0)]))
+  for thousandths in 15_400..=15_600 {
+    made = try_in(room, pitch: F64(thousandths) / -1000.0)
+    expect made.outcome is :jumped(marker)
+      and marker == made.shown()
+      and (marker.position - vec3(0.0, 0.0, -2.75)).length() <= 0.01
+  }
+}
+
 test "a spot in reach of the foot takes the landing" {
   spots = [Spot { position: vec3(0.5, 0.0, -2.5), radius: 0.75, facing: 1.0 }]
   made = try_in(room_with([wall(-3.0)], spots: spots))
