@@ -1,0 +1,97 @@
+// Someone aims within a few millimeters of the foot of a fence, from any angle and on any gentle
+// slope. Each try is judged by which side of the fence it ends on.
+
+import random
+import teleport { Block, Frame, Obstacle, Origin, Pose, Readings, Room, Teleporter, Triangle, Vec3 }
+import vectors { vec2, vec3 }
+import extra/space
+
+const up: Vec3 = vec3(0.0, 1.0, 0.0)
+
+fn between(edit rng: random.Rng, low: F64, high: F64) -> F64 { low + rng.float() * (high - low) }
+
+// Any size from a nanometer up to this one is as likely as one that's ten times as large.
+fn up_to(edit rng: random.Rng, most: F64) -> F64 { between(edit rng, 1e-9.ln(), most.ln()).exp() }
+
+fn turn(yaw: F64, pitch: F64 = 0.0) -> space.Quat<F64> {
+  space.Quat.from_euler(:yxz, yaw, pitch, 0.0)
+}
+
+// Returns the frames of an aim, a release and a move.
+fn play(room: Room, pitch: F64) -> List<Frame> {
+  head = Pose { at: up * 1.6, turn: turn(0.0) }
+  hand = Pose { at: up * 1.2, turn: turn(0.0, pitch) }
+  var teleporter = Teleporter.new()
+  [0.0, 1.0, 1.0, 0.0, 0.0, 0.0].map(
+    tilt => teleporter.update(
+      room,
+      Origin {},
+      Readings { head, hand, stick: vec2(0.0, tilt) },
+      100ms,
+    )
+  )
+}
+
+fn as_obstacles(triangles: [Triangle], lift: F64 = 0.0) -> List<Obstacle> {
+  triangles.map(each => Obstacle.triangle(Triangle {
+    a: each.a + up * lift,
+    b: each.b + up * lift,
+    c: each.c + up * lift,
+  }))
+}
+
+fn aim_at_foot(seed: Int) {
+  var rng = random.new(seed)
+  gradient = vec2(rng.float() - 0.5, rng.float() - 0.5) * if rng.chance(0.5) { 0.0 } else { 0.4 }
+  corners = [vec2(-30.0, -30.0), vec2(30.0, -30.0), vec2(30.0, 30.0), vec2(-30.0, 30.0)].map(
+    at => vec3(at.x, gradient.dot(at), at.y)
+  )
+
+  // The ground may have an obstacle's skin, which is within a millimeter of it.
+  ground = teleport.quad(corners[0], corners[1], corners[2], corners[3])
+  skin: List<Obstacle> = if rng.chance(0.5) {
+    as_obstacles(ground, up_to(edit rng, 9e-4))
+  } else {
+    []
+  }
+
+  pitch = between(edit rng, -1.0, 0.8)
+  end = play(Room.new(ground), pitch)[2].arc.last() else panic("the stick was pushed")
+
+  // `facing` points from the fence toward the side that the person is on.
+  yaw = between(edit rng, -1.3, 1.3)
+  (facing, level) = (turn(yaw).rotate(vec3(0.0, 0.0, 1.0)), turn(yaw).rotate(vec3(1.0, 0.0, 0.0)))
+  aside = facing * (up_to(edit rng, 0.004) * F64(rng.below(3) - 1))
+  foot = end + aside + up * gradient.dot(aside.xz())
+  along = (level + up * gradient.dot(level.xz())) * 5.0
+
+  // On a slope, stepping clear may rightly step over a fence that's no higher than a step.
+  least = if gradient.length() == 0.0 { 0.02 } else { 0.26 }
+  (height, thickness) = (least + between(edit rng, 0.0, 1.7).powi(2), up_to(edit rng, 0.2))
+
+  // If it leaned any farther, the steepest arcs could clear its top and come down behind it.
+  lean = if rng.chance(0.7) { 0.0 } else { between(edit rng, -0.1, 0.1) }
+  top = (up + facing * lean) * height
+  fence: List<Obstacle> = if lean == 0.0 and rng.chance(0.5) {
+    center = foot - facing * (thickness / 2.0)
+    [:block(Block { center, size: vec3(10.0, 2.0 * height, thickness), yaw })]
+  } else {
+    as_obstacles(teleport.quad(foot - along, foot + along, foot + along + top, foot - along + top))
+  }
+
+  // An aim under a fence that leans over it may be refused, like any other that's under something.
+  frames = play(Room.new(ground, skin + fence), pitch)
+  some(:marker(marker)) = frames[2].target else {
+    expect lean > 0.0
+    return
+  }
+
+  // The side is judged 2 mm up, since the toe of a fence that leans away may be stood on.
+  offset = marker.position - foot
+  expect offset.dot(facing) > 0.002 * lean and offset.length() <= 0.5
+  expect frames[5].outcome == :jumped(marker)
+}
+
+test "an aim at the foot of a fence lands on my side of it, however thin it is" (seed: Int) {
+  aim_at_foot(seed)
+}
