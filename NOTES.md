@@ -92,4 +92,5 @@
   should meet. A crack that's only from rounding an F64 doesn't count, in a floor or a wall.
 - A groove, a bevel or a slanted riser isn't a ledge, if there's gentle ground within a step below
   it and 40 cm beyond it. A nudge that would end on one goes on past it.
-- A walkable surface wins over an obstacle that's within a millimeter above it.
+- A walkable surface wins over an obstacle that's within a millimeter above it. At the very foot of a
+  wall or a fence, the arc ends on the wall, and it's as if it had come down just before it.

@@ -193,7 +193,8 @@ over a rising deck.
 
 One test steps clear among random walls, rails, curbs and ledges, and compares the marker with a
 plain search of a grid. Another aims across the slope with help and without, and judges each marker,
-fall and walk that the help adds.
+fall and walk that the help adds. A third aims within 4 mm of the foot of random fences, and checks
+which side the jump ends on.
 
 One loses the poses at random, and compares every frame with an app that has no grace and fills them
 in by itself.

@@ -1,5 +1,7 @@
 // The curved pointer, which is the path of a thrown ball.
 
+import vectors { vec3 }
+import ./footing { is_gentle }
 import ./geometry { Vec3, up }
 import ./room { Hit, Room, skin }
 import ./route { hit_on_leg, is_open }
@@ -9,7 +11,8 @@ import ./settings { Settings }
 // With this step, a straight piece strays from the curve by at most 1/8192 of the range.
 const time_step = 1.0 / 32.0
 
-// The points run from the hand to the hit, or to where the arc gave up.
+// The points run from the hand to the hit, or to where the arc gave up. At the very foot of a wall
+// they end on the wall, and the hit is the ground just before it.
 pub data Arc { points: List<Vec3>, hit: Hit? }
 
 // Returns a point in the open air beside the hit, from which a line can be cast. It's far enough
@@ -20,6 +23,23 @@ pub fn Arc.just_before_end(self) -> Vec3 {
   // An obstacle may stand up to a skin above the ground that was hit.
   lift = if @hit is some(:ground(ground)) and ground.normal.y > 0.0 { skin } else { 0.0 }
   end + (previous - end).normalize_or_zero() * (2.0 * skin) + up * lift
+}
+
+// Ground wins over an obstacle that's within a skin of it, so at the very foot of a wall, the hit
+// may be in the wall or behind it. This brings it back to the side that the arc came from.
+fn Arc.keep_short_of_wall(edit self, room: Room, settings: Settings) {
+  some(:ground(ground)) = @hit else return
+  if not is_gentle(ground, settings) { return }
+
+  // This looks a hair past the hit, since no walk can start from right against a wall.
+  before = @just_before_end()
+  onward = vec3(ground.point.x - before.x, 0.0, ground.point.z - before.z).normalize_or_zero()
+  beyond = ground.point + onward * (skin / 10.0) + up * (2.0 * skin)
+  wall = room.first_hit(before, beyond) else return
+
+  // Even on the steepest gentle slope, `before` is less than 2 cm up.
+  @hit = room.first_hit(before, before - up * 0.02) else Hit.obstacle(wall.point())
+  @points[@points.size - 1] = wall.point()
 }
 
 // Returns the way that backs up from the hit by the body radius, seen from above, and then falls
@@ -76,7 +96,9 @@ pub fn trace_arc(room: Room, hand: Vec3, direction: Vec3, settings: Settings) ->
     to = hand + (direction * time - up * (time * time / 2.0)) * settings.range
     if hit_on_leg(room, from, to) is some(hit) {
       points.push(hit.point())
-      return Arc { points, hit }
+      var arc = Arc { points, hit }
+      arc.keep_short_of_wall(room, settings)
+      return arc
     }
 
     points.push(to)
