@@ -188,6 +188,31 @@ test "someone who steps behind a wall while the headset is missing doesn't jump 
   expect app.let_go(Readings { ..tracked, head: behind }) == [:refused(:way_blocked)]
 }
 
+// After a cancel
+
+// Cancels an aim with the stick held, gives these frames, and then aims and lets go. Returns the
+// frames from the cancel on.
+fn App.cancel_and_retry(edit self, between: Readings, count: Int) -> List<Frame> {
+  @run(Readings { ..tracked, cancel: true }, 1)
+    + @run(tracked, 5)
+    + @run(between, count)
+    + @run(tracked, 10)
+    + @run(Readings { ..tracked, stick: centered }, 40)
+}
+
+test "a controller that drops out and reads as centered doesn't undo a cancel" {
+  var (app, _) = aiming(Settings { tracking_grace: each(150ms, 0s) })
+  frames = app.cancel_and_retry(Readings { ..no_hand, stick: centered }, each(1, 20))
+  nothing = Frame { arc: [], target: none, fade: 0.0, origin: Origin {}, outcome: none }
+  expect frames.all(frame => frame == nothing)
+}
+
+test "one centered frame on a tracked controller is enough to aim again" {
+  var (app, shown) = aiming()
+  frames = app.cancel_and_retry(Readings { ..each(tracked, no_head), stick: centered }, 1)
+  expect frames.filter_map(frame => frame.outcome) == [:jumped(marker_in(shown))]
+}
+
 // Against a plain model
 
 data Tick { readings: Readings, elapsed: Duration }
