@@ -86,6 +86,44 @@ pub fn jumps_where_shown(settings: Settings, inputs: [Input]) -> ProofOnly<Bool>
   proof_only(has_held)
 }
 
+// What someone who has canceled still has to do before they can have an aim.
+type Owed = center_and_push | push | nothing
+
+// From a cancel on, there's no arc, target or outcome, and the play area stays put, until the stick
+// has been centered on a tracked controller and then pushed. This goes by the raw readings alone.
+pub fn cancel_holds(settings: Settings, inputs: [Input]) -> ProofOnly<Bool> {
+  claim result
+
+  var teleporter = Teleporter.new(settings), owed = Owed.nothing
+  spec var has_held = true
+  for input in inputs {
+    invariant if owed is not :nothing {
+      not teleporter.is_aiming() and teleporter.pending() is none
+    }
+
+    invariant if owed is :center_and_push { teleporter.is_canceled() }
+
+    frame = next_frame(edit teleporter, input) catch _ { continue }
+    Readings { hand, stick, cancel, .. } = input.readings
+    if cancel { owed = :center_and_push }
+    if owed is :center_and_push and hand is not none and stick.length() <= settings.centered_tilt {
+      owed = :push
+    } else if owed is :push and stick.length() >= settings.pushed_tilt {
+      owed = :nothing
+    }
+
+    spec has_held = has_held
+      and if owed is not :nothing {
+        frame.arc.is_empty()
+          and frame.target is none
+          and frame.outcome is none
+          and identical(frame.origin, input.origin)
+      }
+  }
+
+  proof_only(has_held)
+}
+
 // Once the stick has been held at an angle, nothing that it does for less than the settle time
 // changes the choice, short of a release or a cancel. A real thumb never holds one angle exactly,
 // so the second claim asks nothing of what came before: an angle that's new in that time isn't

@@ -26,6 +26,9 @@ pub fn Stick.choice(self) -> F64? {
   if @phase is :aiming(angle) { angle } else { none }
 }
 
+// Whether it's still waiting to be centered after a cancel.
+pub fn Stick.is_canceled(self) -> Bool { @phase is :waiting_for_center }
+
 // Whether this angle is the choice, and no reading of another has waited for longer than `age`.
 pub spec fn Stick.has_held(self, angle: F64, age: Duration) -> Bool {
   identical(@choice(), some(angle))

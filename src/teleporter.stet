@@ -419,6 +419,7 @@ internal spec fn Teleporter.fade_level(self) -> F64 { @fade.level }
 internal spec fn Teleporter.shown_target(self) -> Target? { @shown?.target() }
 internal spec fn Teleporter.choice(self) -> F64? { @stick.choice() }
 internal spec fn Teleporter.is_aiming(self) -> Bool { @stick.choice() is not none }
+internal spec fn Teleporter.is_canceled(self) -> Bool { @stick.is_canceled() }
 
 internal spec fn Teleporter.has_held(self, angle: F64, age: Duration) -> Bool {
   @stick.has_held(angle, age)
