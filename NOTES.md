@@ -27,10 +27,13 @@
 13. While I hold the stick, a loss of tracking within the grace never makes my arc or my marker blink.
 14. With a grace of 0, or while nothing has been missing, the grace changes no answer.
 15. Neither rising ground nor an aim at its foot ever takes me through a closed door, a wall or a fence.
+16. After a cancel, I never jump until I've centered the stick on a tracked controller and aimed again.
 
 ## Other rules
 - An aim starts with a push within 45° of forward. A stick that's already pushed at the start, or
   after a cancel, has to be centered first.
+- After a cancel, a centered stick only counts in a frame in which the controller is really tracked,
+  whatever the grace. That may be the frame of the cancel. Until then there's no arc, target or outcome.
 - A stick reading counts only once the stick has stayed pushed for 40 ms after it, so a shorter
   flick does nothing.
 - The facing is the controller's heading plus the stick's angle, and the head is turned to it. A

@@ -63,7 +63,7 @@ This prints `jumped to z = -5.3`. demo/main.stet is a longer program to start fr
   the aim carries on with the last one that was tracked. A grace of 0 turns that off. A kept pose only
   aims: a jump needs the controller to be tracked as the stick is let go, and the headset in the frame
   of the move. The stick is always this frame's, so if yours reads as centered while the controller is
-  missing, that ends the aim. Pass its last reading instead.
+  missing, that ends the aim. Pass its last reading instead. Such a frame never undoes a cancel.
 - **Openings.** The arc has no thickness, and the body only has to fit where it lands. So a person
   can jump through a slot 15 cm high, between bars, or over a wall that the arc clears. To keep them
   out, cover the gap with an obstacle that you don't draw.
@@ -122,12 +122,14 @@ poses, and that `Origin.to_world`, which these rules go by, matches the camera's
   otherwise. A check that fails gives its reason.
 - Letting go at a refused target starts no jump. Unless it's canceled, it gives the reason that was
   shown, or `not_tracked` if the controller has been missing for longer than the grace.
-- After a cancel, no jump is made or on its way, and that frame has no target.
+- From a cancel on, there's no arc, target, outcome or jump until the stick has been centered on a
+  tracked controller, and then pushed again.
 - A fully faded frame has no arc and no target, and a release straight after one does nothing. In
   any other frame an aim has a target, unless a jump is on its way.
 - An `update` that fails changes nothing.
 
-Only tested: that the view does fade out and clear again, and how long that takes.
+Only tested: that the view does fade out and clear again, how long that takes, and that you can aim
+again after a cancel.
 
 **The stick**
 - An aim that's shown goes on until a release or a cancel.

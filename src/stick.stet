@@ -12,7 +12,7 @@ import ./settings { Settings }
 pub type Tilt = vectors.Vec2<F64>
 
 // While it's aiming, the phase holds the chosen angle, in radians to the left of forward.
-type Phase = waiting_for_center | ready | aiming(F64)
+type Phase = waiting_for_center | canceled | ready | aiming(F64)
 
 data Sample { angle: F64, age: Duration }
 
@@ -27,7 +27,7 @@ pub fn Stick.choice(self) -> F64? {
 }
 
 // Whether it's still waiting to be centered after a cancel.
-pub fn Stick.is_canceled(self) -> Bool { @phase is :waiting_for_center }
+pub fn Stick.is_canceled(self) -> Bool { @phase is :canceled }
 
 // Whether this angle is the choice, and no reading of another has waited for longer than `age`.
 pub spec fn Stick.has_held(self, angle: F64, age: Duration) -> Bool {
@@ -51,6 +51,7 @@ pub fn is_centered(tilt: Tilt, settings: Settings) -> Bool {
 pub fn Stick.update(edit self, tilt: Tilt, elapsed: Duration, settings: Settings) -> Bool {
   claim result == ((old self).choice() is not none and is_centered(tilt, settings))
   claim if is_centered(tilt, settings) { @choice() is none }
+  claim @is_canceled() == ((old self).is_canceled() and not is_centered(tilt, settings))
 
   // On the way back from the rim, the choice stays as it was.
   claim if not is_pushed(tilt, settings) and not is_centered(tilt, settings) {
@@ -105,7 +106,7 @@ pub fn Stick.update(edit self, tilt: Tilt, elapsed: Duration, settings: Settings
 // Only a push within 45 degrees of forward starts an aim, which leaves the sides for snap turns.
 fn after_settling(phase: Phase, angle: F64) -> Phase {
   match phase {
-    :waiting_for_center => phase
+    :waiting_for_center | :canceled => phase
     :ready => if angle.abs() <= pi / 4.0 { :aiming(angle) } else { phase }
     :aiming(_) => :aiming(angle)
   }
@@ -113,7 +114,7 @@ fn after_settling(phase: Phase, angle: F64) -> Phase {
 
 // Ends the aim with no release.
 pub fn Stick.cancel(edit self) {
-  claim @choice() is none
+  claim @choice() is none and @is_canceled()
 
-  self = Stick {}
+  self = Stick { phase: :canceled }
 }

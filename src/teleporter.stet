@@ -11,7 +11,7 @@ import ./refusal { Refusal }
 import ./room { Room }
 import ./route { hit_on_leg, is_open }
 import ./settings { Settings }
-import ./stick { Stick, Tilt, is_centered }
+import ./stick { Stick, Tilt, is_centered, is_pushed }
 import ./tracking { Tracking }
 
 // The poses are as the tracker gives them: relative to the play area, with y = 0 on the real floor.
@@ -225,7 +225,21 @@ pub fn Teleporter.update(
 
   // After a cancel there's no jump, in this frame or on its way, and no aim.
   claim if succeeds and readings.cancel {
-    not result.has_jumped() and @pending() is none and result.target is none
+    result.outcome is none and @pending() is none and not @is_aiming()
+  }
+
+  claim if succeeds and not @is_aiming() { result.arc.is_empty() and result.target is none }
+
+  // It holds until the stick is centered on a tracked controller.
+  claim if succeeds and (readings.cancel or (old self).is_canceled()) {
+    @is_canceled() == (readings.hand is none or not is_centered(readings.stick, @settings))
+  }
+
+  // With no aim and no jump on its way, nothing happens until the stick is pushed.
+  claim if succeeds and not (old self).is_aiming() and (old self).pending() is none {
+    result.outcome is none
+      and @pending() is none
+      and if @is_aiming() { is_pushed(readings.stick, @settings) }
   }
 
   claim if succeeds and not readings.cancel and (old self).pending() is not none {
@@ -303,7 +317,10 @@ pub fn Teleporter.update(
   }
 
   frame.fade = @fade.level
-  is_released = @stick.update(checked.stick, elapsed, @settings)
+
+  // A controller that drops out may read as a centered stick, which mustn't undo a cancel.
+  is_heeded = checked.hand is not none or not @stick.is_canceled()
+  is_released = is_heeded and @stick.update(checked.stick, elapsed, @settings)
   if is_released and last_aim is some(released) {
     match released {
       // A controller that drops out reads as a centered stick, which nobody meant as a release.

@@ -256,18 +256,20 @@ fn random_ticks(edit rng: random.Rng) -> List<Tick> {
 }
 
 // Plays the same frames to an app with no grace, which fills in the missing poses by itself. It
-// leaves out those that would start or make a jump. Returns the frames.
+// leaves out those that would start or make a jump, or undo a cancel. Returns the frames.
 fn compare_with_model(seed: Int, tracking_grace: Duration) -> List<Frame> {
   var rng = random.new(seed)
   ticks = random_ticks(edit rng)
   room = room_with([wall(-3.0), wall(0.25)])
   var app = App { teleporter: Teleporter.new(Settings { tracking_grace }), room }
   var model = App { teleporter: Teleporter.new(Settings { tracking_grace: 0s }), room }
-  var frames = List<Frame>(), is_jumping = false
+  var frames = List<Frame>(), is_jumping = false, is_canceled = false
   for at, Tick { readings, elapsed } in ticks {
     lets_go = readings.stick == centered and frames.last()?.target is some(:marker(_))
+    is_canceled = (is_canceled or readings.cancel)
+      and not (readings.stick == centered and readings.hand is not none)
     var filled = copy readings
-    if not lets_go {
+    if not lets_go and not is_canceled {
       filled.hand = last_pose(ticks[..=at], tracking_grace, each => each.hand)
     }
 
