@@ -28,6 +28,7 @@
 14. With a grace of 0, or while nothing has been missing, the grace changes no answer.
 15. Neither rising ground nor an aim at its foot ever takes me through a closed door, a wall or a fence.
 16. After a cancel, I never jump until I've centered the stick on a tracked controller and aimed again.
+17. I'm told `no_headroom` only when something higher than a step is over the place where I'd land.
 
 ## Other rules
 - An aim starts with a push within 45° of forward. A stick that's already pushed at the start, or
@@ -73,6 +74,10 @@
   step farther back, that rises into the arc blocks it, even if it's on the same boat.
 - The headroom is the greater of the setting and what the person needs, so crouching doesn't open
   up a place where they couldn't stand.
+- A landing that's inside or under something no higher than a step, with nothing higher over it, is
+  `too_tight`, at the move too. If that thing is walkable, stepping clear starts on top of it.
+- The route to such a landing backs out along the arc, and comes in again a step above where the walk
+  starts. So a wall or a fence on the low thing stops it, and so does a hand that's under it too.
 - A landing on gentle ground that would be `too_tight` steps clear, to the nearest place that passes
   every check, seen from above. That's within the help reach of where the arc came down, and not of
   where a nudge ended. No spot takes it from there, or excuses a ledge.

@@ -54,11 +54,11 @@ This prints `jumped to z = -5.3`. demo/main.stet is a longer program to start fr
 - **Lifts and boats.** At the move, the landing follows the ground straight up or down, by at most
   the step height. The outcome has the marker at its new height. Carrying the person along after
   that is up to you.
-- **Forgiving aim.** A landing that's too near a wall or furniture steps clear, to the nearest place
-  within `help_reach` (0.6 m) that the person could walk to in a straight line. An aim that hits a
-  wall, a riser or a steep slope backs up by the body radius, and falls by up to `help_fall` (1.5 m)
-  to the ground at its foot. The arc still ends at what it hit, so draw the marker apart from it. A
-  setting of 0 turns that help off.
+- **Forgiving aim.** A landing that's too near a wall or furniture, or under something low such as a
+  stair's nosing, steps clear. It goes to the nearest place within `help_reach` (0.6 m) that the person
+  could walk to in a straight line. An aim that hits a wall, a riser or a steep slope backs up by the
+  body radius, and falls by up to `help_fall` (1.5 m) to the ground at its foot. The arc still ends at
+  what it hit, so draw the marker apart from it. A setting of 0 turns that help off.
 - **Short losses of tracking.** While a pose is missing for no longer than `tracking_grace` (150 ms),
   the aim carries on with the last one that was tracked. A grace of 0 turns that off. A kept pose only
   aims: a jump needs the controller to be tracked as the stick is let go, and the headset in the frame
@@ -77,8 +77,8 @@ This prints `jumped to z = -5.3`. demo/main.stet is a longer program to start fr
 | `no_ground` | The arc hit nothing, or during the fade the ground went away, or rose or sank by more than a step. |
 | `not_walkable` | It hit an obstacle, or the underside of a floor, and found no landing at its foot. |
 | `too_steep` | The slope is over 35°, and there's no landing at its foot. |
-| `no_headroom` | Something is overhead, lower than 1.9 m or the top of the person's head. |
-| `too_tight` | Something higher than a step is within 25 cm, or a wall or a bank stops the nudge, and there's nowhere to step clear to. |
+| `no_headroom` | Something is over the landing, higher than a step and lower than 1.9 m or the top of the person's head. |
+| `too_tight` | Something higher than a step is within 25 cm, something lower covers the feet, or a wall or a bank stops the nudge, and there's nowhere to step clear to. |
 | `too_narrow` | No place nearby was found that's 30 cm from every ledge. |
 | `reaching_through` | A wall or another surface is between the head and the controller. |
 | `not_tracked` | The headset or the controller has been missing for longer than the grace, or was never tracked. Or the controller is missing on letting go at a marker, or the headset at the move. |
@@ -179,7 +179,7 @@ what it looks for is only tested.
 
 The proof accepts any open chain, even one over a fence that the arc didn't clear. It's only tested
 that the chain follows the arc and any fall, nudge or walk, and only leaves them to go over ground
-that has risen. It's also only tested that the walk which is checked at the move is the same one.
+that has risen, or over something low that the arc went under. It's also only tested that the walk which is checked at the move is the same one.
 
 ## What's only tested
 Besides the parts above: that good input is accepted and good landings get a marker, that each refusal
@@ -196,7 +196,7 @@ over a rising deck.
 One test steps clear among random walls, rails, curbs and ledges, and compares the marker with a
 plain search of a grid. Another aims across the slope with help and without, and judges each marker,
 fall and walk that the help adds. A third aims within 4 mm of the foot of random fences, and checks
-which side the jump ends on.
+which side the jump ends on. A fourth aims in under random mats and low shelves.
 
 One loses the poses at random, and compares every frame with an app that has no grace and fills them
 in by itself.

@@ -64,6 +64,28 @@ pub fn Arc.fallen(self, room: Room, settings: Settings) -> Arc? {
   Arc { points: @points[..kept] + [top, hit.point()], hit }
 }
 
+// For an arc that has slipped in under something, returns the part of it that leads to a point
+// outside, from which a line straight up to height `y` is open.
+pub fn Arc.backed_out(self, room: Room, y: F64) -> Arc? {
+  claim if result is some(outside) {
+    outside.points.size >= 2
+      and identical(outside.points[0], @points[0])
+      and if is_open(room, @points[..@points.size - 1]) {
+        is_open(room, outside.points[..outside.points.size - 1])
+      }
+  }
+
+  // The last of these distances is longer than any arc.
+  for doublings in 0..20 {
+    (kept, point) = @backed_up(0.01 * 2.0.powi(doublings))
+    if hit_on_leg(room, point, vec3(point.x, y, point.z)) is none {
+      return Arc { points: @points[..kept] + [point], hit: none }
+    }
+  }
+
+  none
+}
+
 // Returns the point that's this far back from the end, seen from above, or else the hand, and how
 // many of the arc's points lead up to it.
 fn Arc.backed_up(self, distance: F64) -> (Int, Vec3) {

@@ -25,11 +25,17 @@ pub fn is_gentle(ground: Ground, settings: Settings) -> Bool {
 pub fn footing_refusal(room: Room, feet: Vec3, headroom: F64, settings: Settings) -> Refusal? {
   ground = room.ground_near(feet, skin) else return :no_ground
   if not is_gentle(ground, settings) { return :too_steep }
-  if is_covered(room, feet, headroom) { return :no_headroom }
+  if is_covered(room, feet, headroom) {
+    knee = settings.step_height + skin
+    is_overhead = knee < headroom and room.is_blocked(feet + up * knee, feet + up * headroom)
+    return if is_overhead { :no_headroom } else { :too_tight }
+  }
+
   body = body_on(Ground { ..ground, point: feet }, headroom, settings) else return :too_tight
   if room.meets(body) { :too_tight } else { none }
 }
 
+// Whether anything is straight over the feet, however low it is.
 pub fn is_covered(room: Room, feet: Vec3, headroom: F64) -> Bool {
   room.is_blocked(feet + up * (2.0 * skin), feet + up * headroom)
 }

@@ -61,9 +61,9 @@ test "a mesh can be a ceiling" {
 
 test "a curb may be beside the feet, but the feet can't be inside it" {
   expect refusal_in(Room.new(wide_floor(), [block((0.1, 1.0), (0.0, 0.2), (-1.0, 1.0))])) is none
-  top = each(0.003, 0.2)
-  expect refusal_in(Room.new(wide_floor(), [block((-1.0, 1.0), (0.0, top), (-1.0, 1.0))]))
-    == :no_headroom
+  (top, reason) =
+    each((0.003, Refusal.too_tight), (0.25, Refusal.too_tight), (0.252, Refusal.no_headroom))
+  expect refusal_in(Room.new(wide_floor(), [block((-1.0, 1.0), (0.0, top), (-1.0, 1.0))])) == reason
 }
 
 test "every part of a stair can be stood on" {

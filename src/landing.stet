@@ -3,7 +3,7 @@
 import vectors { vec3 }
 import ./arc { Arc }
 import ./clearing { step_clear }
-import ./footing { footing_refusal, is_gentle }
+import ./footing { footing_refusal, is_covered, is_gentle }
 import ./geometry { Vec3, up }
 import ./ledges { Nudged, away_from_ledges, is_near_ledge }
 import ./refusal { Refusal }
@@ -11,7 +11,7 @@ import ./rising { Rise, over_risen_ground }
 import ./room { Ground, Hit, Room, skin }
 import ./route { hit_on_leg, is_open }
 import ./settings { Settings }
-import ./walking { can_walk }
+import ./walking { can_walk, first_footstep }
 
 pub data Marker {
   // Where the feet will be.
@@ -273,9 +273,29 @@ fn landing_stepped_clear(
   aimed = gentle_ground(try arc.hit, settings) catch _ { return none }
   Nudged { ground, trail } = try step_clear(room, aimed.point, headroom, settings)
   marker = Marker { position: ground.point, normal: ground.normal, facing, spot: none }
-  ending = [arc.just_before_end()] + trail + [waist(marker.position, headroom)]
-  landing = landing_by(room, arc, ending, marker, settings) catch _ { return none }
+  (followed, approach) = try way_to_walk(room, arc, aimed.point, headroom, settings)
+  ending = approach + trail + [waist(marker.position, headroom)]
+  landing = landing_by(room, followed, ending, marker, settings) catch _ { return none }
   Landing { ..landing, walk_from: aimed.point }
+}
+
+// Returns as much of the arc as the route follows, and the points that lead from its end to a walk
+// that starts at `from`. If that's under something low, they come back in over it at knee height,
+// where a wall or a fence that stands on it is in the way.
+fn way_to_walk(
+  room: Room,
+  arc: Arc,
+  from: Vec3,
+  headroom: F64,
+  settings: Settings,
+) -> (Arc, List<Vec3>)? {
+  if not is_covered(room, from, headroom) { return (arc, [arc.just_before_end()]) }
+
+  start = try first_footstep(room, from, settings)
+  knee = start.ground.point + up * (settings.step_height + skin)
+  outside = try arc.backed_out(room, knee.y)
+  end = outside.points[outside.points.size - 1]
+  (outside, [end, vec3(end.x, knee.y, end.z), knee])
 }
 
 fn landing_at_foot(

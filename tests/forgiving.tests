@@ -114,6 +114,14 @@ test "a nudge that ends too near a wall steps clear from where the arc came down
   try_in(room, Settings { help_reach: 0.3 }).expect_refused(:too_tight)
 }
 
+test "so does one that ends in a book on the floor" {
+  book = block((-0.1, 0.1), (0.0, 0.02), (-4.8, -4.95))
+  made = try_in(room_with([book], floor(z: (-5.2, 9.0))))
+  feet = made.shown().position
+  expect is_near(vec3(feet.x.abs(), feet.y, feet.z), 0.1, 0.0, -4.9)
+  expect feet.x.abs() > 0.1 and made.outcome == :jumped(made.shown())
+}
+
 test "a usable spot wins first, and a blocked one is passed over and isn't moved" {
   usable = Spot { position: vec3(-0.6, 0.0, -5.1) }
   blocked = Spot { position: vec3(0.0, 0.0, -5.4), facing: 1.0 }
