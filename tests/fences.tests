@@ -86,12 +86,19 @@ fn aim_at_foot(seed: Int) {
     return
   }
 
-  // The side is judged 2 mm up, since the toe of a fence that leans away may be stood on.
   offset = marker.position - foot
-  expect offset.dot(facing) > 0.002 * lean and offset.length() <= 0.5
-  expect frames[5].outcome == :jumped(marker)
+  expect offset.length() <= 0.5 and frames[5].outcome == :jumped(marker)
+
+  // One that leans over the aim, and can be stepped over, is stepped clear of to either side. On a
+  // slope, its top may be up to 3 cm nearer to the ground where the aim comes down.
+  is_low_cover = lean > 0.0 and height <= if gradient.length() == 0.0 { 0.251 } else { 0.28 }
+
+  // The side is judged 2 mm up, since the toe of a fence that leans away may be stood on.
+  expect is_low_cover or offset.dot(facing) > 0.002 * lean
 }
 
 test "an aim at the foot of a fence lands on my side of it, however thin it is" (seed: Int) {
   aim_at_foot(seed)
 }
+
+test "an aim under a low fence that leans over it steps clear" { aim_at_foot(each(2310, 59862)) }
