@@ -1,0 +1,95 @@
+// Someone points straight down near a corner of a deck that's one triangle. The good places on it
+// make a smaller triangle, so each try is judged by its distance from that.
+
+import math { pi }
+import random
+import teleport { Frame, Origin, Pose, Readings, Room, Settings, Teleporter, Triangle, Vec3 }
+import vectors { vec2, vec3 }
+import extra/space
+
+type Point = vectors.Vec2<F64>
+
+const margin = 0.3
+
+fn between(edit rng: random.Rng, low: F64, high: F64) -> F64 { low + rng.float() * (high - low) }
+
+fn heading(angle: F64) -> Point { vec2(angle.cos(), angle.sin()) }
+
+// Returns how far a point is from the outline of a triangle.
+fn to_edge(corners: [Point], point: Point) -> F64 {
+  var least = F64.infinity()
+  for at, from in corners {
+    edge = corners[(at + 1) % 3] - from
+    share = ((point - from).dot(edge) / edge.length_squared()).clamp(0.0, 1.0)
+    least = min(least, (from + edge * share - point).length())
+  }
+
+  least
+}
+
+// Returns the frames of an aim, a release and a move.
+fn play(room: Room, point: Vec3, settings: Settings) -> List<Frame> {
+  head = Pose { at: vec3(0.0, 1.6, 0.0), turn: space.Quat.identity() }
+  hand = Pose { at: vec3(0.0, 1.2, 0.0), turn: space.Quat.from_euler(:yxz, 0.0, -pi / 2.0, 0.0) }
+  var teleporter = Teleporter.new(settings)
+  [0.0, 1.0, 1.0, 0.0, 0.0, 0.0].map(tilt => {
+    readings = Readings { head, hand, stick: vec2(0.0, tilt) }
+    teleporter.update(room, Origin { position: point }, readings, 100ms)
+  })
+}
+
+// Returns whether the aim got a marker.
+fn aim_in_corner(seed: Int) -> Bool {
+  var rng = random.new(seed)
+
+  // The largest circle on the deck is around the origin, and may have little room to spare, or
+  // none.
+  spare = between(edit rng, 0.07, 1.5).powi(2)
+  radius = if rng.chance(0.9) { margin + spare } else { between(edit rng, 0.1, 0.29) }
+  half = (15.0 + between(edit rng, 0.0, 6.0).powi(2)).to_radians()
+  (axis, other) = (between(edit rng, -pi, pi), (pi / 2.0 - half) / 2.0)
+  corners = [
+    heading(axis) / half.sin(),
+    heading(axis + pi / 2.0 + other) / other.sin(),
+    heading(axis - pi / 2.0 - other) / other.sin(),
+  ].map(corner => corner * radius)
+
+  gradient = heading(between(edit rng, -pi, pi)) * if rng.chance(0.5) { 0.0 } else { 0.3 }
+  [a, b, c] = corners.map(at => vec3(at.x, gradient.dot(at), at.y)) else panic("there are three")
+
+  // The aim is between the tip and a little way past the first good place, and often on an edge.
+  depth = between(edit rng, 0.001, min(1.2 * margin, radius) / half.sin())
+  side = between(edit rng, -1.1, 1.1).clamp(-0.9999, 0.9999) * depth * half.tan()
+  aim = corners[0] - heading(axis) * depth + heading(axis + pi / 2.0) * side
+  if to_edge(corners, aim) >= margin { return false }
+
+  settings = if rng.chance(0.5) {
+    Settings {}
+  } else {
+    Settings { help_reach: 0.0, help_fall: 0.0 }
+  }
+
+  frames = play(Room.new([Triangle { a, b, c }]), vec3(aim.x, gradient.dot(aim), aim.y), settings)
+  some(:marker(marker)) = frames[2].target else {
+    good = corners.map(corner => corner * (1.0 - margin / radius))
+    expect frames[2].target == :refused(:too_narrow)
+    expect radius < margin or to_edge(good, aim) > 0.5
+    return false
+  }
+
+  feet = marker.position.xz()
+  expect to_edge(corners, feet) >= 0.99 * margin and (feet - aim).length() <= 2.0 * margin
+  expect marker.position.y.is_near(gradient.dot(feet), 1e-9)
+  expect frames[5].outcome == :jumped(marker)
+  true
+}
+
+test "in a corner of 30 degrees or more, an aim is nudged if a good place is within 50 cm" (
+  seed: Int,
+) {
+  _ = aim_in_corner(seed)
+}
+
+test "plenty of aims in corners are nudged, and plenty aren't" {
+  expect 100 <= List.filled_by(400, seed => aim_in_corner(seed)).count(each => each) <= 350
+}
