@@ -98,6 +98,10 @@
 - A ledge is where gentle walkable ground ends or drops by more than a step, unless a wall or a bank
   rises higher than a step there. A gap between walkable triangles can count as one, so they
   should meet. A crack that's only from rounding an F64 doesn't count, in a floor or a wall.
+- Where going straight away from the ledges finds no place, as in a sharp corner, the nudge goes to
+  the nearest one within two margins that I could walk to in a straight line. In a corner of 30° or
+  wider, with the default margin, that finds any good place within 50 cm with nothing in the way. It
+  isn't help, so the help settings don't affect it.
 - A groove, a bevel or a slanted riser isn't a ledge, if there's gentle ground within a step below
   it and 40 cm beyond it. A nudge that would end on one goes on past it.
 - A walkable surface wins over an obstacle that's within a millimeter above it. At the very foot of a

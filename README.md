@@ -84,10 +84,11 @@ This prints `jumped to z = -5.3`. demo/main.stet is a longer program to start fr
 | `not_tracked` | The headset or the controller has been missing for longer than the grace, or was never tracked. Or the controller is missing on letting go at a marker, or the headset at the move. |
 | `way_blocked` | At the move, something had come between the person and the marker, on the way that the arc took, or the walk that stepped clear could no longer be made. |
 
-In bench/main.stet, an aiming frame on a million triangles takes about 0.06 ms, and 99 in 100 take
-under 0.5 ms. That room takes under a second to build. A move onto ground that has risen takes about
-0.3 ms. A frame that needs help takes about 0.2 ms there, and 99 in 100 take under 1.3 ms. In the
-furnished rooms of bench/indoors.stet, that's 1.1 to 1.6 ms, and up to twice that on a busy machine.
+In bench/main.stet, an aiming frame on a million triangles takes about 0.07 ms, and 99 in 100 take
+under 1.3 ms. The slow ones are in sharp corners, or on ground that's too narrow. That room takes
+under a second to build. A move onto ground that has risen takes about 0.3 ms. A frame that needs help
+takes about 0.2 ms there, and 99 in 100 take under 2.3 ms. In the furnished rooms of
+bench/indoors.stet, that's 1.6 to 2.5 ms, and up to twice that on a busy machine.
 
 Wider settings cost more. In those rooms, with a help reach of 2 m, it's about 5 ms. With a ledge
 margin of 1.5 m as well, a frame beside the stairs can take 0.1 s, and with one of 10 m, 2 s.
@@ -159,8 +160,8 @@ Only tested: that the marker stays in place as that facing changes, that having 
   not near a ledge.
 - An aim falls at most once, onto gentle walkable ground.
 
-Only tested: which way a nudge goes, that stepping clear finds the nearest place, where a fall starts
-and how far it goes, and that the two help settings change nothing else.
+Only tested: which way a nudge goes, that it gets out of a corner, that stepping clear finds the nearest
+place, where a fall starts and how far it goes, and that the two help settings change nothing else.
 
 ## What's checked on every jump
 These checks are made while aiming, when the head may be a kept pose. They're made again in the frame
@@ -189,7 +190,8 @@ a preferred spot, and that no numbers cause a panic. REVIEWS.md has the known bu
 Two tests jump around random rooms, and judge each landing with separate geometry. One has level
 ground, blocks and spots. The other has a slope, loose triangles, random settings and heights, and
 doors that close during the fade. Four more aim near a cliff, over random slopes, steps, grooves and
-terraces, and judge each marker by its distance from the brink. Another jumps to random boats that
+terraces, and judge each marker by its distance from the brink. One aims near the corners of random
+triangular decks, and knows when a good place is within 50 cm. Another jumps to random boats that
 heave and rock, with doors that close just over or under the way, and another hangs doors and bars
 over a rising deck.
 
@@ -207,6 +209,8 @@ in by itself.
 - Ledges are found by sampling 24 directions every 5 cm. So a hole can be missed if it's narrower
   than 10 cm, or than a third of the margin, and the corner of a pit can come to three quarters of
   the margin.
+- A nudge out of a corner may miss a place with under 2 mm to spare from its ledges. Like any nudge, it
+  only looks for ledges, so if the body doesn't fit where it ends, that's `too_tight`.
 - Stepping clear finds the nearest place to within 2 cm, but may miss one with under 5 cm to spare on
   every side. That includes the thin end of a space, and the strip that can be reached through a
   narrow slit. Where two places are within 2 cm of being equally near it may take either, and the

@@ -4,12 +4,14 @@
 
 import math { tau }
 import vectors { vec3 }
+import ./corners { Corners }
 import ./footing { is_gentle }
 import ./geometry { Vec3, toward, up }
 import ./refusal { Refusal }
 import ./room { Ground, Room, skin }
 import ./route { is_open }
 import ./settings { Settings }
+import ./walking { can_walk }
 
 const directions: List<Vec3> = List.filled_by(24, at => toward(tau * F64(at) / 24.0))
 
@@ -38,6 +40,14 @@ pub fn away_from_ledges(room: Room, start: Ground, settings: Settings) -> Nudged
     (result.ground.point - start.point).xz().length() <= 2.0 * settings.ledge_margin
   }
 
+  pushed_from_ledges(room, start, settings) catch reason {
+    if reason is not :too_narrow { fail reason }
+    out_of_corner(room, start, settings) else fail reason
+  }
+}
+
+// Goes straight away from the drops that are near, a few times over.
+fn pushed_from_ledges(room: Room, start: Ground, settings: Settings) -> Nudged fails Refusal {
   var ground = copy start, trail = List<Vec3>()
   for _ in 0..most_nudges {
     nudge = nudge_needed(room, ground, settings) else return Nudged { ground, trail }
@@ -53,6 +63,44 @@ pub fn away_from_ledges(room: Room, start: Ground, settings: Settings) -> Nudged
   }
 
   fail :too_narrow
+}
+
+// In a sharp corner, a push away from one edge is a push toward the other. This remembers every
+// brink that it has seen, and tries the nearest place that's clear of them all.
+fn out_of_corner(room: Room, start: Ground, settings: Settings) -> Nudged? {
+  reach = 2.0 * settings.ledge_margin
+  var corners = Corners.new(settings.ledge_margin + 2.0 * skin, reach), seen_from = copy start
+  for _ in 0..most_nudges {
+    for direction in directions {
+      // It's taken to be just past the edge, so that it has a direction even from right on that.
+      brink = brink_toward(room, seen_from, direction, reach, settings) else continue
+      corners.add_brink((brink + direction * skin - start.point).xz())
+    }
+
+    next = try walk_to_nearest(room, start, edit corners, settings)
+    if not is_near_ledge(room, next.ground, settings) { return next }
+    seen_from = next.ground
+  }
+
+  none
+}
+
+// Passes over the places that are beyond an edge, or have anything in the way.
+fn walk_to_nearest(
+  room: Room,
+  start: Ground,
+  edit corners: Corners,
+  settings: Settings,
+) -> Nudged? {
+  loop {
+    place = try corners.take_nearest()
+    direction = vec3(place.x, 0.0, place.y).normalize() else continue
+    next = walk_to_footing(room, start, direction, place.length(), settings) catch _ { continue }
+    is_reached = (next.ground.point - start.point).xz().length() <= 2.0 * settings.ledge_margin
+      and is_open(room, next.trail)
+      and can_walk(room, start.point, next.ground.point, settings.headroom, settings)
+    if is_reached { return next }
+  }
 }
 
 // A walk that would end on the side of a groove or a step goes on to the ground beyond it.

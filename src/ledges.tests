@@ -1,6 +1,6 @@
 import ./geometry { turned }
 import ./helpers { Degrees, block, floor, is_near, radians, ramp, room_of, stairs }
-import ./solids { Block, Triangle, quad }
+import ./solids { Block, Obstacle, Triangle, quad }
 
 fn nudged(room: Room, point: Vec3, settings: Settings = Settings {}) -> Vec3 {
   away_from_ledges(room, Ground { point, normal: up }, settings).ground.point
@@ -61,9 +61,17 @@ test "a nudge goes up to two margins from the aim, and no farther" {
   expect nudged(pointed_deck(25), aim, settings) fails :too_narrow
 }
 
-fn pointed_deck(half_angle: Int) -> Room {
+fn pointed_deck(half_angle: Int, obstacles: [Obstacle] = []) -> Room {
   x = 9.0 * radians(half_angle).tan()
-  Room.new([Triangle { a: at(0.0, 0.0), b: at(x, -9.0), c: at(-x, -9.0) }])
+  Room.new([Triangle { a: at(0.0, 0.0), b: at(x, -9.0), c: at(-x, -9.0) }], obstacles)
+}
+
+test "a nudge out of a sharp corner goes to the nearest place, and not past a fence or a rail" {
+  aim = at(0.1, -0.7)
+  expect is_near(nudged(pointed_deck(15), aim), at(0.0, -1.16), 0.01)
+
+  across = block((-5.0, 5.0), each((0.0, 0.5), (0.3, 3.0), (1.0, 1.02)), (-1.1, -1.1))
+  expect nudged(pointed_deck(15, [across]), aim) fails :too_narrow | :too_tight
 }
 
 test "seams, ramps and stairs aren't ledges" {
