@@ -270,6 +270,14 @@ fn landing_stepped_clear(
   headroom: F64,
   settings: Settings,
 ) -> Landing? {
+  claim if result is some(landing) {
+    settings.help_reach > 0.0 and landing.has_stepped_from(arc, room, headroom, settings)
+  }
+
+  claim if result is some(landing) and arc.points.size >= 1 {
+    if is_open(room, arc.points[..arc.points.size - 1]) { is_open(room, landing.route) }
+  }
+
   aimed = gentle_ground(try arc.hit, settings) catch _ { return none }
   Nudged { ground, trail } = try step_clear(room, aimed.point, headroom, settings)
   marker = Marker { position: ground.point, normal: ground.normal, facing, spot: none }
@@ -351,6 +359,10 @@ fn waist(feet: Vec3, headroom: F64) -> Vec3 {
 // it shares with the arc have been traced already.
 fn landing_by(room: Room, arc: Arc, ending: [Vec3], marker: Marker, settings: Settings) -> Landing
     fails Refusal {
+  claim if succeeds and is_open(room, arc.points[..arc.points.size - 1]) {
+    is_open(room, result.route)
+  }
+
   traced = arc.points[..arc.points.size - 1]
   route = traced + ending
   if not is_open(room, route[traced.size - 1..]) { fail :too_tight }
