@@ -1,14 +1,7 @@
 # Notes
 
 ## Open questions about the spec
-- Should letting go at a marker jump while the controller is missing, within the tracking grace? A
-  controller that drops out can read as a centered stick, which would make a jump that nobody asked
-  for. Rule 3 says never, so it gives `not_tracked` and ends the aim. The stick is always this
-  frame's, so with such a controller the grace doesn't save the arc.
-- Should the move use a kept headset pose? I may have stepped, turned or stood up since, so I could
-  arrive off the marker, facing wrongly, or where I don't fit. Rules 1, 4, 5 and 7 say never, so a
-  headset that's missing in the frame of the move gives `not_tracked`, however short the loss. The
-  jump could instead wait in the dark for up to the grace.
+None.
 
 ## Rules that must always hold
 1. After a jump my head is straight above the marker that I saw, wherever I stood in my real room,
@@ -47,6 +40,10 @@
 - The time missing is the sum of the elapsed times of the frames in a row without that pose, this one
   included. Each has its own count, which runs whether or not I'm aiming, and which one tracked frame
   starts afresh.
+- Letting go at a marker while the controller is missing gives `not_tracked` and ends the aim, even
+  within the grace.
+- A headset that's missing in the frame of the move gives `not_tracked`, however short the loss. The
+  jump doesn't wait in the dark.
 - Letting go at a refused target within the grace gives the reason that was shown.
 - A fully faded frame has no arc and no target. A release straight after one, or during a fade out,
   is dropped and gives no outcome. A stick that stays pushed gets its arc and target in the first
@@ -72,8 +69,9 @@
 - That ground is any top that's flush with the landing's, and any walkable surface that covers the
   arc without a break back from its end, no deeper than the ground has risen. A railing, or a separate
   step farther back, that rises into the arc blocks it, even if it's on the same boat.
-- The headroom is the greater of the setting and what the person needs, so crouching doesn't open
-  up a place where they couldn't stand.
+- The headroom is the greater of the setting and 15 cm over this frame's headset height. So a tall
+  person who crouches can land where they can't stand up, and an app that knows that its user is tall
+  should raise the setting.
 - A landing that's inside or under something no higher than a step, with nothing higher over it, is
   `too_tight`, at the move too. If that thing is walkable, stepping clear starts on top of it.
 - The route to such a landing backs out along the arc, and comes in again a step above where the walk

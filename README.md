@@ -82,7 +82,7 @@ This prints `jumped to z = -5.3`. demo/main.stet is a longer program to start fr
 | `too_narrow` | No place nearby was found that's 30 cm from every ledge. |
 | `reaching_through` | A wall or another surface is between the head and the controller. |
 | `not_tracked` | The headset or the controller has been missing for longer than the grace, or was never tracked. Or the controller is missing on letting go at a marker, or the headset at the move. |
-| `way_blocked` | At the move, something had come between the person and the marker, on the way that the arc took, or the walk that stepped clear could no longer be made. |
+| `way_blocked` | At the move, something had come between the person and the marker, on the way that the arc took, or it hung less than a step over ground that had risen over that way, or the walk that stepped clear could no longer be made. |
 
 In bench/main.stet, an aiming frame on a million triangles takes about 0.07 ms, and 99 in 100 take
 under 1.3 ms. The slow ones are in sharp corners, or on ground that's too narrow. That room takes
@@ -170,11 +170,12 @@ marker is shown and no jump is made unless they pass, with help or without. That
 what it looks for is only tested.
 - **You can stand there.** There's ground at the marker, its slope is gentle, and the body fits. The
   headroom is at least the setting, and at least 15 cm more than the headset's height in that frame.
-  So a tall person who crouches can land where they can't stand up.
+  So a tall person who crouches can land where they can't stand up. If you know that your user is
+  tall, raise the setting.
 - **It's not on a brink.** No ledge is within the margin, unless the room has a preferred spot there.
 - **There's an open way to it.** A chain of straight lines, with nothing on them, leads from the head
   to where the body will be. At the move it has to be the same chain, unless the ground has moved at
-  the marker or at the arc's end.
+  the marker or at the arc's end. If it has risen there, nothing may hang low over it (see Limits).
 - **You could walk there,** if the marker stepped clear. The straight line to it follows walkable
   ground, by at most a step at once, with nothing over it between the step height and the headroom.
 
@@ -185,7 +186,7 @@ that has risen, or over something low that the arc went under. It's also only te
 ## What's only tested
 Besides the parts above: that good input is accepted and good landings get a marker, that each refusal
 names the true cause, that the arc starts at the controller and goes the way that it points, choosing
-a preferred spot, and that no numbers cause a panic. REVIEWS.md has the known bugs.
+a preferred spot, and that no numbers cause a panic. REVIEWS.md has the known gaps.
 
 Two tests jump around random rooms, and judge each landing with separate geometry. One has level
 ground, blocks and spots. The other has a slope, loose triangles, random settings and heights, and
@@ -215,6 +216,8 @@ in by itself.
   every side. That includes the thin end of a space, and the strip that can be reached through a
   narrow slit. Where two places are within 2 cm of being equally near it may take either, and the
   same aim always takes the same one.
+- Stepping clear treats anything that's no higher than a step as a curb. So an aim under a low fence
+  that leans over it may end on either side.
 - It may miss the small holes above too. Its walk looks at the ground every 3 cm, so it can step over
   a gap or a low bump that's narrower than that. What's over the walk is found however thin it is.
   A ledge that only some of the 24 directions find, such as the corner of a pit, may keep the marker

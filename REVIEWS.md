@@ -1,5 +1,9 @@
 # Reviews
 
+Each review is as it was written. The bugs in both have since been fixed, apart from the tall person
+who crouches, which the owner made a rule. Of the gaps, the nosings and the undone cancel are fixed,
+and the jumps that a lost frame costs are now rules in NOTES.md. The other gaps are still there.
+
 ## 2027-01-09, at 1291b72
 I read all the code, and tried it from callers that aren't committed:
 - 360,000 aims in 12,000 random rooms with walls, rails, stairs, ramps and drops. Each was repeated
