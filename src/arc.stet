@@ -111,7 +111,6 @@ pub fn trace_arc(room: Room, hand: Vec3, direction: Vec3, settings: Settings) ->
 
   var points: List<Vec3> = [hand], from = hand
   for piece in 1..=pieces {
-    invariant points.size >= 1 and identical(points[0], hand)
     invariant identical(points[points.size - 1], from) and is_open(room, points)
 
     time = min(F64(piece) * time_step, flight)

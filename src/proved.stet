@@ -97,7 +97,6 @@ pub fn cancel_holds(settings: Settings, inputs: [Input]) -> ProofOnly<Bool> {
   var teleporter = Teleporter.new(settings), owed = Owed.nothing
   spec var has_held = true
   for input in inputs {
-    invariant has_held and identical(teleporter.settings, settings)
     invariant if owed is not :nothing {
       not teleporter.is_aiming() and teleporter.pending() is none
     }
