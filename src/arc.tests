@@ -1,6 +1,6 @@
 import vectors { vec3 }
 import ./geometry { forward_of }
-import ./helpers { Degrees, block, floor, is_near, mesh_wall, pose, radians, wide_floor }
+import ./helpers { Degrees, floor, is_near, mesh_wall, pose, radians, solid, wide_floor }
 
 fn thrown(room: Room, height: F64, pitch: Int, settings: Settings = Settings {}) -> Arc {
   trace_arc(room, up * height, forward_of(pose(up, 0, pitch)), settings)
@@ -28,7 +28,7 @@ test "at 45 degrees, it's back at the hand's height after the range" {
 }
 
 test "it stops at a thin wall, and clears a low one" {
-  room = Room.new(wide_floor(), [block((-5.0, 5.0), (0.0, 2.0), (-3.0, -3.0))])
+  room = Room.new(wide_floor(), [solid((-5.0, 5.0), (0.0, 2.0), (-3.0, -3.0))])
   expect thrown(room, 1.2, 10).hit is some(:obstacle(point)) and point.z.is_near(-3.0, 1e-9)
   expect thrown(room, 1.2, 45).hit is some(:ground(_))
 }
@@ -50,7 +50,7 @@ test "it can't slip through a mesh where two pieces meet" (pitch: Degrees) {
 }
 
 test "it can't slip between two blocks that meet" {
-  wall = [(-6.0, 1.3), (1.3, 7.0)].map(x => block(x, (0.0, 3.0), (-3.1, -3.0)))
+  wall = [(-6.0, 1.3), (1.3, 7.0)].map(x => solid(x, (0.0, 3.0), (-3.1, -3.0)))
   arc = trace_arc(Room.new([], wall), vec3(1.3, 1.2, 0.0), vec3(0.0, 0.0, -1.0), Settings {})
   expect arc.hit is some(:obstacle(_))
 }

@@ -1,6 +1,6 @@
 import vectors { vec3 }
 import ./geometry { turned }
-import ./helpers { Degrees, block, floor, is_near, radians, ramp, wide_floor }
+import ./helpers { Degrees, block, floor, is_near, radians, ramp, solid, wide_floor }
 import ./solids { Block, Obstacle }
 
 const origin: Vec3 = vec3(0.0, 0.0, 0.0)
@@ -13,7 +13,7 @@ fn place_in(room: Room, settings: Settings = Settings {}) -> Vec3? {
 
 // The block is turned about the origin, so that no test relies on where the fan's lines lie.
 fn swung(x: (F64, F64), y: (F64, F64), z: (F64, F64), yaw: Int) -> Block {
-  plain = Block.between(vec3(x.0, y.0, z.0), vec3(x.1, y.1, z.1))
+  plain = block(x, y, z)
   Block { ..plain, center: turned(plain.center, radians(yaw)), yaw: radians(yaw) }
 }
 
@@ -73,14 +73,14 @@ test "it finds a pocket with 5 cm to spare, at the end of the reach" (yaw: Degre
 
 test "it doesn't stop on a curb that it can step over" {
   room = Room.new(wide_floor(), [
-    block((0.1, 1.0), (0.0, 3.0), long),
-    block((-0.3, -0.1), (0.0, 0.1), long),
+    solid((0.1, 1.0), (0.0, 3.0), long),
+    solid((-0.3, -0.1), (0.0, 0.1), long),
   ])
   expect is_at(place_in(room), -0.3, 0.0)
 }
 
 test "nearness is as seen from above" {
-  room = Room.new(ramp(30), [block(long, (-1.0, 3.0), (0.1, 1.0))])
+  room = Room.new(ramp(30), [solid(long, (-1.0, 3.0), (0.1, 1.0))])
   expect place_in(room) is some(point) and is_near(point, vec3(0.0, 0.087, -0.15), 0.008)
 }
 
@@ -88,7 +88,7 @@ test "the side of a step is a ledge from above, and not from below" {
   // From the first tread, the floor beside the stairs is the only place that's wide enough.
   treads = [(0.0, (-0.1, 0.2)), (0.18, (-5.0, -0.1))]
   ground = floor(long, long, -0.18) + treads.flat_map(((y, z)) => floor((-0.05, 0.3), z, y))
-  walls = [block((0.2, 1.0), (-1.0, 3.0), long), block(long, (-1.0, 3.0), (0.2, 1.0))]
+  walls = [solid((0.2, 1.0), (-1.0, 3.0), long), solid(long, (-1.0, 3.0), (0.2, 1.0))]
   expect place_in(Room.new(ground, walls)) is some(point)
     and is_near(point, vec3(-0.295, -0.18, -0.05), 0.008)
 }

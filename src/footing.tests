@@ -1,5 +1,5 @@
 import vectors { vec3 }
-import ./helpers { block, floor, mesh, mesh_wall, ramp, room_of, stairs, wide_floor }
+import ./helpers { floor, mesh, mesh_wall, ramp, room_of, solid, stairs, wide_floor }
 
 const here: Vec3 = vec3(0.0, 0.0, 0.0)
 
@@ -21,7 +21,7 @@ test "a slope is allowed up to the limit, whatever that is" {
 }
 
 fn under_ceiling(height: F64) -> Room {
-  Room.new(wide_floor(), [block((-5.0, 5.0), (height, 3.0), (-5.0, 5.0))])
+  Room.new(wide_floor(), [solid((-5.0, 5.0), (height, 3.0), (-5.0, 5.0))])
 }
 
 test "a low ceiling is refused, even for someone who crouches" {
@@ -41,9 +41,9 @@ test "the floor above is a ceiling too" {
 
 test "a wall, a beam or a wire has to be a body's radius away" {
   heights = each((0.0, 3.0), (1.8, 2.0), (1.0, 1.0))
-  expect refusal_in(Room.new(wide_floor(), [block((0.24, 0.24), heights, (-5.0, 5.0))]))
+  expect refusal_in(Room.new(wide_floor(), [solid((0.24, 0.24), heights, (-5.0, 5.0))]))
     == :too_tight
-  expect refusal_in(Room.new(wide_floor(), [block((0.26, 0.26), heights, (-5.0, 5.0))])) is none
+  expect refusal_in(Room.new(wide_floor(), [solid((0.26, 0.26), heights, (-5.0, 5.0))])) is none
 }
 
 test "a mesh wall, beam or curb counts as a block would" {
@@ -60,10 +60,10 @@ test "a mesh can be a ceiling" {
 }
 
 test "a curb may be beside the feet, but the feet can't be inside it" {
-  expect refusal_in(Room.new(wide_floor(), [block((0.1, 1.0), (0.0, 0.2), (-1.0, 1.0))])) is none
+  expect refusal_in(Room.new(wide_floor(), [solid((0.1, 1.0), (0.0, 0.2), (-1.0, 1.0))])) is none
   (top, reason) =
     each((0.003, Refusal.too_tight), (0.25, Refusal.too_tight), (0.252, Refusal.no_headroom))
-  expect refusal_in(Room.new(wide_floor(), [block((-1.0, 1.0), (0.0, top), (-1.0, 1.0))])) == reason
+  expect refusal_in(Room.new(wide_floor(), [solid((-1.0, 1.0), (0.0, top), (-1.0, 1.0))])) == reason
 }
 
 test "every part of a stair can be stood on" {

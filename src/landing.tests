@@ -1,6 +1,6 @@
 import ./arc { trace_arc }
 import ./geometry { forward_of, up }
-import ./helpers { Degrees, block, floor, is_near, mesh, pose, ramp, wide_floor }
+import ./helpers { Degrees, floor, is_near, mesh, pose, ramp, solid, wide_floor }
 import ./room { Spot }
 import ./solids { Triangle, quad }
 
@@ -23,9 +23,9 @@ test "open floor is landed on where it's hit" {
 }
 
 test "each bad landing has its reason" {
-  crate = block((-1.0, 1.0), (0.0, 0.5), (-1.0, 1.0))
-  fence = block((1.4, 1.4), (0.0, 1.0), (-1.0, 1.0))
-  shelf = block((-1.0, 1.0), (1.5, 1.6), (-1.0, 1.0))
+  crate = solid((-1.0, 1.0), (0.0, 0.5), (-1.0, 1.0))
+  fence = solid((1.4, 1.4), (0.0, 1.0), (-1.0, 1.0))
+  shelf = solid((-1.0, 1.0), (1.5, 1.6), (-1.0, 1.0))
   expect landing_at(Room.new([]), 0.0, 0.0) fails :no_ground
   expect landing_at(Room.new(wide_floor(), [crate]), 0.0, 0.0) fails :not_walkable
   expect landing(Room.new(wide_floor()), -up, up) fails :not_walkable
@@ -36,7 +36,7 @@ test "each bad landing has its reason" {
 }
 
 test "a floor wins over an obstacle that's half a millimeter above it, for a level aim too" {
-  room = Room.new(wide_floor(), [block((-50.0, 50.0), (-1.0, 0.0005), (-50.0, 50.0))])
+  room = Room.new(wide_floor(), [solid((-50.0, 50.0), (-1.0, 0.0005), (-50.0, 50.0))])
   expect is_near(landing(room, up * 1.2, vec3(0.0, 0.0, -1.0)).position, at(0.0, -4.9), 0.01)
 }
 
@@ -61,7 +61,7 @@ test "an obstacle within a millimeter of the ground never changes a landing" (
 }
 
 test "clearance is checked where the nudge ends" {
-  room = Room.new(floor((-5.0, 0.0), (-5.0, 5.0)), [block((-1.0, -0.28), (1.5, 1.6), (-1.0, 1.0))])
+  room = Room.new(floor((-5.0, 0.0), (-5.0, 5.0)), [solid((-1.0, -0.28), (1.5, 1.6), (-1.0, 1.0))])
   expect landing_at(room, -0.01, 0.0) fails :no_headroom
 }
 
@@ -99,7 +99,7 @@ test "a spot may be right on the seam between two floors" {
 }
 
 test "a stepping stone can be a spot, even if the arc ends in the water" {
-  water = block((-5.0, 5.0), (-1.0, -0.2), (-5.0, 5.0))
+  water = solid((-5.0, 5.0), (-1.0, -0.2), (-5.0, 5.0))
   room = Room.new(floor((-0.1, 0.1), (-0.1, 0.1)), [water], [Spot { position: up * 0.1 }])
   marker = landing_at(room, 0.5, 0.0)
   expect is_near(marker.position, at(0.0, 0.0))
@@ -107,7 +107,7 @@ test "a stepping stone can be a spot, even if the arc ends in the water" {
 }
 
 test "a spot that's covered or in midair is passed over" {
-  crate = block((-0.2, 0.2), (0.0, 0.2), (-0.2, 0.2))
+  crate = solid((-0.2, 0.2), (0.0, 0.2), (-0.2, 0.2))
   room =
     Room.new(wide_floor(), [crate], [Spot { position: each(at(0.0, 0.0), vec3(1.0, 0.4, 0.0)) }])
   expect is_near(landing_at(room, 0.6, 0.0).position, at(0.6, 0.0))
@@ -120,12 +120,12 @@ test "a spot that's over a step from the ground is passed over, for the next nea
 
 test "a spot where the body doesn't fit is passed over, for the next nearest" {
   spots = [Spot { position: at(0.0, 0.0) }, Spot { position: at(0.5, 0.0) }]
-  post = block((-0.3, -0.2), (0.0, 2.0), (-0.1, 0.1))
+  post = solid((-0.3, -0.2), (0.0, 2.0), (-0.1, 0.1))
   expect landing_at(Room.new(wide_floor(), [post], spots), 0.0, 0.0).spot == 1
 }
 
 test "a spot doesn't pull a landing through a wall" {
-  wall = block((0.0, 0.0), (0.0, 3.0), (-5.0, 5.0))
+  wall = solid((0.0, 0.0), (0.0, 3.0), (-5.0, 5.0))
   room = Room.new(wide_floor(), [wall], [Spot { position: at(0.3, 0.0), radius: 3.0 }])
   expect landing_at(room, -0.3, 0.0).spot is none
   at_foot = landing(room, vec3(-1.0, 1.0, 0.0), vec3(1.0, 0.0, 0.0))
@@ -156,7 +156,7 @@ test "a route follows the arc to its end, and then each nudge at knee height" {
 
 test "a marker stops being good when the room changes around it" {
   marker = landing_at(Room.new(wide_floor()), 0.0, 0.0)
-  door = block((0.1, 0.2), (0.0, 2.0), (-1.0, 1.0))
+  door = solid((0.1, 0.2), (0.0, 2.0), (-1.0, 1.0))
   expect marker_refusal(Room.new(wide_floor(), [door]), marker, 1.9, Settings {}) == :too_tight
   expect marker_refusal(Room.new([]), marker, 1.9, Settings {}) == :no_ground
   expect marker_refusal(Room.new(floor((-5.0, 0.1), (-5.0, 5.0))), marker, 1.9, Settings {})

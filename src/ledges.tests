@@ -1,5 +1,5 @@
 import ./geometry { turned }
-import ./helpers { Degrees, block, floor, is_near, radians, ramp, room_of, stairs }
+import ./helpers { Degrees, floor, is_near, radians, ramp, room_of, solid, stairs }
 import ./solids { Block, Obstacle, Triangle, quad }
 
 fn nudged(room: Room, point: Vec3, settings: Settings = Settings {}) -> Vec3 {
@@ -70,7 +70,7 @@ test "a nudge out of a sharp corner goes to the nearest place, and not past a fe
   aim = at(0.1, -0.7)
   expect is_near(nudged(pointed_deck(15), aim), at(0.0, -1.16), 0.01)
 
-  across = block((-5.0, 5.0), each((0.0, 0.5), (0.3, 3.0), (1.0, 1.02)), (-1.1, -1.1))
+  across = solid((-5.0, 5.0), each((0.0, 0.5), (0.3, 3.0), (1.0, 1.02)), (-1.1, -1.1))
   expect nudged(pointed_deck(15, [across]), aim) fails :too_narrow | :too_tight
 }
 
@@ -177,12 +177,12 @@ test "a step isn't a ledge for having a beveled nose or a slanted riser" {
 
 test "a narrow gutter along a wall isn't a ledge" {
   gutter = floor((0.0, 0.08), (-5.0, 0.0), -0.2)
-  room = Room.new(deck() + gutter, [block((0.08, 0.2), (-1.0, 3.0), (-5.0, 0.0))])
+  room = Room.new(deck() + gutter, [solid((0.08, 0.2), (-1.0, 3.0), (-5.0, 0.0))])
   expect nudged(room, at(-0.27, -2.0)) == at(-0.27, -2.0)
 }
 
 test "a curb at the top of a step doesn't hide the cliff beyond it" {
-  curb = block((-0.02, 0.0), (0.0, 0.2), (-5.0, 0.0))
+  curb = solid((-0.02, 0.0), (0.0, 0.2), (-5.0, 0.0))
   room = Room.new(deck() + floor((0.0, 0.22), (-5.0, 0.0), -0.2), [curb])
   expect nudged(room, at(-0.045, -2.0)).x <= -0.08
 }
@@ -193,7 +193,7 @@ test "a nudge goes over the crest of a hill" {
 }
 
 test "a floor that ends at a wall has no ledge there" {
-  room = Room.new(deck(), [block((0.0, 0.1), (0.0, 3.0), (-5.0, 0.0))])
+  room = Room.new(deck(), [solid((0.0, 0.1), (0.0, 3.0), (-5.0, 0.0))])
   expect nudged(room, at(-0.27, -2.0)) == at(-0.27, -2.0)
 }
 
@@ -204,7 +204,7 @@ test "a nudge that runs into a wall or up a bank is refused" {
 }
 
 test "a nudge never crosses a fence" {
-  room = Room.new(deck(), [block((-0.04, -0.04), (0.0, 1.0), (-5.0, 0.0))])
+  room = Room.new(deck(), [solid((-0.04, -0.04), (0.0, 1.0), (-5.0, 0.0))])
   expect nudged(room, at(-0.02, -2.0)) fails :too_tight
 }
 

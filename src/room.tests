@@ -1,11 +1,11 @@
 import random
 import vectors { vec3 }
 import ./geometry { turned, up }
-import ./helpers { Degrees, block, is_near, mesh, radians, wide_floor }
+import ./helpers { Degrees, between, is_near, mesh, radians, solid, wide_floor }
 import ./solids { Block }
 
 test "a line stops at the nearest thing, and only if it reaches it" {
-  room = Room.new(wide_floor(), [block((2.0, 3.0), (0.0, 2.0), (-1.0, 1.0))])
+  room = Room.new(wide_floor(), [solid((2.0, 3.0), (0.0, 2.0), (-1.0, 1.0))])
   expect room.first_hit(up, vec3(1.9, 1.0, 0.0)) is none
   expect room.first_hit(up, vec3(8.0, -1.0, 0.0)) is some(:obstacle(point))
     and is_near(point, vec3(2.0, 0.5, 0.0))
@@ -20,7 +20,7 @@ test "a floor that's hit from below faces down" {
 }
 
 test "a block is solid" {
-  room = Room.new([], [block((-5.0, 5.0), (-5.0, 5.0), (-5.0, 5.0))])
+  room = Room.new([], [solid((-5.0, 5.0), (-5.0, 5.0), (-5.0, 5.0))])
   expect room.first_hit(up, -up) == :obstacle(up)
 }
 
@@ -39,12 +39,10 @@ test "a walkable top wins over the block beneath it" (yaw: Degrees) {
 
 test "an obstacle hides a floor that's over a millimeter behind it" {
   for (top, is_ground) in [(0.0009, true), (0.0011, false)] {
-    room = Room.new(wide_floor(), [block((-1.0, 1.0), (-1.0, top), (-1.0, 1.0))])
+    room = Room.new(wide_floor(), [solid((-1.0, 1.0), (-1.0, top), (-1.0, 1.0))])
     expect (room.first_hit(up, -up) is some(:ground(_))) == is_ground
   }
 }
-
-fn between(edit rng: random.Rng, low: F64, high: F64) -> F64 { low + rng.float() * (high - low) }
 
 test "no line gets between two shapes that meet" (seed: Int) {
   var rng = random.new(seed)

@@ -1,5 +1,5 @@
 import random
-import ./helpers { block, mesh, mesh_wall, radians }
+import ./helpers { mesh, mesh_wall, radians, solid }
 import ./room { Room }
 import ./solids { quad }
 
@@ -10,18 +10,18 @@ fn is_crossed_by(obstacles: [Obstacle]) -> Bool { Room.new([], obstacles).crosse
 
 test "a wire counts however thin it is, but only between the sheet's edges" {
   (y, meets) = each((0.249, false), (0.251, true), (1.249, true), (1.251, false))
-  expect is_crossed_by([block((-1.0, 1.0), (y, y), (-0.5, -0.5))]) == meets
+  expect is_crossed_by([solid((-1.0, 1.0), (y, y), (-0.5, -0.5))]) == meets
   expect is_crossed_by(mesh_wall(-0.5, (y, y))) == meets
 }
 
 test "a wall counts right at either end, and not beyond" {
   (z, meets) = each((0.001, false), (0.0, true), (-1.0, true), (-1.001, false))
-  expect is_crossed_by([block((-1.0, 1.0), (0.0, 3.0), (z, z))]) == meets
+  expect is_crossed_by([solid((-1.0, 1.0), (0.0, 3.0), (z, z))]) == meets
   expect is_crossed_by(mesh_wall(z)) == meets
 }
 
 test "an opening of any width will do" {
-  posts = [(-1.0, -0.0001), (0.0001, 1.0)].map(x => block(x, (0.0, 3.0), (-0.6, -0.4)))
+  posts = [(-1.0, -0.0001), (0.0001, 1.0)].map(x => solid(x, (0.0, 3.0), (-0.6, -0.4)))
   expect not is_crossed_by(posts)
 }
 
@@ -29,7 +29,7 @@ test "a block counts where it's turned to, and so does its inside" {
   plank = Block { center: vec3(0.5, 1.0, -0.5), size: vec3(0.1, 0.1, 2.0) }
   expect not is_crossed_by([:block(plank)])
   expect is_crossed_by([:block(Block { ..plank, yaw: radians(70) })])
-  expect is_crossed_by([block((-5.0, 5.0), (-5.0, 5.0), (-5.0, 5.0))])
+  expect is_crossed_by([solid((-5.0, 5.0), (-5.0, 5.0), (-5.0, 5.0))])
 }
 
 test "a walkable surface counts too" {

@@ -2,7 +2,7 @@ import vectors { vec2, vec3 }
 import extra/space
 import ./geometry { up }
 import ./helpers {
-  Degrees, block, centered, floor, is_heading, is_near, mesh_wall, pose, radians, tilted,
+  Degrees, centered, floor, is_heading, is_near, mesh_wall, pose, radians, solid, tilted,
   wide_floor,
 }
 import ./room { Spot }
@@ -137,7 +137,7 @@ test "with turning off, the play area keeps its yaw" {
 }
 
 test "a refused release gives its reason once, and doesn't fade" {
-  var app = App { room: Room.new(wide_floor(), [block((-5.0, 5.0), (1.5, 2.0), (-9.0, -2.0))]) }
+  var app = App { room: Room.new(wide_floor(), [solid((-5.0, 5.0), (1.5, 2.0), (-9.0, -2.0))]) }
   frame = app.aim_with()
   expect frame.target == :refused(:no_headroom) and frame.arc.size > 2
   frames = app.hold(centered, 40)
@@ -146,7 +146,7 @@ test "a refused release gives its reason once, and doesn't fade" {
 }
 
 fn under_two_meters(eye_height: F64) -> App {
-  var app = App { room: Room.new(wide_floor(), [block((-5.0, 5.0), (2.0, 2.1), (-9.0, -2.0))]) }
+  var app = App { room: Room.new(wide_floor(), [solid((-5.0, 5.0), (2.0, 2.1), (-9.0, -2.0))]) }
   app.readings.head = pose(vec3(1.0, eye_height, 0.5))
   app
 }
@@ -170,7 +170,7 @@ test "a tall person who stands up during the fade isn't put under a low ceiling"
 }
 
 test "a hand that's put through a wall can't aim" {
-  var app = App { room: Room.new(wide_floor(), [block((-5.0, 5.0), (0.0, 3.0), (0.3, 0.35))]) }
+  var app = App { room: Room.new(wide_floor(), [solid((-5.0, 5.0), (0.0, 3.0), (0.3, 0.35))]) }
   expect app.aim_with().target == :refused(:reaching_through)
   expect app.let_go() == [:refused(:reaching_through)]
 }
@@ -195,7 +195,7 @@ test "a door that closes during the fade stops the jump, and the view comes back
   position = marker_in(app.aim_with()).position
   _ = app.hold(centered, 5)
   app.room =
-    Room.new(wide_floor(), [block((-5.0, 5.0), (0.0, 2.0), (position.z + 0.1, position.z + 0.2))])
+    Room.new(wide_floor(), [solid((-5.0, 5.0), (0.0, 2.0), (position.z + 0.1, position.z + 0.2))])
   expect app.let_go() == [:refused(:too_tight)]
   expect app.origin == Origin {} and app.hold(centered, 1)[0].fade == 0.0
 }
@@ -214,7 +214,7 @@ fn aiming_level() -> App {
 test "a door that closes anywhere between the person and the marker stops the jump" {
   var app = aiming_level()
   z = each(-0.1, -0.2, -0.5125, -2.0, -4.8)
-  door = each(mesh_wall(z), [block((-5.0, 5.0), (0.0, 3.0), (z - 0.01, z))])
+  door = each(mesh_wall(z), [solid((-5.0, 5.0), (0.0, 3.0), (z - 0.01, z))])
   expect app.hold(centered, each(0, 1, 11)).all(frame => frame.outcome is none)
   app.room = Room.new(wide_floor(), door)
   expect app.let_go() == [:refused(:way_blocked)]

@@ -1,4 +1,4 @@
-import ./helpers { block, floor, is_near, mesh_wall, radians, ramp, room_of, stairs, wide_floor }
+import ./helpers { floor, is_near, mesh_wall, radians, ramp, room_of, solid, stairs, wide_floor }
 import ./solids { Obstacle, Triangle, quad }
 
 // Walks along x = 0, from z = 0 to -1.
@@ -95,8 +95,8 @@ test "a wire that's beside a step is measured from its own side" {
 }
 
 test "it squeezes between two posts, and steps over a curb" {
-  posts = [(-1.0, -0.001), (0.001, 1.0)].map(x => block(x, (0.0, 3.0), (-0.6, -0.4)))
+  posts = [(-1.0, -0.001), (0.001, 1.0)].map(x => solid(x, (0.0, 3.0), (-0.6, -0.4)))
   expect is_walkable(
-    Room.new(wide_floor(), posts + [block((-1.0, 1.0), (0.0, 0.25), (-0.3, -0.2))])
+    Room.new(wide_floor(), posts + [solid((-1.0, 1.0), (0.0, 0.25), (-0.3, -0.2))])
   )
 }

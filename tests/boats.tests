@@ -3,17 +3,13 @@
 
 import random
 import teleport {
-  Frame, Obstacle, Origin, Outcome, Pose, Readings, Room, Settings, Spot, Teleporter, Triangle,
-  Vec3,
+  Frame, Origin, Outcome, Pose, Readings, Room, Settings, Spot, Teleporter, Triangle, Vec3,
 }
 import vectors { vec2, vec3 }
 import extra/space
+import /src/helpers { between, mesh, turn, up }
 
 type Vec2 = vectors.Vec2<F64>
-
-const up: Vec3 = vec3(0.0, 1.0, 0.0)
-
-fn between(edit rng: random.Rng, low: F64, high: F64) -> F64 { low + rng.float() * (high - low) }
 
 fn scattered(edit rng: random.Rng, reach: F64) -> Vec2 {
   vec2(between(edit rng, -reach, reach), between(edit rng, -reach, reach))
@@ -45,7 +41,7 @@ fn Boat.room(self, door: [Triangle] = []) -> Room {
   }
 
   spots: List<Spot> = if @spot is some(at) { [Spot { position: @on_deck(at) }] } else { [] }
-  Room.new(deck, solid.map(each => Obstacle.triangle(each)), spots)
+  Room.new(deck, mesh(solid), spots)
 }
 
 // The arc runs along -z. The boat is put where it passes, so that it often ends near an edge.
@@ -110,8 +106,7 @@ fn board(seed: Int) -> Outcome? {
     ledge_margin: between(edit rng, 0.0, 0.4),
   }
 
-  turn = space.Quat.from_euler(:yxz, 0.0, between(edit rng, -0.2, 1.0), 0.0)
-  hand = Pose { at: vec3(0.0, 1.2, -0.2), turn }
+  hand = Pose { at: vec3(0.0, 1.2, -0.2), turn: turn(0.0, between(edit rng, -0.2, 1.0)) }
   boat = random_boat(edit rng, play(settings, hand, Room.new([]), Room.new([]))[2].arc, settings)
   still = play(settings, hand, boat.room(), boat.room())
   some(:marker(shown)) = still[2].target else return none
@@ -194,8 +189,7 @@ fn duck(seed: Int) -> (Place, Bool)? {
     ledge_margin: between(edit rng, 0.2, 0.5),
   }
 
-  turn = space.Quat.from_euler(:yxz, 0.0, between(edit rng, -0.2, 0.5), 0.0)
-  hand = Pose { at: vec3(0.0, 1.2, -0.2), turn }
+  hand = Pose { at: vec3(0.0, 1.2, -0.2), turn: turn(0.0, between(edit rng, -0.2, 0.5)) }
   boat = random_boat(edit rng, play(settings, hand, Room.new([]), Room.new([]))[2].arc, settings)
   aimed = play(settings, hand, boat.room(), boat.room())[2]
   some(:marker(shown)) = aimed.target else return none

@@ -6,11 +6,10 @@ import random
 import teleport { Origin, Pose, Readings, Room, Settings, Target, Teleporter, Triangle, Vec3 }
 import vectors { vec2, vec3 }
 import extra/space
+import /src/helpers { between, turn }
 
 // A point of the cross section. The brink is at (0, 0), and the land is where x is negative.
 type Point = vectors.Vec2<F64>
-
-fn between(edit rng: random.Rng, low: F64, high: F64) -> F64 { low + rng.float() * (high - low) }
 
 // The body has no width, so that only ledges decide where it can land.
 fn random_settings(edit rng: random.Rng) -> Settings {
@@ -93,12 +92,12 @@ fn is_steep_at(land: [Point], x: F64, settings: Settings) -> Bool {
   (near.y - far.y).abs().atan2(near.x - far.x).to_degrees() > settings.max_slope_degrees
 }
 
-fn drawn_out(section: [Point], turn: space.Quat<F64>) -> List<Triangle> {
+fn drawn_out(section: [Point], swing: space.Quat<F64>) -> List<Triangle> {
   var triangles = List<Triangle>()
   for at in 1..section.size {
     (a, b) = (section[at - 1], section[at])
     [p, q, r, s] = [(a, 9.0), (a, -9.0), (b, -9.0), (b, 9.0)].map(
-      ((point, z)) => turn.rotate(vec3(point.x, point.y, z))
+      ((point, z)) => swing.rotate(vec3(point.x, point.y, z))
     ) else panic("there are four corners")
     triangles.append(teleport.quad(p, q, r, s))
   }
@@ -127,8 +126,8 @@ fn expect_only_the_brink_to_count(
   settings: Settings,
   slack: F64 = 0.0,
 ) {
-  turn = space.Quat.from_euler(:yxz, between(edit rng, -3.2, 3.2), 0.0, 0.0)
-  room = Room.new(drawn_out(land, turn))
+  swing = turn(between(edit rng, -3.2, 3.2))
+  room = Room.new(drawn_out(land, swing))
   margin = settings.ledge_margin
 
   // A nudge that would end on the side of a groove or a step goes on to the ground beyond it.
@@ -139,7 +138,7 @@ fn expect_only_the_brink_to_count(
   farthest = if ends_badly { 1.35 * margin + 0.06 } else { margin + 0.01 }
   for _ in 0..10 {
     x = -between(edit rng, 0.001, 2.0 * margin)
-    aim = turn.rotate(vec3(x, height_at(land, x), 0.0))
+    aim = swing.rotate(vec3(x, height_at(land, x), 0.0))
     target = target_at(room, aim, settings)
     if is_steep_at(land, x, settings) {
       expect target == :refused(:too_steep)
@@ -147,7 +146,7 @@ fn expect_only_the_brink_to_count(
     }
 
     :marker(marker) = target else panic("{target} at {x}")
-    inland = -marker.position.dot(turn.rotate(vec3(1.0, 0.0, 0.0)))
+    inland = -marker.position.dot(swing.rotate(vec3(1.0, 0.0, 0.0)))
     if -x > margin {
       expect (marker.position - aim).length() <= 1e-9
     } else {

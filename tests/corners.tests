@@ -6,12 +6,11 @@ import random
 import teleport { Frame, Origin, Pose, Readings, Room, Settings, Teleporter, Triangle, Vec3 }
 import vectors { vec2, vec3 }
 import extra/space
+import /src/helpers { between }
 
 type Point = vectors.Vec2<F64>
 
 const margin = 0.3
-
-fn between(edit rng: random.Rng, low: F64, high: F64) -> F64 { low + rng.float() * (high - low) }
 
 fn heading(angle: F64) -> Point { vec2(angle.cos(), angle.sin()) }
 

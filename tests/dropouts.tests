@@ -1,33 +1,26 @@
 // The tracker loses the controller or the headset for a few frames, while someone aims.
 
 import random
-import teleport {
-  Block, Frame, Marker, Obstacle, Origin, Outcome, Pose, Readings, Room, Settings, Teleporter, Tilt,
-  Vec3,
-}
+import teleport { Frame, Marker, Origin, Outcome, Pose, Readings, Room, Settings, Teleporter }
 import vectors { vec2, vec3 }
 import extra/space
+import /src/helpers { block, centered, floor, forward, is_near, room_with, turn }
 
 const head = Pose { at: vec3(0.0, 1.6, 0.0), turn: space.Quat.identity() }
 const hand = Pose { at: vec3(0.0, 1.2, -0.2), turn: space.Quat.identity() }
-const centered: Tilt = vec2(0.0, 0.0)
-const forward: Tilt = vec2(0.0, 1.0)
 
 const tracked = Readings { head, hand, stick: forward }
 const no_hand = Readings { ..tracked, hand: none }
 const no_head = Readings { ..tracked, head: none }
 const neither = Readings { ..no_hand, head: none }
 
-fn room_with(blocks: [Block]) -> Room {
-  floor = Block.between(vec3(-20.0, 0.0, -20.0), vec3(20.0, 0.0, 20.0))
-  Room.new(floor.top(), blocks.map(each => Obstacle.block(each)))
+// It's wide enough for an aim in any direction, and has a wall right across it at each z.
+fn hall(walls: [F64] = []) -> Room {
+  wide = (-20.0, 20.0)
+  room_with(walls.map(z => block(wide, (0.0, 3.0), (z, z - 0.1))), floor(wide, wide))
 }
 
-fn wall(face: F64) -> Block {
-  Block.between(vec3(-20.0, 0.0, face), vec3(20.0, 3.0, face - 0.1))
-}
-
-data App { teleporter: Teleporter, room: Room = room_with([]), origin: Origin = Origin {} }
+data App { teleporter: Teleporter, room: Room = hall(), origin: Origin = Origin {} }
 
 fn App.step(edit self, readings: Readings, elapsed: Duration = 10ms) -> Frame {
   frame = @teleporter.update(@room, @origin, readings, elapsed)
@@ -58,10 +51,8 @@ fn marker_in(frame: Frame) -> Marker {
   marker
 }
 
-fn is_near(a: Vec3, b: Vec3) -> Bool { (a - b).length() <= 0.01 }
-
 fn is_at(frame: Frame, x: F64, z: F64) -> Bool {
-  is_near(marker_in(frame).position, vec3(x, 0.0, z))
+  is_near(marker_in(frame).position, vec3(x, 0.0, z), 0.01)
 }
 
 fn is_lost(frame: Frame) -> Bool {
@@ -113,7 +104,7 @@ test "a facing can be chosen while the controller is missing" {
 test "the arc is traced anew in this frame's room" {
   var (app, _) = aiming()
   _ = app.run(no_hand, 2)
-  app.room = room_with([wall(-3.0)])
+  app.room = hall([-3.0])
   expect app.run(no_hand, 3).all(frame => is_at(frame, 0.0, -2.75))
 }
 
@@ -149,7 +140,7 @@ test "a frame that fails neither replaces a kept pose nor adds to its time" {
 
 test "letting go at a refused target gives its reason within the grace, and not past it" {
   var (app, _) = aiming()
-  app.room = room_with([wall(-0.05)])
+  app.room = hall([-0.05])
   (count, outcome): (Int, Outcome) =
     each((14, :refused(:reaching_through)), (15, :refused(:not_tracked)))
   expect app.run(no_hand, count).all(frame => frame.target == :refused(:reaching_through))
@@ -177,12 +168,12 @@ test "a jump that starts with a kept headset goes by where the head is at the mo
   _ = app.run(no_head, 5) + app.run(Readings { ..no_head, stick: centered }, 5)
   stepped = Pose { ..head, at: vec3(0.3, 1.6, 0.4) }
   expect app.let_go(Readings { ..tracked, head: stepped }) == [:jumped(marker_in(shown))]
-  expect is_near(app.origin.to_world(stepped.at), vec3(0.0, 1.6, -5.1))
+  expect is_near(app.origin.to_world(stepped.at), vec3(0.0, 1.6, -5.1), 0.01)
 }
 
 test "someone who steps behind a wall while the headset is missing doesn't jump through it" {
   var (app, shown) = aiming()
-  app.room = room_with([wall(0.3)])
+  app.room = hall([0.3])
   expect app.run(no_head, 5).all(frame => frame == shown)
   behind = Pose { ..head, at: vec3(0.0, 1.6, 0.4) }
   expect app.let_go(Readings { ..tracked, head: behind }) == [:refused(:way_blocked)]
@@ -232,7 +223,7 @@ fn last_pose(ticks: [Tick], grace: Duration, pose_in: fn(Readings) -> Pose?) -> 
 fn jogged(edit rng: random.Rng, pose: Pose) -> Pose {
   Pose {
     at: pose.at + vec3(rng.float() - 0.5, rng.float() - 0.5, rng.float() - 0.5) * 0.4,
-    turn: space.Quat.from_euler(:yxz, rng.float() * 4.0 - 2.0, rng.float() - 0.9, 0.0),
+    turn: turn(rng.float() * 4.0 - 2.0, rng.float() - 0.9),
   }
 }
 
@@ -260,7 +251,7 @@ fn random_ticks(edit rng: random.Rng) -> List<Tick> {
 fn compare_with_model(seed: Int, tracking_grace: Duration) -> List<Frame> {
   var rng = random.new(seed)
   ticks = random_ticks(edit rng)
-  room = room_with([wall(-3.0), wall(0.25)])
+  room = hall([-3.0, 0.25])
   var app = App { teleporter: Teleporter.new(Settings { tracking_grace }), room }
   var model = App { teleporter: Teleporter.new(Settings { tracking_grace: 0s }), room }
   var frames = List<Frame>(), is_jumping = false, is_canceled = false

@@ -2,20 +2,12 @@
 // slope. Each try is judged by which side of the fence it ends on.
 
 import random
-import teleport { Block, Frame, Obstacle, Origin, Pose, Readings, Room, Teleporter, Triangle, Vec3 }
+import teleport { Block, Frame, Obstacle, Origin, Pose, Readings, Room, Teleporter, Triangle }
 import vectors { vec2, vec3 }
-import extra/space
-
-const up: Vec3 = vec3(0.0, 1.0, 0.0)
-
-fn between(edit rng: random.Rng, low: F64, high: F64) -> F64 { low + rng.float() * (high - low) }
+import /src/helpers { between, mesh, turn, up }
 
 // Any size from a nanometer up to this one is as likely as one that's ten times as large.
 fn up_to(edit rng: random.Rng, most: F64) -> F64 { between(edit rng, 1e-9.ln(), most.ln()).exp() }
-
-fn turn(yaw: F64, pitch: F64 = 0.0) -> space.Quat<F64> {
-  space.Quat.from_euler(:yxz, yaw, pitch, 0.0)
-}
 
 // Returns the frames of an aim, a release and a move.
 fn play(room: Room, pitch: F64) -> List<Frame> {
@@ -32,12 +24,9 @@ fn play(room: Room, pitch: F64) -> List<Frame> {
   )
 }
 
-fn as_obstacles(triangles: [Triangle], lift: F64 = 0.0) -> List<Obstacle> {
-  triangles.map(each => Obstacle.triangle(Triangle {
-    a: each.a + up * lift,
-    b: each.b + up * lift,
-    c: each.c + up * lift,
-  }))
+fn raised(triangles: [Triangle], height: F64) -> List<Triangle> {
+  lift = up * height
+  triangles.map(each => Triangle { a: each.a + lift, b: each.b + lift, c: each.c + lift })
 }
 
 fn aim_at_foot(seed: Int) {
@@ -50,7 +39,7 @@ fn aim_at_foot(seed: Int) {
   // The ground may have an obstacle's skin, which is within a millimeter of it.
   ground = teleport.quad(corners[0], corners[1], corners[2], corners[3])
   skin: List<Obstacle> = if rng.chance(0.5) {
-    as_obstacles(ground, up_to(edit rng, 9e-4))
+    mesh(raised(ground, up_to(edit rng, 9e-4)))
   } else {
     []
   }
@@ -76,7 +65,7 @@ fn aim_at_foot(seed: Int) {
     center = foot - facing * (thickness / 2.0)
     [:block(Block { center, size: vec3(10.0, 2.0 * height, thickness), yaw })]
   } else {
-    as_obstacles(teleport.quad(foot - along, foot + along, foot + along + top, foot - along + top))
+    mesh(teleport.quad(foot - along, foot + along, foot + along + top, foot - along + top))
   }
 
   // An aim under a fence that leans over it may be refused, like any other that's under something.

@@ -1,33 +1,14 @@
 // Someone aims at walls, furniture and stairs, and gets the landing that they plainly meant.
 
 import teleport {
-  Block, Frame, Marker, Obstacle, Origin, Outcome, Pose, Readings, Refusal, Room, Settings, Spot,
-  Teleporter, Triangle, Vec3,
+  Block, Frame, Marker, Origin, Outcome, Pose, Readings, Refusal, Room, Settings, Spot, Teleporter,
+  Triangle, Vec3,
 }
 import vectors { vec2, vec3 }
 import extra/space
+import /src/helpers { across, block, floor, mesh, room_of, room_with, wall }
 
 const head = Pose { at: vec3(0.0, 1.6, 0.0), turn: space.Quat.identity() }
-
-fn block(x: (F64, F64), y: (F64, F64), z: (F64, F64)) -> Block {
-  Block.between(vec3(x.0, y.0, z.0), vec3(x.1, y.1, z.1))
-}
-
-// These are right across the room.
-fn across(y: (F64, F64), z: (F64, F64)) -> Block { block((-9.0, 9.0), y, z) }
-fn wall(face: F64) -> Block { across((0.0, 3.0), (face, face - 0.1)) }
-
-fn floor(
-  x: (F64, F64) = (-9.0, 9.0),
-  z: (F64, F64) = (-20.0, 9.0),
-  y: F64 = 0.0,
-) -> List<Triangle> {
-  block(x, (y, y), z).top()
-}
-
-fn room_with(blocks: [Block], walkable: List<Triangle> = floor(), spots: [Spot] = []) -> Room {
-  Room.new(walkable, blocks.map(each => Obstacle.block(each)), spots)
-}
 
 data Try { aimed: Frame, outcome: Outcome }
 
@@ -175,7 +156,7 @@ test "an aim at a wall lands at its foot, and the arc still ends on the wall" {
 fn fence(height: F64) -> Room {
   (left, right, top) = (vec3(-9.0, 0.0, -3.0), vec3(9.0, 0.0, -3.0), vec3(0.0, height, 0.0))
   triangles = teleport.quad(left, right, right + top, left + top)
-  Room.new(floor(), triangles.map(each => Obstacle.triangle(each)))
+  Room.new(floor(), mesh(triangles))
 }
 
 test "an aim at the very foot of a fence or a wall lands before it" {
@@ -235,10 +216,8 @@ fn stairs() -> List<Block> {
   })
 }
 
-fn with_tops(blocks: [Block]) -> List<Triangle> { floor() + blocks.flat_map(each => each.top()) }
-
 test "an aim at a riser lands on the tread below it" {
-  made = try_in(room_with(stairs(), with_tops(stairs())))
+  made = try_in(room_of(floor(), stairs()))
   made.expect_landed(0.0, 0.54, -3.29)
   expect made.arc_end().z.is_near(-3.54, 1e-6)
 }
@@ -252,7 +231,7 @@ fn stairs_with_nosings() -> Room {
     blocks.push(block((-1.0, 1.0), (top - 0.03, top), (front + 0.025, front)))
   }
 
-  room_with(blocks, with_tops(blocks))
+  room_of(floor(), blocks)
 }
 
 test "an aim under a stair's nosing steps clear, and is too tight if it may not" {

@@ -3,15 +3,12 @@
 // geometry.
 
 import random
-import teleport {
-  Block, Frame, Obstacle, Origin, Pose, Readings, Room, Settings, Target, Teleporter, Vec3,
-}
+import teleport { Block, Frame, Origin, Pose, Readings, Room, Settings, Target, Teleporter, Vec3 }
 import vectors { vec2, vec3 }
 import extra/space
+import /src/helpers { between, room_with }
 
 type Point = vectors.Vec2<F64>
-
-fn between(edit rng: random.Rng, low: F64, high: F64) -> F64 { low + rng.float() * (high - low) }
 
 // A box whose length runs `along` a unit vector.
 data Item { center: Point, along: Point, half: Point, low: F64, high: F64 }
@@ -80,8 +77,8 @@ fn random_scene(edit rng: random.Rng) -> Scene {
 }
 
 fn Scene.room(self) -> Room {
-  solids = (@items + [@platform]).map(item => Obstacle.block(item.block()))
-  Room.new(@floor.block().top() + @platform.block().top(), solids)
+  solids = (@items + [@platform]).map(item => item.block())
+  room_with(solids, @floor.block().top() + @platform.block().top())
 }
 
 fn Scene.height_at(self, point: Point) -> F64 {

@@ -4,11 +4,11 @@
 
 import random
 import teleport {
-  Frame, Marker, Obstacle, Origin, Outcome, Pose, Readings, Room, Settings, Teleporter, Triangle,
-  Vec3,
+  Frame, Marker, Origin, Outcome, Pose, Readings, Room, Settings, Teleporter, Triangle, Vec3,
 }
 import vectors { vec2, vec3 }
 import extra/space
+import /src/helpers { between, mesh, turn }
 
 // The deck is a square around the origin, with a drop on every side.
 const half_width = 4.0
@@ -24,8 +24,6 @@ data Scene {
   gradient: vectors.Vec2<F64>,
   panels: List<Triangle>,
 }
-
-fn between(edit rng: random.Rng, low: F64, high: F64) -> F64 { low + rng.float() * (high - low) }
 
 fn scattered(edit rng: random.Rng, reach: F64) -> Vec3 {
   vec3(rng.float() - 0.5, rng.float() - 0.5, rng.float() - 0.5) * (2.0 * reach)
@@ -66,7 +64,7 @@ fn Scene.room(self, door: [Triangle] = []) -> Room {
     ((x, z)) => @on_deck(vec3(x, 0.0, z) * half_width)
   )
   deck = teleport.quad(corners[0], corners[1], corners[2], corners[3])
-  Room.new(deck, (@panels + door).map(panel => Obstacle.triangle(panel)))
+  Room.new(deck, mesh(@panels + door))
 }
 
 fn Scene.is_too_steep(self) -> Bool {
@@ -172,8 +170,11 @@ fn wander(seed: Int, tries: Int) -> List<Outcome> {
     }
 
     eyes = origin.position + head.at
-    turn = space.Quat.from_euler(:yxz, 0.0, between(edit rng, -1.2, 0.5), 0.0)
-    hand = Pose { at: head.at + vec3(0.2, -0.4, -0.3), turn }
+    hand = Pose {
+      at: head.at + vec3(0.2, -0.4, -0.3),
+      turn: turn(0.0, between(edit rng, -1.2, 0.5)),
+    }
+
     door: F64? = if rng.chance(0.4) { eyes.x + between(edit rng, -2.0, 2.0) } else { none }
     later = if door is some(x) { scene.room(door_at(x)) } else { copy room }
 
@@ -271,8 +272,11 @@ fn wander_with_help(seed: Int, tries: Int) -> List<teleport.Refusal> {
       yaw: between(edit rng, -3.2, 3.2),
     }
 
-    turn = space.Quat.from_euler(:yxz, 0.0, between(edit rng, -1.2, 0.5), 0.0)
-    hand = Pose { at: head.at + vec3(0.2, -0.4, -0.3), turn }
+    hand = Pose {
+      at: head.at + vec3(0.2, -0.4, -0.3),
+      turn: turn(0.0, between(edit rng, -1.2, 0.5)),
+    }
+
     (plain, _) = aim_and_let_go(unhelped, room, room, origin, head, hand)
     (aimed, ended) = aim_and_let_go(scene.settings, room, room, origin, head, hand)
     expect aimed.arc == plain.arc

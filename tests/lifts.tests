@@ -2,42 +2,29 @@
 
 import math { tau }
 import teleport {
-  Block, Frame, Marker, Obstacle, Origin, Outcome, Pose, Readings, Room, Settings, Spot, Teleporter,
-  Triangle, Vec3,
+  Block, Frame, Marker, Origin, Outcome, Pose, Readings, Room, Settings, Spot, Teleporter, Triangle,
+  Vec3,
 }
 import vectors { vec2, vec3 }
 import extra/space
+import /src/helpers { across, block, floor, room_with, up }
 
 const head = Pose { at: vec3(0.0, 1.6, 0.0), turn: space.Quat.identity() }
 
 // This puts the marker at z = -5.1 on a floor at y = 0.
 const hand = Pose { at: vec3(0.0, 1.2, -0.2), turn: space.Quat.identity() }
 
-const up: Vec3 = vec3(0.0, 1.0, 0.0)
-
-// A block that's right across the way.
-fn across(y: (F64, F64), z: (F64, F64)) -> Block {
-  Block.between(vec3(-9.0, y.0, z.0), vec3(9.0, y.1, z.1))
-}
-
-fn floor(y: F64, z: (F64, F64)) -> List<Triangle> { across((y, y), z).top() }
-
-fn lift(top: F64, z: (F64, F64) = (-7.0, -3.0)) -> Block {
-  Block.between(vec3(-2.0, top - 0.3, z.0), vec3(2.0, top, z.1))
-}
+fn lift(top: F64, z: (F64, F64) = (-7.0, -3.0)) -> Block { block((-2.0, 2.0), (top - 0.3, top), z) }
 
 // A fixed floor ends at z = -3. The decks are solid, with walkable tops.
-fn room_with(
+fn dock(
   decks: [Block],
   obstacles: [Block] = [],
   walkable: [Triangle] = [],
   spots: [Spot] = [],
 ) -> Room {
-  Room.new(
-    floor(0.0, (-3.0, 9.0)) + decks.flat_map(deck => deck.top()) + walkable,
-    (decks + obstacles).map(block => Obstacle.block(block)),
-    spots,
-  )
+  ground = floor(z: (-3.0, 9.0)) + decks.flat_map(deck => deck.top()) + walkable
+  room_with(decks + obstacles, ground, spots)
 }
 
 data Jump { shown: Marker, outcome: Outcome, origin: Origin }
@@ -72,33 +59,32 @@ fn Jump.expect_refused(self, reason: teleport.Refusal) {
 
 test "the landing follows a lift by up to a step" {
   top = each(0.0005, 0.002, 0.1, 0.24, 0.25) * each(1.0, -1.0)
-  jump(room_with([lift(0.0)]), room_with([lift(top)])).expect_landed(top)
+  jump(dock([lift(0.0)]), dock([lift(top)])).expect_landed(top)
 }
 
 test "a lift that has moved by over a step, or has gone, is no ground" {
   decks: List<Block> = each([lift(0.3)], [lift(-0.3)], [lift(0.2501)], [lift(-0.2501)], [])
-  jump(room_with([lift(0.0)]), room_with(decks)).expect_refused(:no_ground)
+  jump(dock([lift(0.0)]), dock(decks)).expect_refused(:no_ground)
 }
 
 test "a lift that slides sideways doesn't carry the landing along" {
-  jump(room_with([lift(0.0)]), room_with([lift(-0.1, (-8.0, -4.0))])).expect_landed(-0.1)
+  jump(dock([lift(0.0)]), dock([lift(-0.1, (-8.0, -4.0))])).expect_landed(-0.1)
 }
 
 test "a low ceiling is measured from the lift's new height" {
   ceiling = across((1.95, 2.2), (-7.0, -3.0))
-  jump(room_with([lift(0.0)], [ceiling]), room_with([lift(0.1)], [ceiling]))
-    .expect_refused(:no_headroom)
+  jump(dock([lift(0.0)], [ceiling]), dock([lift(0.1)], [ceiling])).expect_refused(:no_headroom)
 }
 
 test "a curb that a lift sinks below is in the body's way" {
   curb = across((0.0, 0.2), (-5.4, -5.3))
-  jump(room_with([lift(0.0)], [curb]), room_with([lift(-0.1)], [curb])).expect_refused(:too_tight)
+  jump(dock([lift(0.0)], [curb]), dock([lift(-0.1)], [curb])).expect_refused(:too_tight)
 }
 
 test "a step that the lift turns into a drop is refused, and isn't nudged from" {
-  beyond = floor(-0.2, (-9.0, -5.2))
-  before = room_with([lift(0.0, (-5.2, -3.0))], walkable: beyond)
-  after = room_with([lift(0.1, (-5.2, -3.0))], walkable: beyond)
+  beyond = floor(z: (-9.0, -5.2), y: -0.2)
+  before = dock([lift(0.0, (-5.2, -3.0))], walkable: beyond)
+  after = dock([lift(0.1, (-5.2, -3.0))], walkable: beyond)
   jump(before, after).expect_refused(:too_narrow)
 }
 
@@ -119,7 +105,7 @@ fn normal_of(degrees: F64) -> Vec3 {
 }
 
 test "a deck that tilts gives its new normal, unless that's too steep" {
-  level = room_with([lift(0.0)])
+  level = dock([lift(0.0)])
   y = each(0.1, 0.0, -0.1)
   middle = jump(level, level).shown.position + up * y
   jump(level, Room.new(sloping(middle, 10.0))).expect_landed(y, normal_of(10.0))
@@ -128,25 +114,25 @@ test "a deck that tilts gives its new normal, unless that's too steep" {
 
 test "of several surfaces within a step, the highest is landed on" {
   (other, expected) = each((-0.2, -0.15), (-0.05, -0.05), (0.2, 0.2))
-  after = room_with([], walkable: floor(-0.15, (-7.0, -3.0)) + floor(other, (-7.0, -3.0)))
-  jump(room_with([lift(0.0)]), after).expect_landed(expected)
+  after = dock([], walkable: floor(z: (-7.0, -3.0), y: -0.15) + floor(z: (-7.0, -3.0), y: other))
+  jump(dock([lift(0.0)]), after).expect_landed(expected)
 }
 
 test "a spot at a lift's brink keeps its facing, and has to be there at the move" {
   lookout = Spot { position: vec3(0.0, 0.0, -5.25), facing: 1.0 }
   moved = Spot { position: lookout.position - up * 0.2, facing: 2.0 }
-  before = room_with([lift(0.0, (-5.3, -3.0))], spots: [lookout])
+  before = dock([lift(0.0, (-5.3, -3.0))], spots: [lookout])
   decks = [lift(-0.2, (-5.3, -3.0))]
-  made = jump(before, room_with(decks, spots: [Spot { position: up }, moved]))
+  made = jump(before, dock(decks, spots: [Spot { position: up }, moved]))
   expect made.shown.spot == 0 and made.shown.facing == 1.0
   made.expect_landed(-0.2)
-  jump(before, room_with(decks)).expect_refused(:too_narrow)
+  jump(before, dock(decks)).expect_refused(:too_narrow)
 }
 
 test "in a room that doesn't change, the jump has exactly the marker that was shown" {
   // The arc slips under the edge of a mat, which is then the highest surface over the marker.
-  mat = floor(0.0015, (-7.0, -5.0965))
-  room = room_with([lift(0.0)], walkable: mat)
+  mat = floor(z: (-7.0, -5.0965), y: 0.0015)
+  room = dock([lift(0.0)], walkable: mat)
   made = jump(room, room)
   expect made.shown.position.y < 0.001 and made.shown.position.z < -5.0965
   expect made.outcome == :jumped(made.shown)
@@ -155,34 +141,34 @@ test "in a room that doesn't change, the jump has exactly the marker that was sh
 // A lift that starts at z = -5.09 nudges the marker, and the arc then goes in by its side.
 test "a rising lift doesn't block the way, wherever its edge is and however thick it is" {
   (edge, thickness, top) = (each(-4.7, -4.9, -5.09), each(0.0, 0.05, 3.0), each(0.02, 0.25))
-  before = room_with([across((-thickness, 0.0), (-7.0, edge))])
-  jump(before, room_with([across((top - thickness, top), (-7.0, edge))])).expect_landed(top)
+  before = dock([across((-thickness, 0.0), (-7.0, edge))])
+  jump(before, dock([across((top - thickness, top), (-7.0, edge))])).expect_landed(top)
 }
 
 test "nor does a rim of the lift that can't be walked on" {
-  before = room_with([], [lift(0.0)], floor(0.0, (-7.0, -4.9)))
-  jump(before, room_with([], [lift(0.24)], floor(0.24, (-7.0, -4.9)))).expect_landed(0.24)
+  before = dock([], [lift(0.0)], floor(z: (-7.0, -4.9)))
+  jump(before, dock([], [lift(0.24)], floor(z: (-7.0, -4.9), y: 0.24))).expect_landed(0.24)
 }
 
 test "nor does a higher part of its deck, where that covers the arc's last part" {
-  before = room_with([lift(0.0), lift(0.15, (-4.7, -3.0))])
-  jump(before, room_with([lift(0.24), lift(0.39, (-4.7, -3.0))])).expect_landed(0.24)
+  before = dock([lift(0.0), lift(0.15, (-4.7, -3.0))])
+  jump(before, dock([lift(0.24), lift(0.39, (-4.7, -3.0))])).expect_landed(0.24)
 }
 
 test "a wall along the part of the arc that the lift covers blocks the way" {
   wall = across((0.0, each(3.0, 0.25)), (-4.7, -4.6))
-  jump(room_with([lift(0.0)]), room_with([lift(0.24)], [wall])).expect_refused(:way_blocked)
+  jump(dock([lift(0.0)]), dock([lift(0.24)], [wall])).expect_refused(:way_blocked)
 }
 
 test "a lift that covers the arc under a hanging wall blocks the way" {
   wall = across((0.2, 3.0), (-4.8, -4.79))
-  before = room_with([lift(0.0)], [wall])
-  jump(before, room_with([lift(0.13)], [wall])).expect_landed(0.13)
-  jump(before, room_with([lift(each(0.19, 0.21))], [wall])).expect_refused(:way_blocked)
+  before = dock([lift(0.0)], [wall])
+  jump(before, dock([lift(0.13)], [wall])).expect_landed(0.13)
+  jump(before, dock([lift(each(0.19, 0.21))], [wall])).expect_refused(:way_blocked)
 }
 
 fn hall(y: F64, doors: [Block] = [], deck: [Triangle] = []) -> Room {
-  Room.new(floor(y, (-20.0, 9.0)) + deck, doors.map(door => Obstacle.block(door)))
+  room_with(doors, floor(y: y) + deck)
 }
 
 test "a door that closes to under a step above a risen floor blocks the way" {
@@ -195,7 +181,7 @@ test "a door that closes to under a step above a risen floor blocks the way" {
 }
 
 test "so does one on a deck that rises by only 4 cm into a flat arc" {
-  (before, risen) = (hall(0.0, [], floor(1.1, (-9.0, -1.0))), floor(1.14, (-9.0, -1.0)))
+  (before, risen) = (hall(0.0, [], floor(z: (-9.0, -1.0), y: 1.1)), floor(z: (-9.0, -1.0), y: 1.14))
   door = across((1.15, 4.0), (-1.33, -1.29))
   jump(before, hall(0.0, [door], risen)).expect_refused(:way_blocked)
 
@@ -205,8 +191,8 @@ test "so does one on a deck that rises by only 4 cm into a flat arc" {
 }
 
 test "a bar on the arc blocks the way, though it's lower than the lift beyond it" {
-  after = room_with([lift(0.24, (-7.0, -4.78))], [across((0.0, 0.2), (-4.73, -4.72))])
-  jump(room_with([lift(0.0, (-7.0, -4.78))]), after).expect_refused(:way_blocked)
+  after = dock([lift(0.24, (-7.0, -4.78))], [across((0.0, 0.2), (-4.73, -4.72))])
+  jump(dock([lift(0.0, (-7.0, -4.78))]), after).expect_refused(:way_blocked)
 }
 
 test "other ground that gets into the arc blocks the way" {
@@ -218,21 +204,20 @@ test "other ground that gets into the arc blocks the way" {
     (0.0, across((0.0, 0.1), (-4.95, -4.9))),
   )
 
-  jump(room_with([lift(0.0)]), room_with([lift(top), crate])).expect_refused(:way_blocked)
+  jump(dock([lift(0.0)]), dock([lift(top), crate])).expect_refused(:way_blocked)
 }
 
 test "a slot that the arc went through stays open while the lift rises" {
   walls = [across((0.0, 0.3), (-4.4, -4.39)), across((0.35, 3.0), (-4.4, -4.39))]
-  jump(room_with([lift(0.0)], walls), room_with([lift(0.2)], walls)).expect_landed(0.2)
+  jump(dock([lift(0.0)], walls), dock([lift(0.2)], walls)).expect_landed(0.2)
 }
 
 // The arc ends on a floor that's 10 cm lower, at z = -5.3, either short of the lift or beyond it.
 test "a rising lift doesn't block the way to a spot on it" {
   (z, middle) = each(((-7.0, -5.5), -6.0), ((-5.0, -4.0), -4.8))
   spots = [Spot { position: vec3(0.0, 0.0, middle), radius: 1.0 }]
-  lower = floor(-0.1, (-9.0, -3.0))
-  made =
-    jump(room_with([lift(0.0, z)], [], lower, spots), room_with([lift(0.24, z)], [], lower, spots))
+  lower = floor(z: (-9.0, -3.0), y: -0.1)
+  made = jump(dock([lift(0.0, z)], [], lower, spots), dock([lift(0.24, z)], [], lower, spots))
   expect made.shown.spot == 0
   made.expect_landed(0.24)
 }
@@ -253,7 +238,7 @@ test "every jump to a bobbing deck is made" {
   for at in 0..25 {
     top = bobbing(start + 11ms * at)
     readings = Readings { head, hand, stick: vec2(0.0, if 1 <= at <= 8 { 1.0 } else { 0.0 }) }
-    frame = teleporter.update(room_with([lift(top)]), Origin {}, readings, 11ms)
+    frame = teleporter.update(dock([lift(top)]), Origin {}, readings, 11ms)
     if frame.outcome is none { continue }
     expect frame.has_jumped() and (frame.origin.position.y - top).abs() <= 1e-9
     jumps += 1

@@ -3,18 +3,11 @@
 // package's geometry.
 
 import random
-import teleport { Block, Frame, Obstacle, Origin, Pose, Readings, Room, Settings, Teleporter, Vec3 }
+import teleport { Block, Frame, Origin, Pose, Readings, Room, Settings, Teleporter, Vec3 }
 import vectors { vec2, vec3 }
-import extra/space
+import /src/helpers { between, floor, room_with, turn, up }
 
-const up: Vec3 = vec3(0.0, 1.0, 0.0)
-const floor = Block.between(vec3(-30.0, 0.0, -30.0), vec3(30.0, 0.0, 30.0))
-
-fn between(edit rng: random.Rng, low: F64, high: F64) -> F64 { low + rng.float() * (high - low) }
-
-fn turn(yaw: F64, pitch: F64 = 0.0) -> space.Quat<F64> {
-  space.Quat.from_euler(:yxz, yaw, pitch, 0.0)
-}
+const ground = floor((-30.0, 30.0), (-30.0, 30.0))
 
 // Returns the frames of an aim, a release and a move.
 fn play(room: Room, pitch: F64, settings: Settings) -> List<Frame> {
@@ -48,7 +41,7 @@ fn aim_under(seed: Int) -> Extra? {
   var rng = random.new(seed)
   settings = Settings { step_height: between(edit rng, 0.05, 0.3) }
   pitch = between(edit rng, -0.8, 0.5)
-  end = play(Room.new(floor.top()), pitch, settings)[2].arc.last() else panic("there's an arc")
+  end = play(Room.new(ground), pitch, settings)[2].arc.last() else panic("there's an arc")
   top = between(edit rng, 0.003, settings.step_height)
   underside = if rng.chance(0.3) { top } else { top * between(edit rng, 0.5, 1.0) }
   edge = Edge {
@@ -67,8 +60,8 @@ fn aim_under(seed: Int) -> Extra? {
     :fence => solids.push(edge.block(0.0, (top, top + height)))
   }
 
-  walkable = floor.top() + if is_walkable { low.top() } else { [] }
-  frames = play(Room.new(walkable, solids.map(each => Obstacle.block(each))), pitch, settings)
+  walkable = ground + if is_walkable { low.top() } else { [] }
+  frames = play(room_with(solids, walkable), pitch, settings)
   if frames[2].arc.last() is some(last) and (last - end).length() > 1e-9 { return none }
 
   match extra {

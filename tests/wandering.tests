@@ -2,11 +2,9 @@
 // list of blocks alone, with none of the package's geometry.
 
 import random
-import teleport { Block, Marker, Obstacle, Origin, Pose, Readings, Room, Spot, Teleporter, Vec3 }
+import teleport { Block, Marker, Origin, Pose, Readings, Spot, Teleporter, Vec3 }
 import vectors { vec2, vec3 }
-import extra/space
-
-fn between(edit rng: random.Rng, low: F64, high: F64) -> F64 { low + rng.float() * (high - low) }
+import /src/helpers { between, room_with, turn }
 
 fn scattered(edit rng: random.Rng, y: F64) -> Vec3 {
   vec3(between(edit rng, -5.0, 5.0), y, between(edit rng, -5.0, 5.0))
@@ -27,10 +25,6 @@ fn random_blocks(edit rng: random.Rng) -> List<Block> {
 
 // Nobody should ever get past this, though the floor goes on behind it.
 const wall = Block.between(vec3(3.0, -1.0, -100.0), vec3(3.01, 100.0, 100.0))
-
-fn turn(yaw: F64, pitch: F64 = 0.0) -> space.Quat<F64> {
-  space.Quat.from_euler(:yxz, yaw, pitch, 0.0)
-}
 
 fn is_over(block: Block, point: Vec3) -> Bool {
   local = turn(-block.yaw).rotate(point - block.center)
@@ -70,8 +64,7 @@ fn wander(seed: Int, tries: Int) -> Int {
   var rng = random.new(seed)
   blocks = random_blocks(edit rng)
   spots = List.filled_by(4, _ => Spot { position: scattered(edit rng, 0.0), radius: 1.5 })
-  obstacles = (blocks + [wall]).map(block => Obstacle.block(block))
-  room = Room.new(blocks.flat_map(block => block.top()), obstacles, spots)
+  room = room_with(blocks + [wall], blocks.flat_map(block => block.top()), spots)
 
   var teleporter = Teleporter.new(), origin = Origin {}, jumps = 0
   head_at = vec3(between(edit rng, -2.0, 2.0), 1.6, between(edit rng, -2.0, 2.0))
