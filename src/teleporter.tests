@@ -1,5 +1,6 @@
 import vectors { vec2, vec3 }
 import extra/space
+import ./driver { App, marker_in, outcomes_in }
 import ./geometry { up }
 import ./helpers {
   Degrees, centered, floor, is_heading, is_near, mesh_wall, pose, radians, solid, tilted,
@@ -8,43 +9,18 @@ import ./helpers {
 import ./room { Spot }
 import ./solids { Obstacle, Triangle }
 
-// An app, with someone who stands off center and aims a little downward along -z.
-data App {
-  room: Room,
-  teleporter: Teleporter = Teleporter.new(),
-  origin: Origin = Origin {},
-  readings: Readings = Readings {
-    head: pose(vec3(1.0, 1.6, 0.5), 20),
-    hand: pose(vec3(1.2, 1.2, 0.2), 0, -10),
-    stick: centered,
-  },
+// Someone stands off center in this room, and aims a little downward along -z.
+fn app_in(room: Room) -> App {
+  (head, hand) = (pose(vec3(1.0, 1.6, 0.5), 20), pose(vec3(1.2, 1.2, 0.2), 0, -10))
+  App { room, readings: Readings { head, hand, stick: centered } }
 }
 
-fn open_floor() -> App { App { room: Room.new(wide_floor()) } }
-
-fn App.hold(edit self, tilt: Tilt, count: Int) -> List<Frame> {
-  @readings.stick = tilt
-  var frames = List<Frame>()
-  for _ in 0..count {
-    frame = @teleporter.update(@room, @origin, @readings, 10ms)
-    @origin = frame.origin
-    frames.push(frame)
-  }
-
-  frames
-}
+fn open_floor() -> App { app_in(Room.new(wide_floor())) }
 
 // Aims with the stick rolled to this angle, and returns the last frame.
 fn App.aim_with(edit self, degrees: Int = 0) -> Frame {
   _ = @hold(centered, 1) + @hold(tilted(0), 5)
   @hold(tilted(degrees), 5)[4]
-}
-
-fn App.let_go(edit self) -> List<Outcome> { @hold(centered, 40).filter_map(frame => frame.outcome) }
-
-fn marker_in(frame: Frame) -> Marker {
-  some(:marker(marker)) = frame.target else panic("no marker")
-  marker
 }
 
 test "nothing is shown until the stick is pushed" {
@@ -108,7 +84,7 @@ test "the camera ends up facing as the marker showed, whatever turned in between
 
 test "the camera ends up facing as a spot says" {
   spot = Spot { position: vec3(1.2, 0.0, -3.0), radius: 2.0, facing: radians(-100) }
-  var app = App { room: Room.new(wide_floor(), [], [spot]) }
+  var app = app_in(Room.new(wide_floor(), [], [spot]))
   expect marker_in(app.aim_with(60)).facing == spot.facing
   expect app.let_go() is [:jumped(_)] and is_heading(app.camera_heading(), -100)
 }
@@ -137,16 +113,16 @@ test "with turning off, the play area keeps its yaw" {
 }
 
 test "a refused release gives its reason once, and doesn't fade" {
-  var app = App { room: Room.new(wide_floor(), [solid((-5.0, 5.0), (1.5, 2.0), (-9.0, -2.0))]) }
+  var app = app_in(Room.new(wide_floor(), [solid((-5.0, 5.0), (1.5, 2.0), (-9.0, -2.0))]))
   frame = app.aim_with()
   expect frame.target == :refused(:no_headroom) and frame.arc.size > 2
   frames = app.hold(centered, 40)
-  expect frames.filter_map(each => each.outcome) == [:refused(:no_headroom)]
+  expect outcomes_in(frames) == [:refused(:no_headroom)]
   expect frames.all(each => each.fade == 0.0 and each.origin == Origin {})
 }
 
 fn under_two_meters(eye_height: F64) -> App {
-  var app = App { room: Room.new(wide_floor(), [solid((-5.0, 5.0), (2.0, 2.1), (-9.0, -2.0))]) }
+  var app = app_in(Room.new(wide_floor(), [solid((-5.0, 5.0), (2.0, 2.1), (-9.0, -2.0))]))
   app.readings.head = pose(vec3(1.0, eye_height, 0.5))
   app
 }
@@ -170,7 +146,7 @@ test "a tall person who stands up during the fade isn't put under a low ceiling"
 }
 
 test "a hand that's put through a wall can't aim" {
-  var app = App { room: Room.new(wide_floor(), [solid((-5.0, 5.0), (0.0, 3.0), (0.3, 0.35))]) }
+  var app = app_in(Room.new(wide_floor(), [solid((-5.0, 5.0), (0.0, 3.0), (0.3, 0.35))]))
   expect app.aim_with().target == :refused(:reaching_through)
   expect app.let_go() == [:refused(:reaching_through)]
 }
@@ -184,7 +160,7 @@ test "without help, a mesh wall stops the hand, the arc and the body" {
     (landing.z - 0.2, Refusal.too_tight),
   )
 
-  var app = App { room: Room.new(wide_floor(), mesh_wall(z)) }
+  var app = app_in(Room.new(wide_floor(), mesh_wall(z)))
   app.teleporter.settings = Settings { help_reach: 0.0, help_fall: 0.0 }
   expect app.aim_with().target == :refused(reason)
   expect app.let_go() == [:refused(reason)] and app.origin == Origin {}
@@ -202,9 +178,7 @@ test "a door that closes during the fade stops the jump, and the view comes back
 
 // Aims level along -z, which puts the marker at z = -5.1.
 fn aiming_level() -> App {
-  var app = open_floor()
-  app.readings.head = pose(vec3(0.0, 1.6, 0.0))
-  app.readings.hand = pose(vec3(0.0, 1.2, -0.2))
+  var app = App { room: Room.new(wide_floor()) }
   expect marker_in(app.aim_with()).position.z.is_near(-5.1, 0.01)
   app
 }
@@ -320,20 +294,12 @@ test "a release during the fade out is dropped, and one during the fade in hops 
 
 // Returns 30 frames of 25 ms. The stick is pushed in frames 1 to 3, and from 5 to `last_push`.
 fn double_tap(last_push: Int) -> List<Frame> {
-  room = Room.new(wide_floor())
-  (head, hand) = (pose(vec3(0.0, 1.6, 0.0)), pose(vec3(0.0, 1.2, -0.2)))
-  var teleporter = Teleporter.new(), origin = Origin {}, frames = List<Frame>()
-  for at in 0..30 {
-    stick = if 1 <= at <= 3 or 5 <= at <= last_push { tilted(0) } else { centered }
-    frame = teleporter.update(room, origin, Readings { head, hand, stick }, 25ms)
-    origin = frame.origin
-    frames.push(frame)
-  }
-
-  frames
+  var app = App { room: Room.new(wide_floor()) }
+  first = app.hold(centered, 1, 25ms) + app.hold(tilted(0), 3, 25ms) + app.hold(centered, 1, 25ms)
+  first + app.hold(tilted(0), last_push - 4, 25ms) + app.hold(centered, 29 - last_push, 25ms)
 }
 
-fn outcomes_in(frames: [Frame]) -> List<Text> {
+fn timed_outcomes(frames: [Frame]) -> List<Text> {
   var outcomes = List<Text>()
   for at, frame in frames {
     match frame.outcome {
@@ -348,14 +314,14 @@ fn outcomes_in(frames: [Frame]) -> List<Text> {
 
 test "a second tap that ends in the dark shows nothing and does nothing" {
   frames = double_tap(10)
-  expect outcomes_in(frames) == ["9: z = -5.1"]
+  expect timed_outcomes(frames) == ["9: z = -5.1"]
   expect frames[10].fade == 1.0 and frames[10].arc.is_empty() and frames[10].target is none
 }
 
 test "a second tap that lasts until the view starts to clear hops again" {
   frames = double_tap(11)
   expect frames[11].fade.is_near(0.83, 0.01) and frames[11].target is some(:marker(_))
-  expect outcomes_in(frames) == ["9: z = -5.1", "15: z = -10.2"]
+  expect timed_outcomes(frames) == ["9: z = -5.1", "15: z = -10.2"]
 }
 
 test "bad input is refused, and the aim goes on" {

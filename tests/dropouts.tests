@@ -1,15 +1,12 @@
 // The tracker loses the controller or the headset for a few frames, while someone aims.
 
 import random
-import teleport { Frame, Marker, Origin, Outcome, Pose, Readings, Room, Settings, Teleporter }
+import teleport { Frame, Origin, Outcome, Pose, Readings, Room, Settings, Teleporter }
 import vectors { vec2, vec3 }
-import extra/space
+import /src/driver { App, level_hand, level_head, marker_in, outcomes_in }
 import /src/helpers { block, centered, floor, forward, is_near, room_with, turn }
 
-const head = Pose { at: vec3(0.0, 1.6, 0.0), turn: space.Quat.identity() }
-const hand = Pose { at: vec3(0.0, 1.2, -0.2), turn: space.Quat.identity() }
-
-const tracked = Readings { head, hand, stick: forward }
+const tracked = Readings { head: level_head, hand: level_hand, stick: forward }
 const no_hand = Readings { ..tracked, hand: none }
 const no_head = Readings { ..tracked, head: none }
 const neither = Readings { ..no_hand, head: none }
@@ -20,35 +17,18 @@ fn hall(walls: [F64] = []) -> Room {
   room_with(walls.map(z => block(wide, (0.0, 3.0), (z, z - 0.1))), floor(wide, wide))
 }
 
-data App { teleporter: Teleporter, room: Room = hall(), origin: Origin = Origin {} }
-
-fn App.step(edit self, readings: Readings, elapsed: Duration = 10ms) -> Frame {
-  frame = @teleporter.update(@room, @origin, readings, elapsed)
-  @origin = frame.origin
-  frame
-}
-
-fn App.run(edit self, readings: Readings, count: Int) -> List<Frame> {
-  List.filled_by(count, _ => @step(readings))
-}
-
-// Centers the stick until any fade is over.
-fn App.let_go(edit self, readings: Readings = tracked) -> List<Outcome> {
-  @run(Readings { ..readings, stick: centered }, 40).filter_map(frame => frame.outcome)
+fn App.let_go_with(edit self, readings: Readings) -> List<Outcome> {
+  @readings = readings
+  @let_go()
 }
 
 // Returns an app whose stick has been held forward for 10 frames, and the last of those.
 fn aiming(settings: Settings = Settings {}) -> (App, Frame) {
-  var app = App { teleporter: Teleporter.new(settings) }
+  var app = App { room: hall(), teleporter: Teleporter.new(settings) }
   _ = app.step(Readings { ..tracked, stick: centered })
   shown = app.run(tracked, 10)[9]
   expect is_at(shown, 0.0, -5.1)
   (app, shown)
-}
-
-fn marker_in(frame: Frame) -> Marker {
-  some(:marker(marker)) = frame.target else panic("no marker was shown")
-  marker
 }
 
 fn is_at(frame: Frame, x: F64, z: F64) -> Bool {
@@ -90,7 +70,7 @@ test "a kept pose goes with the play area, until the real one is back" {
   _ = app.run(no_hand, 2)
   app.origin.position = vec3(2.0, 0.0, 0.0)
   expect app.run(no_hand, 3).all(frame => is_at(frame, 2.0, -5.1))
-  moved = Pose { ..hand, at: vec3(1.0, 1.2, -0.2) }
+  moved = Pose { ..level_hand, at: vec3(1.0, 1.2, -0.2) }
   expect is_at(app.step(Readings { ..tracked, hand: moved }), 3.0, -5.1)
 }
 
@@ -115,7 +95,7 @@ test "one long frame is past the grace, and so is any frame with a grace of 0" {
 }
 
 test "a pose that has never been tracked can't aim" {
-  var app = App { teleporter: Teleporter.new() }
+  var app = App { room: hall() }
   missing = each(no_head, no_hand)
   _ = app.step(Readings { ..missing, stick: centered })
   expect is_lost(app.run(missing, 10)[9])
@@ -132,8 +112,8 @@ test "a pose is kept, and its time is counted, from before the aim starts" {
 test "a frame that fails neither replaces a kept pose nor adds to its time" {
   var (app, shown) = aiming()
   _ = app.run(no_hand, 14)
-  moved = Pose { ..hand, at: vec3(1.0, 1.2, -0.2) }
-  bad = Readings { head, hand: each(some(moved), none), stick: vec2(F64.nan(), 0.0) }
+  moved = Pose { ..level_hand, at: vec3(1.0, 1.2, -0.2) }
+  bad = Readings { head: level_head, hand: each(some(moved), none), stick: vec2(F64.nan(), 0.0) }
   expect app.step(bad) fails :stick
   expect app.step(no_hand) == shown and is_lost(app.step(no_hand))
 }
@@ -144,7 +124,7 @@ test "letting go at a refused target gives its reason within the grace, and not 
   (count, outcome): (Int, Outcome) =
     each((14, :refused(:reaching_through)), (15, :refused(:not_tracked)))
   expect app.run(no_hand, count).all(frame => frame.target == :refused(:reaching_through))
-  expect app.let_go(no_hand) == [outcome]
+  expect app.let_go_with(no_hand) == [outcome]
 }
 
 // What the grace never does
@@ -166,8 +146,8 @@ test "a headset that's missing in just the frame of the move stops the jump" {
 test "a jump that starts with a kept headset goes by where the head is at the move" {
   var (app, shown) = aiming()
   _ = app.run(no_head, 5) + app.run(Readings { ..no_head, stick: centered }, 5)
-  stepped = Pose { ..head, at: vec3(0.3, 1.6, 0.4) }
-  expect app.let_go(Readings { ..tracked, head: stepped }) == [:jumped(marker_in(shown))]
+  stepped = Pose { ..level_head, at: vec3(0.3, 1.6, 0.4) }
+  expect app.let_go_with(Readings { ..tracked, head: stepped }) == [:jumped(marker_in(shown))]
   expect is_near(app.origin.to_world(stepped.at), vec3(0.0, 1.6, -5.1), 0.01)
 }
 
@@ -175,8 +155,8 @@ test "someone who steps behind a wall while the headset is missing doesn't jump 
   var (app, shown) = aiming()
   app.room = hall([0.3])
   expect app.run(no_head, 5).all(frame => frame == shown)
-  behind = Pose { ..head, at: vec3(0.0, 1.6, 0.4) }
-  expect app.let_go(Readings { ..tracked, head: behind }) == [:refused(:way_blocked)]
+  behind = Pose { ..level_head, at: vec3(0.0, 1.6, 0.4) }
+  expect app.let_go_with(Readings { ..tracked, head: behind }) == [:refused(:way_blocked)]
 }
 
 // After a cancel
@@ -201,7 +181,7 @@ test "a controller that drops out and reads as centered doesn't undo a cancel" {
 test "one centered frame on a tracked controller is enough to aim again" {
   var (app, shown) = aiming()
   frames = app.cancel_and_retry(Readings { ..each(tracked, no_head), stick: centered }, 1)
-  expect frames.filter_map(frame => frame.outcome) == [:jumped(marker_in(shown))]
+  expect outcomes_in(frames) == [:jumped(marker_in(shown))]
 }
 
 // Against a plain model
@@ -238,8 +218,8 @@ fn random_ticks(edit rng: random.Rng) -> List<Tick> {
     }
 
     var readings = Readings { head: none, hand: none, stick, cancel: rng.chance(0.01) }
-    if has_head { readings.head = jogged(edit rng, head) }
-    if has_hand { readings.hand = jogged(edit rng, hand) }
+    if has_head { readings.head = jogged(edit rng, level_head) }
+    if has_hand { readings.hand = jogged(edit rng, level_hand) }
     ticks.push(Tick { readings, elapsed: 10ms * rng.below(6) })
   }
 
