@@ -1,55 +1,10 @@
 // Someone aims at walls, furniture and stairs, and gets the landing that they plainly meant.
 
-import teleport {
-  Block, Frame, Marker, Origin, Outcome, Pose, Readings, Refusal, Room, Settings, Spot, Teleporter,
-  Triangle, Vec3,
-}
+import teleport { Block, Pose, Room, Settings, Spot, Triangle }
 import vectors { vec2, vec3 }
-import extra/space
-import /src/helpers { across, block, floor, mesh, room_of, room_with, wall }
-
-const head = Pose { at: vec3(0.0, 1.6, 0.0), turn: space.Quat.identity() }
-
-data Try { aimed: Frame, outcome: Outcome }
-
-// Aims and lets go in one room, which has become `later` by the move. The angles are in degrees,
-// and with neither, the arc comes down at z = -5.1 on a floor at y = 0.
-fn try_in(
-  room: Room,
-  settings: Settings = Settings {},
-  later: Room? = none,
-  pitch: F64 = 0.0,
-  heading: F64 = 0.0,
-) -> Try {
-  turn = space.Quat.from_euler(:yxz, heading.to_radians(), pitch.to_radians(), 0.0)
-  hand = Pose { at: vec3(0.0, 1.2, -0.2), turn }
-  var teleporter = Teleporter.new(settings), frames = List<Frame>()
-  for at, tilt in [0.0, 1.0, 1.0, 0.0, 0.0, 0.0] {
-    readings = Readings { head, hand, stick: vec2(0.0, tilt) }
-    now = if at > 3 and later is some(changed) { changed } else { room }
-    frames.push(teleporter.update(now, Origin {}, readings, 100ms))
-  }
-
-  [outcome] = frames.filter_map(frame => frame.outcome) else panic("a release has one outcome")
-  Try { aimed: frames[2], outcome }
-}
-
-fn Try.shown(self) -> Marker {
-  some(:marker(marker)) = @aimed.target else panic("no marker was shown")
-  marker
-}
-
-fn Try.arc_end(self) -> Vec3 { @aimed.arc.last() else panic("no arc was shown") }
-
-fn is_near(point: Vec3, x: F64, y: F64, z: F64) -> Bool { (point - vec3(x, y, z)).length() <= 0.02 }
-
-fn Try.expect_landed(self, x: F64, y: F64, z: F64) {
-  expect is_near(@shown().position, x, y, z) and @outcome == :jumped(@shown())
-}
-
-fn Try.expect_refused(self, reason: Refusal) {
-  expect @aimed.target == :refused(reason) and @outcome == :refused(reason)
-}
+import /src/driver { level_hand }
+import /src/helpers { across, block, floor, is_near, mesh, room_of, room_with, turn, wall }
+import ./tries { pitched, try_in }
 
 // Stepping clear
 
@@ -62,7 +17,7 @@ test "an aim beside a wall or in a corner steps clear, within the help reach" {
   (blocks, z): (List<Block>, F64) = each(([side_wall], -5.1), ([side_wall, wall(-5.2)], -4.95))
   made = try_in(room_with(blocks))
   made.expect_landed(-0.15, 0.0, z)
-  expect is_near(made.arc_end(), 0.0, 0.0, -5.1) and made.shown().facing == 0.0
+  expect is_near(made.arc_end(), vec3(0.0, 0.0, -5.1), 0.02) and made.shown().facing == 0.0
   try_in(room_with(blocks), Settings { help_reach: each(0.0, 0.1) }).expect_refused(:too_tight)
 }
 
@@ -99,7 +54,7 @@ test "so does one that ends in a book on the floor" {
   book = block((-0.1, 0.1), (0.0, 0.02), (-4.8, -4.95))
   made = try_in(room_with([book], floor(z: (-5.2, 9.0))))
   feet = made.shown().position
-  expect is_near(vec3(feet.x.abs(), feet.y, feet.z), 0.1, 0.0, -4.9)
+  expect is_near(vec3(feet.x.abs(), feet.y, feet.z), vec3(0.1, 0.0, -4.9), 0.02)
   expect feet.x.abs() > 0.1 and made.outcome == :jumped(made.shown())
 }
 
@@ -116,7 +71,8 @@ test "a usable spot wins first, and a blocked one is passed over and isn't moved
 
 test "the marker glides along a wall as the aim sweeps toward it" {
   heading = F64(each(-11..=11)) / 10.0
-  made = try_in(room_with([side_wall]), heading: heading)
+  hand = Pose { ..level_hand, turn: turn(heading.to_radians()) }
+  made = try_in(room_with([side_wall]), hand: hand)
   expect (made.shown().position - vec3(-0.15, 0.0, made.arc_end().z)).length() <= 0.003
 }
 
@@ -149,7 +105,7 @@ test "a plank is still too narrow" {
 test "an aim at a wall lands at its foot, and the arc still ends on the wall" {
   made = try_in(room_with([wall(-3.0)]), Settings { help_reach: each(0.0, 0.6) })
   made.expect_landed(0.0, 0.0, -2.75)
-  expect is_near(made.arc_end(), 0.0, 0.81, -3.0) and made.shown().facing == 0.0
+  expect is_near(made.arc_end(), vec3(0.0, 0.81, -3.0), 0.02) and made.shown().facing == 0.0
 }
 
 // It's two triangles, and has no thickness.
@@ -162,7 +118,7 @@ fn fence(height: F64) -> Room {
 test "an aim at the very foot of a fence or a wall lands before it" {
   room = each(fence(0.5), fence(1.0), room_with([wall(-3.0)]))
   for thousandths in 15_400..=15_600 {
-    made = try_in(room, pitch: F64(thousandths) / -1000.0)
+    made = try_in(room, hand: pitched(F64(thousandths) / -1000.0))
     expect made.outcome is :jumped(marker)
       and marker == made.shown()
       and (marker.position - vec3(0.0, 0.0, -2.75)).length() <= 0.01
@@ -187,10 +143,10 @@ test "a spot in reach of the arc's own end wins over one at the foot" {
 
 test "an aim falls no farther than the help fall" {
   room = room_with([wall(-3.0)])
-  try_in(room, pitch: 30.0).expect_refused(:not_walkable)
+  try_in(room, hand: pitched(30.0)).expect_refused(:not_walkable)
   try_in(room, Settings { help_fall: each(0.0, 0.8, 0.87) }).expect_refused(:not_walkable)
   try_in(room, Settings { help_fall: 0.88 }).expect_landed(0.0, 0.0, -2.75)
-  try_in(room, Settings { help_fall: 10.0 }, pitch: 30.0).expect_landed(0.0, 0.0, -2.75)
+  try_in(room, Settings { help_fall: 10.0 }, hand: pitched(30.0)).expect_landed(0.0, 0.0, -2.75)
 }
 
 fn table_from(z: F64) -> Block { block((-1.0, 1.0), (0.0, 0.75), (z, -4.0)) }
@@ -235,20 +191,21 @@ fn stairs_with_nosings() -> Room {
 }
 
 test "an aim under a stair's nosing steps clear, and is too tight if it may not" {
-  made = try_in(stairs_with_nosings(), pitch: -29.0)
-  expect is_near(made.arc_end(), 0.0, 0.0, -1.99) and made.outcome == :jumped(made.shown())
+  made = try_in(stairs_with_nosings(), hand: pitched(-29.0))
+  expect is_near(made.arc_end(), vec3(0.0, 0.0, -1.99), 0.02)
+    and made.outcome == :jumped(made.shown())
 
   feet = made.shown().position
   expect (feet.xz() - vec2(0.0, -1.99)).length() <= 0.1
   expect feet.y.is_near(if feet.z > -1.975 { 0.0 } else { 0.18 }, 1e-9)
-  try_in(stairs_with_nosings(), Settings { help_reach: 0.0 }, pitch: -29.0)
+  try_in(stairs_with_nosings(), Settings { help_reach: 0.0 }, hand: pitched(-29.0))
     .expect_refused(:too_tight)
 }
 
 test "the marker never blinks as the aim sweeps up stairs with nosings" {
   room = stairs_with_nosings()
   for hundredths in -3500..=2500 {
-    made = try_in(room, pitch: F64(hundredths) / 100.0)
+    made = try_in(room, hand: pitched(F64(hundredths) / 100.0))
     expect made.aimed.target is some(:marker(marker)) and made.outcome == :jumped(marker)
   }
 }
@@ -283,7 +240,7 @@ test "an aim backs up no farther than the hand" {
 
   // It points up at the underside of the floor above, and the hand is exactly the help fall up.
   upstairs = room_with([], floor() + floor(y: 2.2))
-  try_in(upstairs, Settings { help_fall: 1.2 }, pitch: each(85.0, 90.0))
+  try_in(upstairs, Settings { help_fall: 1.2 }, hand: pitched(each(85.0, 90.0)))
     .expect_landed(0.0, 0.0, -0.2)
 }
 
@@ -336,8 +293,8 @@ fn lift_at(top: F64, blocks: [Block]) -> Room {
 test "a landing at the foot of a wall follows a lift, unless another wall appears" {
   top = each(0.24, 0.25, 0.165, 0.1, -0.24)
   made = try_in(lift_at(0.0, [wall(-5.0)]), later: lift_at(top, [wall(-5.0)]))
-  expect is_near(made.shown().position, 0.0, 0.0, -4.75)
-  expect made.outcome is :jumped(marker) and is_near(marker.position, 0.0, top, -4.75)
+  expect is_near(made.shown().position, vec3(0.0, 0.0, -4.75), 0.02)
+  expect made.outcome is :jumped(marker) and is_near(marker.position, vec3(0.0, top, -4.75), 0.02)
 
   blocked = try_in(lift_at(0.0, [wall(-5.0)]), later: lift_at(top, [wall(-5.0), wall(-4.1)]))
   expect blocked.outcome == :refused(:way_blocked)
@@ -354,7 +311,7 @@ const passage = [
 test "whatever comes across the walk during the fade blocks the way, at any height" {
   (y, is_open) = each((0.24, true), (0.26, false), (1.0, false), (1.89, false), (1.91, true))
   made = try_in(room_with(passage), later: room_with(passage + [across((y, y), (-5.2, -5.2))]))
-  expect is_near(made.shown().position, 0.0, 0.0, -5.6)
+  expect is_near(made.shown().position, vec3(0.0, 0.0, -5.6), 0.02)
   expect made.outcome == if is_open { :jumped(made.shown()) } else { :refused(:way_blocked) }
 }
 
@@ -367,7 +324,7 @@ test "a walk follows a lift, along with a curb that's on it" {
   top = each(0.25, 0.1, -0.25)
   (before, after) = (across((0.0, 0.2), (-5.2, -5.25)), across((top, top + 0.2), (-5.2, -5.25)))
   made = try_in(lift_at(0.0, passage + [before]), later: lift_at(top, passage + [after]))
-  expect made.outcome is :jumped(marker) and is_near(marker.position, 0.0, top, -5.6)
+  expect made.outcome is :jumped(marker) and is_near(marker.position, vec3(0.0, top, -5.6), 0.02)
 }
 
 test "a walk may go from a fixed floor onto a lift that moves" {
@@ -378,7 +335,7 @@ test "a walk may go from a fixed floor onto a lift that moves" {
   }) else panic("there are two rooms")
 
   made = try_in(before, later: after)
-  expect made.outcome is :jumped(marker) and is_near(marker.position, 0.0, top, -5.6)
+  expect made.outcome is :jumped(marker) and is_near(marker.position, vec3(0.0, top, -5.6), 0.02)
 }
 
 test "there's no new help at the move" {
