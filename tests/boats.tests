@@ -2,12 +2,11 @@
 // a door closes on the way to it. Each try is judged with none of the package's geometry.
 
 import random
-import teleport {
-  Frame, Origin, Outcome, Pose, Readings, Room, Settings, Spot, Teleporter, Triangle, Vec3,
-}
+import teleport { Origin, Outcome, Pose, Room, Settings, Spot, Triangle, Vec3 }
 import vectors { vec2, vec3 }
-import extra/space
+import /src/driver { level_hand }
 import /src/helpers { between, mesh, turn, up }
+import ./tries { try_in }
 
 type Vec2 = vectors.Vec2<F64>
 
@@ -82,18 +81,6 @@ fn door_at(edit rng: random.Rng, point: Vec3, boat: Boat) -> Door {
   Door { triangles: teleport.quad(left, right, right - up * 9.0, left - up * 9.0), is_in_the_way }
 }
 
-// Returns the frames of an aim, a release and a move. The room changes after the release.
-fn play(settings: Settings, hand: Pose, before: Room, after: Room) -> List<Frame> {
-  head = Pose { at: up * 1.6, turn: space.Quat.identity() }
-  var teleporter = Teleporter.new(settings), frames = List<Frame>()
-  for at, tilt in [0.0, 1.0, 1.0, 0.0, 0.0, 0.0] {
-    readings = Readings { head, hand, stick: vec2(0.0, tilt) }
-    frames.push(teleporter.update(if at <= 3 { before } else { after }, Origin {}, readings, 100ms))
-  }
-
-  frames
-}
-
 // Returns how the try turned out, or none if no marker was shown.
 fn board(seed: Int) -> Outcome? {
   var rng = random.new(seed)
@@ -106,15 +93,15 @@ fn board(seed: Int) -> Outcome? {
     ledge_margin: between(edit rng, 0.0, 0.4),
   }
 
-  hand = Pose { at: vec3(0.0, 1.2, -0.2), turn: turn(0.0, between(edit rng, -0.2, 1.0)) }
-  boat = random_boat(edit rng, play(settings, hand, Room.new([]), Room.new([]))[2].arc, settings)
-  still = play(settings, hand, boat.room(), boat.room())
-  some(:marker(shown)) = still[2].target else return none
-  expect still[5].outcome == :jumped(shown)
+  hand = Pose { ..level_hand, turn: turn(0.0, between(edit rng, -0.2, 1.0)) }
+  boat = random_boat(edit rng, try_in(Room.new([]), settings, hand: hand).aimed.arc, settings)
+  still = try_in(boat.room(), settings, hand: hand)
+  :marker(shown) = still.target() else return none
+  expect still.outcome == :jumped(shown)
 
   // The door is on one of the arc's last two legs, if that's clear of the body.
   moved = boat.moved(edit rng, settings.step_height)
-  arc = still[2].arc
+  arc = still.aimed.arc
   leg = max(arc.size - 1 - rng.below(2), 1)
   point = arc[leg - 1].mix(arc[leg], between(edit rng, 0.0, 0.9))
   has_door = rng.chance(0.6) and point.z > shown.position.z + settings.body_radius
@@ -124,7 +111,7 @@ fn board(seed: Int) -> Outcome? {
     Door { triangles: [], is_in_the_way: false }
   }
 
-  last = play(settings, hand, boat.room(), moved.room(door.triangles))[5]
+  last = try_in(boat.room(), settings, later: moved.room(door.triangles), hand: hand)
   feet = moved.on_deck(shown.position.xz())
   if (feet.y - shown.position.y).abs() > settings.step_height {
     expect last.outcome == :refused(:no_ground) and last.origin == Origin {}
@@ -133,7 +120,7 @@ fn board(seed: Int) -> Outcome? {
   } else if door.is_in_the_way {
     expect last.outcome == :refused(:way_blocked) and last.origin == Origin {}
   } else {
-    expect last.outcome is some(:jumped(marker))
+    expect last.outcome is :jumped(marker)
       and (marker.position - feet).length() <= 1e-9
       and (marker.normal.xz() / marker.normal.y + moved.gradient).length() <= 1e-9
       and (marker.facing, marker.spot) == (shown.facing, shown.spot)
@@ -189,9 +176,9 @@ fn duck(seed: Int) -> (Place, Bool)? {
     ledge_margin: between(edit rng, 0.2, 0.5),
   }
 
-  hand = Pose { at: vec3(0.0, 1.2, -0.2), turn: turn(0.0, between(edit rng, -0.2, 0.5)) }
-  boat = random_boat(edit rng, play(settings, hand, Room.new([]), Room.new([]))[2].arc, settings)
-  aimed = play(settings, hand, boat.room(), boat.room())[2]
+  hand = Pose { ..level_hand, turn: turn(0.0, between(edit rng, -0.2, 0.5)) }
+  boat = random_boat(edit rng, try_in(Room.new([]), settings, hand: hand).aimed.arc, settings)
+  aimed = try_in(boat.room(), settings, hand: hand).aimed
   some(:marker(shown)) = aimed.target else return none
   (end, step) = (aimed.arc[aimed.arc.size - 1], settings.step_height)
   rise = step * between(edit rng, 0.1, 1.0)
@@ -226,8 +213,8 @@ fn duck(seed: Int) -> (Place, Bool)? {
   }
 
   door = risen.hung(point.z, gap, if is_on_arc and rng.chance(0.5) { slack } else { 9.0 })
-  outcome = play(settings, hand, boat.room(), risen.room(door))[5].outcome
-  expect if is_blocked { outcome == :refused(:way_blocked) } else { outcome is some(:jumped(_)) }
+  outcome = try_in(boat.room(), settings, later: risen.room(door), hand: hand).outcome
+  expect if is_blocked { outcome == :refused(:way_blocked) } else { outcome is :jumped(_) }
   (place, is_blocked)
 }
 

@@ -3,10 +3,11 @@
 // the brink alone.
 
 import random
-import teleport { Origin, Pose, Readings, Room, Settings, Target, Teleporter, Triangle, Vec3 }
+import teleport { Room, Settings, Triangle }
 import vectors { vec2, vec3 }
 import extra/space
 import /src/helpers { between, turn }
+import ./tries { try_down_at }
 
 // A point of the cross section. The brink is at (0, 0), and the land is where x is negative.
 type Point = vectors.Vec2<F64>
@@ -105,19 +106,6 @@ fn drawn_out(section: [Point], swing: space.Quat<F64>) -> List<Triangle> {
   triangles
 }
 
-fn target_at(room: Room, point: Vec3, settings: Settings) -> Target {
-  head = Pose { at: vec3(0.0, 1.6, 0.0), turn: space.Quat.identity() }
-  down = space.Quat.from_euler(:yxz, 0.0, (-90.0).to_radians(), 0.0)
-  hand = Pose { at: vec3(0.0, 1.2, 0.0), turn: down }
-  var teleporter = Teleporter.new(settings), target: Target? = none
-  for tilt in [0.0, 1.0, 1.0] {
-    readings = Readings { head, hand, stick: vec2(0.0, tilt) }
-    target = teleporter.update(room, Origin { position: point }, readings, 100ms).target
-  }
-
-  target else panic("the stick was pushed")
-}
-
 // Every aim at gentle ground gets a marker. One near the brink is moved back to the margin, and any
 // other stays. `slack` is how far out from the brink the cliff may be taken to begin.
 fn expect_only_the_brink_to_count(
@@ -139,7 +127,7 @@ fn expect_only_the_brink_to_count(
   for _ in 0..10 {
     x = -between(edit rng, 0.001, 2.0 * margin)
     aim = swing.rotate(vec3(x, height_at(land, x), 0.0))
-    target = target_at(room, aim, settings)
+    target = try_down_at(room, aim, settings).target()
     if is_steep_at(land, x, settings) {
       expect target == :refused(:too_steep)
       continue

@@ -3,10 +3,10 @@
 
 import math { pi }
 import random
-import teleport { Frame, Origin, Pose, Readings, Room, Settings, Teleporter, Triangle, Vec3 }
+import teleport { Room, Settings, Triangle }
 import vectors { vec2, vec3 }
-import extra/space
 import /src/helpers { between }
+import ./tries { try_down_at }
 
 type Point = vectors.Vec2<F64>
 
@@ -24,17 +24,6 @@ fn to_edge(corners: [Point], point: Point) -> F64 {
   }
 
   least
-}
-
-// Returns the frames of an aim, a release and a move.
-fn play(room: Room, point: Vec3, settings: Settings) -> List<Frame> {
-  head = Pose { at: vec3(0.0, 1.6, 0.0), turn: space.Quat.identity() }
-  hand = Pose { at: vec3(0.0, 1.2, 0.0), turn: space.Quat.from_euler(:yxz, 0.0, -pi / 2.0, 0.0) }
-  var teleporter = Teleporter.new(settings)
-  [0.0, 1.0, 1.0, 0.0, 0.0, 0.0].map(tilt => {
-    readings = Readings { head, hand, stick: vec2(0.0, tilt) }
-    teleporter.update(room, Origin { position: point }, readings, 100ms)
-  })
 }
 
 // Returns whether the aim got a marker.
@@ -68,10 +57,11 @@ fn aim_in_corner(seed: Int) -> Bool {
     Settings { help_reach: 0.0, help_fall: 0.0 }
   }
 
-  frames = play(Room.new([Triangle { a, b, c }]), vec3(aim.x, gradient.dot(aim), aim.y), settings)
-  some(:marker(marker)) = frames[2].target else {
+  made =
+    try_down_at(Room.new([Triangle { a, b, c }]), vec3(aim.x, gradient.dot(aim), aim.y), settings)
+  :marker(marker) = made.target() else {
     good = corners.map(corner => corner * (1.0 - margin / radius))
-    expect frames[2].target == :refused(:too_narrow)
+    expect made.target() == :refused(:too_narrow)
     expect radius < margin or to_edge(good, aim) > 0.5
     return false
   }
@@ -79,7 +69,7 @@ fn aim_in_corner(seed: Int) -> Bool {
   feet = marker.position.xz()
   expect to_edge(corners, feet) >= 0.99 * margin and (feet - aim).length() <= 2.0 * margin
   expect marker.position.y.is_near(gradient.dot(feet), 1e-9)
-  expect frames[5].outcome == :jumped(marker)
+  expect made.outcome == :jumped(marker)
   true
 }
 

@@ -2,27 +2,13 @@
 // slope. Each try is judged by which side of the fence it ends on.
 
 import random
-import teleport { Block, Frame, Obstacle, Origin, Pose, Readings, Room, Teleporter, Triangle }
+import teleport { Block, Obstacle, Pose, Room, Triangle }
 import vectors { vec2, vec3 }
 import /src/helpers { between, mesh, turn, up }
+import ./tries { try_in }
 
 // Any size from a nanometer up to this one is as likely as one that's ten times as large.
 fn up_to(edit rng: random.Rng, most: F64) -> F64 { between(edit rng, 1e-9.ln(), most.ln()).exp() }
-
-// Returns the frames of an aim, a release and a move.
-fn play(room: Room, pitch: F64) -> List<Frame> {
-  head = Pose { at: up * 1.6, turn: turn(0.0) }
-  hand = Pose { at: up * 1.2, turn: turn(0.0, pitch) }
-  var teleporter = Teleporter.new()
-  [0.0, 1.0, 1.0, 0.0, 0.0, 0.0].map(
-    tilt => teleporter.update(
-      room,
-      Origin {},
-      Readings { head, hand, stick: vec2(0.0, tilt) },
-      100ms,
-    )
-  )
-}
 
 fn raised(triangles: [Triangle], height: F64) -> List<Triangle> {
   lift = up * height
@@ -44,8 +30,8 @@ fn aim_at_foot(seed: Int) {
     []
   }
 
-  pitch = between(edit rng, -1.0, 0.8)
-  end = play(Room.new(ground), pitch)[2].arc.last() else panic("the stick was pushed")
+  hand = Pose { at: up * 1.2, turn: turn(0.0, between(edit rng, -1.0, 0.8)) }
+  end = try_in(Room.new(ground), hand: hand).arc_end()
 
   // `facing` points from the fence toward the side that the person is on.
   yaw = between(edit rng, -1.3, 1.3)
@@ -69,14 +55,14 @@ fn aim_at_foot(seed: Int) {
   }
 
   // An aim under a fence that leans over it may be refused, like any other that's under something.
-  frames = play(Room.new(ground, skin + fence), pitch)
-  some(:marker(marker)) = frames[2].target else {
+  made = try_in(Room.new(ground, skin + fence), hand: hand)
+  :marker(marker) = made.target() else {
     expect lean > 0.0
     return
   }
 
   offset = marker.position - foot
-  expect offset.length() <= 0.5 and frames[5].outcome == :jumped(marker)
+  expect offset.length() <= 0.5 and made.outcome == :jumped(marker)
 
   // One that leans over the aim, and can be stepped over, is stepped clear of to either side. On a
   // slope, its top may be up to 3 cm nearer to the ground where the aim comes down.

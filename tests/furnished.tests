@@ -3,10 +3,10 @@
 // geometry.
 
 import random
-import teleport { Block, Frame, Origin, Pose, Readings, Room, Settings, Target, Teleporter, Vec3 }
+import teleport { Block, Room, Settings, Target, Vec3 }
 import vectors { vec2, vec3 }
-import extra/space
 import /src/helpers { between, room_with }
+import ./tries { try_down_at }
 
 type Point = vectors.Vec2<F64>
 
@@ -147,19 +147,10 @@ fn Scene.nearest_roomy(self, limit: F64) -> F64? {
 }
 
 // Points down from just above the ground, and checks that letting go does what the target says.
-fn target_at(room: Room, point: Vec3, settings: Settings) -> Target {
-  head = Pose { at: vec3(0.0, 0.1, 0.0), turn: space.Quat.identity() }
-  down = space.Quat.from_euler(:yxz, 0.0, (-90.0).to_radians(), 0.0)
-  hand = Pose { at: vec3(0.0, 0.05, 0.0), turn: down }
-  var teleporter = Teleporter.new(settings), frames = List<Frame>()
-  for tilt in [0.0, 1.0, 1.0, 0.0, 0.0, 0.0] {
-    readings = Readings { head, hand, stick: vec2(0.0, tilt) }
-    frames.push(teleporter.update(room, Origin { position: point }, readings, 100ms))
-  }
-
-  target = frames[2].target else panic("the stick was pushed")
-  if target is :marker(marker) { expect frames[5].outcome == :jumped(marker) }
-  target
+fn checked_target(room: Room, point: Vec3, settings: Settings) -> Target {
+  made = try_down_at(room, point, settings, head_height: 0.1, hand_height: 0.05)
+  if made.target() is :marker(marker) { expect made.outcome == :jumped(marker) }
+  made.target()
 }
 
 type Ending = needed_no_help | stepped_clear | stayed_refused
@@ -169,7 +160,7 @@ fn aim_in(seed: Int) -> Ending {
   scene = random_scene(edit rng)
   (room, settings, origin) = (scene.room(), scene.settings, vec3(0.0, 0.0, 0.0))
   unhelped = Settings { ..settings, help_reach: 0.0, help_fall: 0.0 }
-  (plain, helped) = (target_at(room, origin, unhelped), target_at(room, origin, settings))
+  (plain, helped) = (checked_target(room, origin, unhelped), checked_target(room, origin, settings))
   if plain != :refused(:too_tight) {
     expect helped == plain
     return :needed_no_help
@@ -193,7 +184,7 @@ fn aim_in(seed: Int) -> Ending {
   expect scene.can_walk_to(place) or (is_clipped and level.can_walk_to(place))
 
   // An aim right at the marker gets it with no help, and no nudge.
-  expect target_at(room, marker.position, unhelped) is :marker(direct)
+  expect checked_target(room, marker.position, unhelped) is :marker(direct)
     and (direct.position - marker.position).length() <= 1e-9
 
   :stepped_clear

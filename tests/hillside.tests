@@ -3,12 +3,10 @@
 // geometry.
 
 import random
-import teleport {
-  Frame, Marker, Origin, Outcome, Pose, Readings, Room, Settings, Teleporter, Triangle, Vec3,
-}
-import vectors { vec2, vec3 }
-import extra/space
-import /src/helpers { between, mesh, turn }
+import teleport { Marker, Origin, Outcome, Pose, Room, Settings, Triangle, Vec3 }
+import vectors { vec3 }
+import /src/helpers { between, mesh, pose, turn, up }
+import ./tries { Try, try_in }
 
 // The deck is a square around the origin, with a drop on every side.
 const half_width = 4.0
@@ -139,30 +137,12 @@ fn door_at(x: F64) -> List<Triangle> {
   )
 }
 
-// Returns the last frame of the aim, and how the release turned out.
-fn aim_and_let_go(
-  settings: Settings,
-  before: Room,
-  after: Room,
-  origin: Origin,
-  head: Pose,
-  hand: Pose,
-) -> (Frame, List<Outcome>) {
-  var teleporter = Teleporter.new(settings), frames = List<Frame>()
-  for at, tilt in [0.0, 1.0, 1.0, 0.0, 0.0, 0.0, 0.0, 0.0] {
-    readings = Readings { head, hand, stick: vec2(0.0, tilt) }
-    frames.push(teleporter.update(if at <= 3 { before } else { after }, origin, readings, 100ms))
-  }
-
-  (frames[2], frames.filter_map(frame => frame.outcome))
-}
-
 // Returns how each try turned out.
 fn wander(seed: Int, tries: Int) -> List<Outcome> {
   var rng = random.new(seed), outcomes = List<Outcome>()
   scene = random_scene(edit rng)
   room = scene.room()
-  head = Pose { at: vec3(0.0, scene.eye_height, 0.0), turn: space.Quat.identity() }
+  head = pose(up * scene.eye_height)
   for _ in 0..tries {
     origin = Origin {
       position: scene.on_deck(scattered(edit rng, 3.5)),
@@ -178,26 +158,27 @@ fn wander(seed: Int, tries: Int) -> List<Outcome> {
     door: F64? = if rng.chance(0.4) { eyes.x + between(edit rng, -2.0, 2.0) } else { none }
     later = if door is some(x) { scene.room(door_at(x)) } else { copy room }
 
-    (aimed, ended) = aim_and_let_go(scene.settings, room, later, origin, head, hand)
-    match aimed.target else panic("the stick was pushed") {
+    made = try_in(room, scene.settings, later, origin: origin, head: head, hand: hand)
+    Try { aimed, outcome, .. } = made
+    match made.target() {
       :refused(reason) => {
         scene.expect_reason(aimed.arc, reason)
-        expect ended == [:refused(reason)]
+        expect outcome == :refused(reason)
       }
       :marker(marker) => {
         scene.expect_safe(eyes, aimed.arc, marker)
         feet = marker.position
         if door is some(x) and (x - feet.x).abs() <= scene.settings.body_radius {
-          expect ended is [:refused(:too_tight | :no_headroom)]
+          expect outcome is :refused(:too_tight | :no_headroom)
         } else if door is some(x) and is_crossed(x, [eyes] + aimed.arc + [feet]) {
-          expect ended == [:refused(:way_blocked)]
+          expect outcome == :refused(:way_blocked)
         } else {
-          expect ended == [:jumped(marker)]
+          expect outcome == :jumped(marker)
         }
       }
     }
 
-    outcomes.append(ended)
+    outcomes.push(outcome)
   }
 
   outcomes
@@ -265,7 +246,7 @@ fn wander_with_help(seed: Int, tries: Int) -> List<teleport.Refusal> {
   scene.settings.help_fall = between(edit rng, 0.0, 3.0)
 
   room = scene.room()
-  head = Pose { at: vec3(0.0, scene.eye_height, 0.0), turn: space.Quat.identity() }
+  head = pose(up * scene.eye_height)
   for _ in 0..tries {
     origin = Origin {
       position: scene.on_deck(scattered(edit rng, 3.5)),
@@ -277,14 +258,15 @@ fn wander_with_help(seed: Int, tries: Int) -> List<teleport.Refusal> {
       turn: turn(0.0, between(edit rng, -1.2, 0.5)),
     }
 
-    (plain, _) = aim_and_let_go(unhelped, room, room, origin, head, hand)
-    (aimed, ended) = aim_and_let_go(scene.settings, room, room, origin, head, hand)
+    plain = try_in(room, unhelped, origin: origin, head: head, hand: hand).aimed
+    Try { aimed, outcome, .. } =
+      try_in(room, scene.settings, origin: origin, head: head, hand: hand)
     expect aimed.arc == plain.arc
     if aimed.target == plain.target { continue }
 
     (some(:refused(reason)), some(:marker(marker))) =
       (plain.target, aimed.target) else panic("help only turns a refusal into a marker")
-    expect ended == [:jumped(marker)] and reason is :too_tight | :not_walkable | :too_steep
+    expect outcome == :jumped(marker) and reason is :too_tight | :not_walkable | :too_steep
 
     var way = copy aimed.arc
     if reason is not :too_tight {

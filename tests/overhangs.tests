@@ -3,21 +3,12 @@
 // package's geometry.
 
 import random
-import teleport { Block, Frame, Origin, Pose, Readings, Room, Settings, Teleporter, Vec3 }
-import vectors { vec2, vec3 }
+import teleport { Block, Pose, Room, Settings, Vec3 }
+import vectors { vec3 }
 import /src/helpers { between, floor, room_with, turn, up }
+import ./tries { try_in }
 
 const ground = floor((-30.0, 30.0), (-30.0, 30.0))
-
-// Returns the frames of an aim, a release and a move.
-fn play(room: Room, pitch: F64, settings: Settings) -> List<Frame> {
-  head = Pose { at: up * 1.6, turn: turn(0.0) }
-  hand = Pose { at: up * 1.2, turn: turn(0.0, pitch) }
-  var teleporter = Teleporter.new(settings)
-  [0.0, 1.0, 1.0, 0.0, 0.0, 0.0].map(tilt => {
-    teleporter.update(room, Origin {}, Readings { head, hand, stick: vec2(0.0, tilt) }, 100ms)
-  })
-}
 
 // A line on the floor, across the way.
 data Edge { middle: Vec3, yaw: F64 }
@@ -40,8 +31,8 @@ type Extra = open_sky | roof | fence
 fn aim_under(seed: Int) -> Extra? {
   var rng = random.new(seed)
   settings = Settings { step_height: between(edit rng, 0.05, 0.3) }
-  pitch = between(edit rng, -0.8, 0.5)
-  end = play(Room.new(ground), pitch, settings)[2].arc.last() else panic("there's an arc")
+  hand = Pose { at: up * 1.2, turn: turn(0.0, between(edit rng, -0.8, 0.5)) }
+  end = try_in(Room.new(ground), settings, hand: hand).arc_end()
   top = between(edit rng, 0.003, settings.step_height)
   underside = if rng.chance(0.3) { top } else { top * between(edit rng, 0.5, 1.0) }
   edge = Edge {
@@ -61,14 +52,13 @@ fn aim_under(seed: Int) -> Extra? {
   }
 
   walkable = ground + if is_walkable { low.top() } else { [] }
-  frames = play(room_with(solids, walkable), pitch, settings)
-  if frames[2].arc.last() is some(last) and (last - end).length() > 1e-9 { return none }
+  made = try_in(room_with(solids, walkable), settings, hand: hand)
+  if made.aimed.arc.last() is some(last) and (last - end).length() > 1e-9 { return none }
 
   match extra {
     :open_sky => {
-      expect frames[2].target is some(:marker(_))
-      some(:marker(marker)) = frames[2].target else return none
-      expect frames[5].outcome == :jumped(marker)
+      marker = made.shown()
+      expect made.outcome == :jumped(marker)
 
       // The feet are on the low thing or before it, and no farther off than its edge.
       is_over_it = edge.depth_of(marker.position) >= 0.0
@@ -76,10 +66,10 @@ fn aim_under(seed: Int) -> Extra? {
       expect is_walkable or not is_over_it
       expect (marker.position - end).xz().length() <= edge.depth_of(end) + 0.02
     }
-    :roof => expect frames[2].target == :refused(:no_headroom)
-    :fence => expect match frames[2].target {
-      some(:marker(marker)) => edge.depth_of(marker.position) < 0.0
-      else => frames[2].target == :refused(:too_tight)
+    :roof => expect made.target() == :refused(:no_headroom)
+    :fence => expect match made.target() {
+      :marker(marker) => edge.depth_of(marker.position) < 0.0
+      else => made.target() == :refused(:too_tight)
     }
   }
 

@@ -2,9 +2,11 @@
 // list of blocks alone, with none of the package's geometry.
 
 import random
-import teleport { Block, Marker, Origin, Pose, Readings, Spot, Teleporter, Vec3 }
-import vectors { vec2, vec3 }
+import teleport { Block, Marker, Pose, Spot, Vec3 }
+import vectors { vec3 }
+import /src/driver { App }
 import /src/helpers { between, room_with, turn }
+import ./tries { Try, try_with }
 
 fn scattered(edit rng: random.Rng, y: F64) -> Vec3 {
   vec3(between(edit rng, -5.0, 5.0), y, between(edit rng, -5.0, 5.0))
@@ -66,22 +68,19 @@ fn wander(seed: Int, tries: Int) -> Int {
   spots = List.filled_by(4, _ => Spot { position: scattered(edit rng, 0.0), radius: 1.5 })
   room = room_with(blocks + [wall], blocks.flat_map(block => block.top()), spots)
 
-  var teleporter = Teleporter.new(), origin = Origin {}, jumps = 0
+  var app = App { room }, jumps = 0
   head_at = vec3(between(edit rng, -2.0, 2.0), 1.6, between(edit rng, -2.0, 2.0))
   for _ in 0..tries {
     head = Pose { at: head_at, turn: turn(between(edit rng, -3.0, 3.0)) }
     pointing = turn(between(edit rng, -3.0, 3.0), between(edit rng, -1.0, 0.3))
     hand = Pose { at: head_at + pointing.rotate(vec3(0.0, -0.3, -0.5)), turn: pointing }
-    for tilt in [0.0, 1.0, 1.0, 0.0, 0.0, 0.0, 0.0, 0.0] {
-      frame =
-        teleporter.update(room, origin, Readings { head, hand, stick: vec2(0.0, tilt) }, 100ms)
-      origin = frame.origin
-      if frame.outcome is some(:jumped(marker)) {
-        jumps += 1
-        expect_safe(blocks, marker)
-        eyes = origin.position + turn(origin.yaw).rotate(head_at)
-        expect (eyes - marker.position - vec3(0.0, 1.6, 0.0)).length() <= 1e-9
-      }
+    (app.readings.head, app.readings.hand) = (head, hand)
+    Try { outcome, origin, .. } = try_with(edit app)
+    if outcome is :jumped(marker) {
+      jumps += 1
+      expect_safe(blocks, marker)
+      eyes = origin.position + turn(origin.yaw).rotate(head_at)
+      expect (eyes - marker.position - vec3(0.0, 1.6, 0.0)).length() <= 1e-9
     }
   }
 
