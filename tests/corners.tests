@@ -1,12 +1,38 @@
-// Someone points straight down near a corner of a deck that's one triangle. The good places on it
-// make a smaller triangle, so each try is judged by its distance from that.
+// Someone aims near a sharp corner of the ground, such as a boat's bow.
 
 import math { pi }
 import random
 import teleport { Room, Settings, Triangle }
 import vectors { vec2, vec3 }
-import /src/helpers { between }
-import ./tries { try_down_at }
+import /src/helpers { between, floor, room_with }
+import ./tries { try_down_at, try_in }
+
+// The deck is one triangle, whose tip is a little to one side of the arc.
+fn bow(tip: F64, half_width: F64) -> Room {
+  (middle, side) = (vec3(0.05, 0.0, tip + 10.0), vec3(half_width, 0.0, 0.0))
+  Room.new([Triangle { a: vec3(0.05, 0.0, tip), b: middle - side, c: middle + side }])
+}
+
+test "an aim near a boat's bow is nudged, with help or without" {
+  (tip, half_width) = each((-5.8, 4.0), (-6.1, 2.68))
+  settings = each(Settings {}, Settings { help_reach: 0.0, help_fall: 0.0 })
+  made = try_in(bow(tip, half_width), settings)
+  expect made.outcome is :jumped(marker) and marker == made.shown()
+
+  feet = made.shown().position
+  to_edge =
+    vec2(-10.0, half_width).normalize_or_zero().dot(vec2((feet.x - 0.05).abs(), feet.z - tip))
+  expect to_edge >= 0.29 and (feet - vec3(0.0, 0.0, -5.1)).length() <= 0.6
+}
+
+test "a plank is still too narrow" {
+  try_in(room_with([], floor((-0.25, 0.25), (-9.0, 4.0)))).expect_refused(:too_narrow)
+}
+
+// Random corners
+//
+// Someone points straight down near a corner of a deck that's one triangle. The good places on it
+// make a smaller triangle, so each try is judged by its distance from that.
 
 type Point = vectors.Vec2<F64>
 

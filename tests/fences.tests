@@ -1,11 +1,28 @@
-// Someone aims within a few millimeters of the foot of a fence, from any angle and on any gentle
-// slope. Each try is judged by which side of the fence it ends on.
+// Someone aims at the very foot of a fence or a wall.
 
 import random
 import teleport { Block, Obstacle, Pose, Room, Triangle }
 import vectors { vec2, vec3 }
-import /src/helpers { between, mesh, turn, up }
-import ./tries { try_in }
+import /src/helpers { between, floor, mesh, mesh_wall, room_with, turn, up, wall }
+import ./tries { pitched, try_in }
+
+// It's two triangles, and has no thickness.
+fn fenced(height: F64) -> Room { Room.new(floor(), mesh_wall(-3.0, (0.0, height))) }
+
+test "an aim at the very foot of a fence or a wall lands before it" {
+  room = each(fenced(0.5), fenced(1.0), room_with([wall(-3.0)]))
+  for thousandths in 15_400..=15_600 {
+    made = try_in(room, hand: pitched(F64(thousandths) / -1000.0))
+    expect made.outcome is :jumped(marker)
+      and marker == made.shown()
+      and (marker.position - vec3(0.0, 0.0, -2.75)).length() <= 0.01
+  }
+}
+
+// Random fences
+//
+// Someone aims within a few millimeters of the foot of a fence, from any angle and on any gentle
+// slope. Each try is judged by which side of the fence it ends on.
 
 // Any size from a nanometer up to this one is as likely as one that's ten times as large.
 fn up_to(edit rng: random.Rng, most: F64) -> F64 { between(edit rng, 1e-9.ln(), most.ln()).exp() }

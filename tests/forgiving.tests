@@ -1,9 +1,9 @@
 // Someone aims at walls, furniture and stairs, and gets the landing that they plainly meant.
 
 import teleport { Block, Pose, Room, Settings, Spot, Triangle }
-import vectors { vec2, vec3 }
+import vectors { vec3 }
 import /src/driver { level_hand }
-import /src/helpers { across, block, floor, is_near, mesh, room_of, room_with, turn, wall }
+import /src/helpers { across, block, floor, is_near, room_of, room_with, turn, wall }
 import ./tries { pitched, try_in }
 
 // Stepping clear
@@ -76,53 +76,12 @@ test "the marker glides along a wall as the aim sweeps toward it" {
   expect (made.shown().position - vec3(-0.15, 0.0, made.arc_end().z)).length() <= 0.003
 }
 
-// Sharp corners
-
-// The deck is one triangle, whose tip is a little to one side of the arc.
-fn bow(tip: F64, half_width: F64) -> Room {
-  (middle, side) = (vec3(0.05, 0.0, tip + 10.0), vec3(half_width, 0.0, 0.0))
-  Room.new([Triangle { a: vec3(0.05, 0.0, tip), b: middle - side, c: middle + side }])
-}
-
-test "an aim near a boat's bow is nudged, with help or without" {
-  (tip, half_width) = each((-5.8, 4.0), (-6.1, 2.68))
-  settings = each(Settings {}, Settings { help_reach: 0.0, help_fall: 0.0 })
-  made = try_in(bow(tip, half_width), settings)
-  expect made.outcome is :jumped(marker) and marker == made.shown()
-
-  feet = made.shown().position
-  to_edge =
-    vec2(-10.0, half_width).normalize_or_zero().dot(vec2((feet.x - 0.05).abs(), feet.z - tip))
-  expect to_edge >= 0.29 and (feet - vec3(0.0, 0.0, -5.1)).length() <= 0.6
-}
-
-test "a plank is still too narrow" {
-  try_in(room_with([], floor((-0.25, 0.25), (-9.0, 4.0)))).expect_refused(:too_narrow)
-}
-
 // Landing at the foot
 
 test "an aim at a wall lands at its foot, and the arc still ends on the wall" {
   made = try_in(room_with([wall(-3.0)]), Settings { help_reach: each(0.0, 0.6) })
   made.expect_landed(0.0, 0.0, -2.75)
   expect is_near(made.arc_end(), vec3(0.0, 0.81, -3.0), 0.02) and made.shown().facing == 0.0
-}
-
-// It's two triangles, and has no thickness.
-fn fence(height: F64) -> Room {
-  (left, right, top) = (vec3(-9.0, 0.0, -3.0), vec3(9.0, 0.0, -3.0), vec3(0.0, height, 0.0))
-  triangles = teleport.quad(left, right, right + top, left + top)
-  Room.new(floor(), mesh(triangles))
-}
-
-test "an aim at the very foot of a fence or a wall lands before it" {
-  room = each(fence(0.5), fence(1.0), room_with([wall(-3.0)]))
-  for thousandths in 15_400..=15_600 {
-    made = try_in(room, hand: pitched(F64(thousandths) / -1000.0))
-    expect made.outcome is :jumped(marker)
-      and marker == made.shown()
-      and (marker.position - vec3(0.0, 0.0, -2.75)).length() <= 0.01
-  }
 }
 
 test "a spot in reach of the foot takes the landing" {
@@ -176,47 +135,6 @@ test "an aim at a riser lands on the tread below it" {
   made = try_in(room_of(floor(), stairs()))
   made.expect_landed(0.0, 0.54, -3.29)
   expect made.arc_end().z.is_near(-3.54, 1e-6)
-}
-
-// Each tread overhangs its riser by 2.5 cm.
-fn stairs_with_nosings() -> Room {
-  var blocks = List<Block>()
-  for at in 0..10 {
-    (front, top) = (-2.0 - 0.28 * F64(at), 0.18 * F64(at + 1))
-    blocks.push(block((-1.0, 1.0), (0.0, top), (front, -6.0)))
-    blocks.push(block((-1.0, 1.0), (top - 0.03, top), (front + 0.025, front)))
-  }
-
-  room_of(floor(), blocks)
-}
-
-test "an aim under a stair's nosing steps clear, and is too tight if it may not" {
-  made = try_in(stairs_with_nosings(), hand: pitched(-29.0))
-  expect is_near(made.arc_end(), vec3(0.0, 0.0, -1.99), 0.02)
-    and made.outcome == :jumped(made.shown())
-
-  feet = made.shown().position
-  expect (feet.xz() - vec2(0.0, -1.99)).length() <= 0.1
-  expect feet.y.is_near(if feet.z > -1.975 { 0.0 } else { 0.18 }, 1e-9)
-  try_in(stairs_with_nosings(), Settings { help_reach: 0.0 }, hand: pitched(-29.0))
-    .expect_refused(:too_tight)
-}
-
-test "the marker never blinks as the aim sweeps up stairs with nosings" {
-  room = stairs_with_nosings()
-  for hundredths in -3500..=2500 {
-    made = try_in(room, hand: pitched(F64(hundredths) / 100.0))
-    expect made.aimed.target is some(:marker(marker)) and made.outcome == :jumped(marker)
-  }
-}
-
-test "an aim under a table has no headroom" {
-  try_in(room_with([block((-1.0, 1.0), (0.7, 0.75), (-4.6, -6.0))])).expect_refused(:no_headroom)
-}
-
-test "something low that covers the marker by the move is too tight, with no new help" {
-  low = block((-0.1, 0.1), (each(0.0, 0.2), 0.25), (-5.0, -5.2))
-  expect try_in(room_with([]), later: room_with([low])).outcome == :refused(:too_tight)
 }
 
 // It climbs away at 63 degrees, and the arc hits it about 0.4 m in.

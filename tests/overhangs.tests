@@ -1,12 +1,57 @@
-// An arc slips in under something that's no higher than a step, such as a nosing, a mat or a low
-// shelf. There may be a roof over it, or a fence on its edge. Each try is judged with none of the
-// package's geometry.
+// Someone aims in under something low, such as a stair's nosing or a mat.
 
 import random
 import teleport { Block, Pose, Room, Settings, Vec3 }
-import vectors { vec3 }
-import /src/helpers { between, floor, room_with, turn, up }
-import ./tries { try_in }
+import vectors { vec2, vec3 }
+import /src/helpers { between, block, floor, is_near, room_of, room_with, turn, up }
+import ./tries { pitched, try_in }
+
+// Each tread overhangs its riser by 2.5 cm.
+fn stairs_with_nosings() -> Room {
+  var blocks = List<Block>()
+  for at in 0..10 {
+    (front, top) = (-2.0 - 0.28 * F64(at), 0.18 * F64(at + 1))
+    blocks.push(block((-1.0, 1.0), (0.0, top), (front, -6.0)))
+    blocks.push(block((-1.0, 1.0), (top - 0.03, top), (front + 0.025, front)))
+  }
+
+  room_of(floor(), blocks)
+}
+
+test "an aim under a stair's nosing steps clear, and is too tight if it may not" {
+  made = try_in(stairs_with_nosings(), hand: pitched(-29.0))
+  expect is_near(made.arc_end(), vec3(0.0, 0.0, -1.99), 0.02)
+    and made.outcome == :jumped(made.shown())
+
+  feet = made.shown().position
+  expect (feet.xz() - vec2(0.0, -1.99)).length() <= 0.1
+  expect feet.y.is_near(if feet.z > -1.975 { 0.0 } else { 0.18 }, 1e-9)
+  try_in(stairs_with_nosings(), Settings { help_reach: 0.0 }, hand: pitched(-29.0))
+    .expect_refused(:too_tight)
+}
+
+test "the marker never blinks as the aim sweeps up stairs with nosings" {
+  room = stairs_with_nosings()
+  for hundredths in -3500..=2500 {
+    made = try_in(room, hand: pitched(F64(hundredths) / 100.0))
+    expect made.aimed.target is some(:marker(marker)) and made.outcome == :jumped(marker)
+  }
+}
+
+test "an aim under a table has no headroom" {
+  try_in(room_with([block((-1.0, 1.0), (0.7, 0.75), (-4.6, -6.0))])).expect_refused(:no_headroom)
+}
+
+test "something low that covers the marker by the move is too tight, with no new help" {
+  low = block((-0.1, 0.1), (each(0.0, 0.2), 0.25), (-5.0, -5.2))
+  expect try_in(room_with([]), later: room_with([low])).outcome == :refused(:too_tight)
+}
+
+// Random overhangs
+//
+// An arc slips in under something that's no higher than a step, such as a nosing, a mat or a low
+// shelf. There may be a roof over it, or a fence on its edge. Each try is judged with none of the
+// package's geometry.
 
 const ground = floor((-30.0, 30.0), (-30.0, 30.0))
 
