@@ -79,6 +79,21 @@ test "a bad number is refused, with its item's position" {
   expect Room.new([], [], [Spot { position: up, facing: F64.nan() }]) fails :spot(0)
 }
 
+fn failure_of(walkable: [Triangle], obstacles: [Obstacle] = [], spots: [Spot] = []) -> Text? {
+  _ = Room.new(walkable, obstacles, spots) catch problem { return "{problem}" }
+  none
+}
+
+test "a failure says which item is out of range" {
+  expect failure_of(wide_floor() + [Triangle { a: up, b: -up, c: up * 2e6 }])
+    == "walkable triangle 2 has a number that's out of range"
+
+  blocks = [0.0, 2e6].map(x => solid((x - 1.0, x + 1.0), (0.0, 1.0), (0.0, 1.0)))
+  expect failure_of(wide_floor(), blocks) == "obstacle 1 has a number that's out of range"
+  expect failure_of(wide_floor(), [], [Spot { position: up, radius: -1.0 }])
+    == "spot 0 has a number that's out of range"
+}
+
 test "a triangle with no area is never hit" {
   room = Room.new([Triangle { a: up, b: up, c: up }])
   expect room.first_hit(up * 2.0, -up) is none

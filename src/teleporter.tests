@@ -3,8 +3,8 @@ import extra/space
 import ./driver { App, marker_in, outcomes_in }
 import ./geometry { up }
 import ./helpers {
-  Degrees, centered, floor, is_heading, is_near, mesh_wall, pose, radians, solid, tilted,
-  wide_floor,
+  Degrees, across, centered, floor, is_heading, is_near, mesh_wall, pose, radians, room_with, solid,
+  tilted, wide_floor,
 }
 import ./room { Spot }
 import ./solids { Obstacle, Triangle }
@@ -143,6 +143,22 @@ test "a tall person who stands up during the fade isn't put under a low ceiling"
   _ = app.hold(centered, 5)
   app.readings.head = pose(vec3(1.0, 1.86, 0.5))
   expect app.let_go() == [:refused(:no_headroom)] and app.origin == Origin {}
+}
+
+test "a tall person who crouches can land where they can't stand up" {
+  var app = App { room: room_with([across((1.92, 2.0), (-3.0, -9.0))]) }
+  app.readings.head = pose(up * 1.85)
+  _ = app.hold(centered, 1)
+
+  is_crouching = each(true, false)
+  if is_crouching { app.readings.head = pose(up * 1.5) }
+  target = app.hold(tilted(0), 10)[9].target
+  if is_crouching {
+    expect app.let_go() is [:jumped(marker)]
+      and is_near(marker.position, vec3(0.0, 0.0, -5.1), 0.01)
+  } else {
+    expect target == :refused(:no_headroom) and app.let_go() == [:refused(:no_headroom)]
+  }
 }
 
 test "a hand that's put through a wall can't aim" {
@@ -344,6 +360,15 @@ test "bad input is refused, and the aim goes on" {
   expect teleporter.update(room, Origin { position: up * bad }, readings, 10ms) fails :origin
   expect teleporter.update(room, origin, readings, -1ms) fails :elapsed
   expect app.let_go() == [:jumped(marker)]
+}
+
+test "a failure says which input is out of range" {
+  var app = open_floor()
+  far_out = Readings { ..app.readings, hand: pose(vec3(2e6, 1.2, -0.2)) }
+  (readings, elapsed, input) = each((far_out, 10ms, "hand"), (copy app.readings, -1ms, "elapsed"))
+  var message = ""
+  _ = app.step(readings, elapsed) catch problem { message = "{problem}" }
+  expect message == "the {input} given to the teleporter is out of range"
 }
 
 test "no numbers at all make it panic" (

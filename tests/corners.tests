@@ -2,15 +2,15 @@
 
 import math { pi }
 import random
-import teleport { Room, Settings, Triangle }
+import teleport { Block, Room, Settings, Triangle }
 import vectors { vec2, vec3 }
-import /src/helpers { between, floor, room_with }
+import /src/helpers { between, block, floor, is_near, room_with }
 import ./tries { try_down_at, try_in }
 
 // The deck is one triangle, whose tip is a little to one side of the arc.
-fn bow(tip: F64, half_width: F64) -> Room {
-  (middle, side) = (vec3(0.05, 0.0, tip + 10.0), vec3(half_width, 0.0, 0.0))
-  Room.new([Triangle { a: vec3(0.05, 0.0, tip), b: middle - side, c: middle + side }])
+fn bow(tip: F64, half_width: F64, y: F64 = 0.0, blocks: [Block] = []) -> Room {
+  (middle, side) = (vec3(0.05, y, tip + 10.0), vec3(half_width, 0.0, 0.0))
+  room_with(blocks, [Triangle { a: vec3(0.05, y, tip), b: middle - side, c: middle + side }])
 }
 
 test "an aim near a boat's bow is nudged, with help or without" {
@@ -23,6 +23,17 @@ test "an aim near a boat's bow is nudged, with help or without" {
   to_edge =
     vec2(-10.0, half_width).normalize_or_zero().dot(vec2((feet.x - 0.05).abs(), feet.z - tip))
   expect to_edge >= 0.29 and (feet - vec3(0.0, 0.0, -5.1)).length() <= 0.6
+}
+
+test "a nudge out of a bow follows the deck as it rises" {
+  made = try_in(bow(-6.1, 2.68), later: bow(-6.1, 2.68, 0.2), carried: 0.2)
+  expect is_near(made.shown().position, vec3(0.05, 0.0, -4.94), 0.01)
+  expect made.outcome is :jumped(marker) and is_near(marker.position, vec3(0.05, 0.2, -4.94), 0.01)
+}
+
+test "a nudge out of a bow that ends beside a post is too tight" {
+  post = block((0.04, 0.06), (0.0, 2.0), (-4.72, -4.7))
+  try_in(bow(-6.1, 2.68, blocks: [post]), Settings { help_reach: 0.0 }).expect_refused(:too_tight)
 }
 
 test "a plank is still too narrow" {

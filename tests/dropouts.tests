@@ -161,6 +161,8 @@ test "someone who steps behind a wall while the headset is missing doesn't jump 
 
 // After a cancel
 
+const nothing = Frame { arc: [], target: none, fade: 0.0, origin: Origin {}, outcome: none }
+
 // Cancels an aim with the stick held, gives these frames, and then aims and lets go. Returns the
 // frames from the cancel on.
 fn App.cancel_and_retry(edit self, between: Readings, count: Int) -> List<Frame> {
@@ -174,7 +176,6 @@ fn App.cancel_and_retry(edit self, between: Readings, count: Int) -> List<Frame>
 test "a controller that drops out and reads as centered doesn't undo a cancel" {
   var (app, _) = aiming(Settings { tracking_grace: each(150ms, 0s) })
   frames = app.cancel_and_retry(Readings { ..no_hand, stick: centered }, each(1, 20))
-  nothing = Frame { arc: [], target: none, fade: 0.0, origin: Origin {}, outcome: none }
   expect frames.all(frame => frame == nothing)
 }
 
@@ -182,6 +183,21 @@ test "one centered frame on a tracked controller is enough to aim again" {
   var (app, shown) = aiming()
   frames = app.cancel_and_retry(Readings { ..each(tracked, no_head), stick: centered }, 1)
   expect outcomes_in(frames) == [:jumped(marker_in(shown))]
+}
+
+test "a missing controller's centered stick counts at the start, unless that frame has a cancel" {
+  (first, cancel, is_heeded) =
+    each((no_hand, false, true), (no_hand, true, false), (tracked, true, true))
+  var app = App { room: hall() }
+  frames = app.run(Readings { ..first, stick: centered, cancel }, 1)
+    + app.hold(forward, 10)
+    + app.hold(centered, 40)
+  if is_heeded {
+    expect outcomes_in(frames) is [:jumped(marker)]
+      and is_near(marker.position, vec3(0.0, 0.0, -5.1), 0.01)
+  } else {
+    expect frames.all(frame => frame == nothing)
+  }
 }
 
 // Against a plain model

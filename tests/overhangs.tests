@@ -7,15 +7,15 @@ import /src/helpers { between, block, floor, is_near, room_of, room_with, turn, 
 import ./tries { pitched, try_in }
 
 // Each tread overhangs its riser by 2.5 cm.
-fn stairs_with_nosings() -> Room {
+fn stairs_with_nosings(y: F64 = 0.0) -> Room {
   var blocks = List<Block>()
   for at in 0..10 {
-    (front, top) = (-2.0 - 0.28 * F64(at), 0.18 * F64(at + 1))
-    blocks.push(block((-1.0, 1.0), (0.0, top), (front, -6.0)))
+    (front, top) = (-2.0 - 0.28 * F64(at), y + 0.18 * F64(at + 1))
+    blocks.push(block((-1.0, 1.0), (y, top), (front, -6.0)))
     blocks.push(block((-1.0, 1.0), (top - 0.03, top), (front + 0.025, front)))
   }
 
-  room_of(floor(), blocks)
+  room_of(floor(y: y), blocks)
 }
 
 test "an aim under a stair's nosing steps clear, and is too tight if it may not" {
@@ -30,12 +30,29 @@ test "an aim under a stair's nosing steps clear, and is too tight if it may not"
     .expect_refused(:too_tight)
 }
 
+test "a landing on top of a nosing follows stairs that rise or sink" {
+  y = each(0.1, -0.1)
+  made =
+    try_in(stairs_with_nosings(), later: stairs_with_nosings(y), carried: y, hand: pitched(-29.0))
+  expect is_near(made.shown().position, vec3(0.0, 0.18, -1.99), 0.01)
+  expect made.outcome is :jumped(marker)
+    and is_near(marker.position, vec3(0.0, 0.18 + y, -1.99), 0.01)
+}
+
 test "the marker never blinks as the aim sweeps up stairs with nosings" {
   room = stairs_with_nosings()
   for hundredths in -3500..=2500 {
     made = try_in(room, hand: pitched(F64(hundredths) / 100.0))
     expect made.aimed.target is some(:marker(marker)) and made.outcome == :jumped(marker)
   }
+}
+
+test "an aim under a mat lands on it, and is too tight if it may not step clear" {
+  room = Room.new(floor() + floor((-2.0, 2.0), (-3.0, -6.0), 0.01))
+  made = try_in(room, hand: pitched(-15.4))
+  expect made.arc_end().y.is_near(0.0, 1e-9) and made.outcome == :jumped(made.shown())
+  expect is_near(made.shown().position, vec3(0.0, 0.01, -3.01), 0.01)
+  try_in(room, Settings { help_reach: 0.0 }, hand: pitched(-15.4)).expect_refused(:too_tight)
 }
 
 test "an aim under a table has no headroom" {
