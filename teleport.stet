@@ -9,7 +9,7 @@
 pub module
 
 import ./src/geometry
-import ./src/landing
+import ./src/marker
 import ./src/play_area
 import ./src/refusal
 import ./src/room
@@ -43,7 +43,7 @@ pub type BadInput = teleporter.BadInput
 pub type Frame = teleporter.Frame
 pub type Target = teleporter.Target
 pub type Outcome = teleporter.Outcome
-pub type Marker = landing.Marker
+pub type Marker = marker.Marker
 pub type Refusal = refusal.Refusal
 
 // The settings, and their ranges.

@@ -3,7 +3,7 @@
 import vectors { vec3 }
 import ./geometry { Pose }
 import ./helpers { centered, pose }
-import ./landing { Marker }
+import ./marker { Marker }
 import ./play_area { Origin }
 import ./room { Room }
 import ./stick { Tilt }

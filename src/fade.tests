@@ -1,8 +1,8 @@
 import ./geometry { up }
-import ./landing { Marker }
+import ./marker { Marker }
 
-const marker = Marker { position: up, normal: up, facing: none, spot: none }
-const jump = Landing { marker, route: [up], after_arc: 0, ground: none, aimed_ground: none }
+const shown = Marker { position: up, normal: up, facing: none, spot: none }
+const jump = Landing { marker: shown, route: [up], after_arc: 0, ground: none, aimed_ground: none }
 
 fn begun() -> Fade {
   var fade = Fade.new()

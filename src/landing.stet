@@ -1,45 +1,18 @@
-// Turns the end of an arc into a landing marker, or a reason why there's none.
+// Turns the end of an arc into a landing, or a reason why there's none. help.stet has a second try
+// at some of those that are refused.
 
 import vectors { vec3 }
 import ./arc { Arc }
-import ./clearing { step_clear }
-import ./footing { footing_refusal, is_covered, is_gentle }
+import ./footing { footing_refusal, is_gentle }
 import ./geometry { Vec3, up }
 import ./ledges { Nudged, away_from_ledges, is_near_ledge }
+import ./marker { Marker, is_at_body_height, marker_refusal, waist }
 import ./refusal { Refusal }
 import ./rising { Rise, over_risen_ground }
 import ./room { Ground, Hit, Room, skin }
 import ./route { hit_on_leg, is_open }
 import ./settings { Settings }
-import ./walking { can_walk, first_footstep }
-
-pub data Marker {
-  // Where the feet will be.
-  position: Vec3,
-  // The ground's unit normal there, for laying a ring on it.
-  normal: Vec3,
-  // The heading that the person will have, or none if they won't be turned.
-  facing: F64?,
-  // The position of the preferred spot in the room's list, if the marker is on one.
-  spot: Int?,
-}
-
-internal fn Marker.ground(self) -> Ground { Ground { point: @position, normal: @normal } }
-
-// Whether the two differ at most in their height and their normal.
-internal spec fn Marker.is_in_line_with(self, other: Marker) -> Bool {
-  identical((@position.x, @position.z), (other.position.x, other.position.z))
-    and identical((@facing, @spot), (other.facing, other.spot))
-}
-
-// Whether its facing is the chosen one, or else the one that its spot sets.
-internal spec fn Marker.has_facing(self, chosen: F64?, room: Room) -> Bool {
-  if chosen is not none and @spot is some(index) and room.spot_at(index)?.facing is some(fixed) {
-    identical(@facing, some(fixed))
-  } else {
-    identical(@facing, chosen)
-  }
-}
+import ./walking { can_walk }
 
 pub data Landing {
   marker: Marker,
@@ -172,156 +145,7 @@ pub spec fn Landing.ends_within(self, headroom: F64) -> Bool {
   @route.last() is some(end) and is_at_body_height(end.y, @marker.position.y, headroom)
 }
 
-// Whether it's at the end of a straight walk from where the arc came down, within the help reach.
-spec fn Landing.has_stepped_from(
-  self,
-  arc: Arc,
-  room: Room,
-  headroom: F64,
-  settings: Settings,
-) -> Bool {
-  arc.hit is some(:ground(aimed))
-    and identical(@walk_from, some(aimed.point))
-    and can_walk(room, aimed.point, @marker.position, headroom, settings)
-    and (@marker.position - aimed.point).xz().length() <= settings.help_reach
-    and not is_near_ledge(room, @marker.ground(), settings)
-    and @marker.spot is none
-}
-
-// Whether it's as if this arc had come down on gentle ground, with no fall after that.
-spec fn Landing.is_at_end_of(
-  self,
-  arc: Arc,
-  room: Room,
-  facing: F64?,
-  headroom: F64,
-  settings: Settings,
-) -> Bool {
-  arc.hit is some(:ground(aimed))
-    and is_gentle(aimed, settings)
-    and if unhelped_landing(room, arc, facing, headroom, settings) returns plain {
-      identical(self, plain)
-    } else {
-      @has_stepped_from(arc, room, headroom, settings)
-    }
-}
-
-spec fn is_at_body_height(y: F64, feet: F64, headroom: F64) -> Bool {
-  if feet.abs() <= 1e7 and 0.0 <= headroom <= 1e7 { feet <= y <= feet + headroom } else { true }
-}
-
-// `facing` is the heading that the person chose, or none if they're never to be turned.
-pub fn find_landing(
-  room: Room,
-  arc: Arc,
-  facing: F64?,
-  headroom: F64,
-  settings: Settings,
-) -> Landing fails Refusal {
-  claim if succeeds {
-    marker_refusal(room, result.marker, headroom, settings) is none
-  }
-
-  claim if succeeds {
-    identical(result.route[0], arc.points[0]) and result.ends_above_marker()
-  }
-
-  claim if succeeds {
-    result.ends_within(headroom) and result.remembers(room, settings)
-  }
-
-  claim if succeeds { result.marker.has_facing(facing, room) }
-  claim if succeeds and is_open(room, arc.points[..arc.points.size - 1]) {
-    is_open(room, result.route)
-  }
-
-  // Help never changes a marker or a reason, and only three refusals get any.
-  claim if unhelped_landing(room, arc, facing, headroom, settings) returns plain {
-    succeeds and identical(result, plain)
-  }
-
-  claim if unhelped_landing(room, arc, facing, headroom, settings) fails refusal {
-    fails refusal
-      or (succeeds and match refusal {
-        :too_tight =>
-          settings.help_reach > 0.0 and result.has_stepped_from(arc, room, headroom, settings)
-        :not_walkable | :too_steep => settings.help_fall > 0.0
-          and arc.fallen(room, settings) is some(fallen)
-          and result.is_at_end_of(fallen, room, facing, headroom, settings)
-        else => false
-      })
-  }
-
-  unhelped_landing(room, arc, facing, headroom, settings) catch reason {
-    helped = match reason {
-      :too_tight => landing_stepped_clear(room, arc, facing, headroom, settings)
-      :not_walkable | :too_steep => landing_at_foot(room, arc, facing, headroom, settings)
-      else => none
-    }
-
-    helped else fail reason
-  }
-}
-
-fn landing_stepped_clear(
-  room: Room,
-  arc: Arc,
-  facing: F64?,
-  headroom: F64,
-  settings: Settings,
-) -> Landing? {
-  claim if result is some(landing) {
-    settings.help_reach > 0.0 and landing.has_stepped_from(arc, room, headroom, settings)
-  }
-
-  claim if result is some(landing) and arc.points.size >= 1 {
-    if is_open(room, arc.points[..arc.points.size - 1]) { is_open(room, landing.route) }
-  }
-
-  aimed = gentle_ground(try arc.hit, settings) catch _ { return none }
-  Nudged { ground, trail } = try step_clear(room, aimed.point, headroom, settings)
-  marker = Marker { position: ground.point, normal: ground.normal, facing, spot: none }
-  (followed, approach) = try way_to_walk(room, arc, aimed.point, headroom, settings)
-  ending = approach + trail + [waist(marker.position, headroom)]
-  landing = landing_by(room, followed, ending, marker, settings) catch _ { return none }
-  Landing { ..landing, walk_from: aimed.point }
-}
-
-// Returns as much of the arc as the route follows, and the points that lead from its end to a walk
-// that starts at `from`. If that's under something low, they come back in over it at knee height,
-// where a wall or a fence that stands on it is in the way.
-fn way_to_walk(
-  room: Room,
-  arc: Arc,
-  from: Vec3,
-  headroom: F64,
-  settings: Settings,
-) -> (Arc, List<Vec3>)? {
-  if not is_covered(room, from, headroom) { return (arc, [arc.just_before_end()]) }
-
-  start = try first_footstep(room, from, settings)
-  knee = start.ground.point + up * (settings.step_height + skin)
-  outside = try arc.backed_out(room, knee.y)
-  end = outside.points[outside.points.size - 1]
-  (outside, [end, vec3(end.x, knee.y, end.z), knee])
-}
-
-fn landing_at_foot(
-  room: Room,
-  arc: Arc,
-  facing: F64?,
-  headroom: F64,
-  settings: Settings,
-) -> Landing? {
-  fallen = try arc.fallen(room, settings)
-  _ = gentle_ground(try fallen.hit, settings) catch _ { return none }
-  unhelped_landing(room, fallen, facing, headroom, settings) catch reason {
-    if reason is not :too_tight { return none }
-    return landing_stepped_clear(room, fallen, facing, headroom, settings)
-  }
-}
-
-fn unhelped_landing(
+pub fn unhelped_landing(
   room: Room,
   arc: Arc,
   facing: F64?,
@@ -349,16 +173,15 @@ fn unhelped_landing(
   landing_by(room, arc, [aim] + trail + [waist(marker.position, headroom)], marker, settings)
 }
 
-fn waist(feet: Vec3, headroom: F64) -> Vec3 {
-  claim is_at_body_height(result.y, feet.y, headroom)
-
-  vec3(feet.x, feet.y + headroom / 2.0, feet.z)
-}
-
 // The route follows the arc, but goes by `ending` in place of the arc's last point. The legs that
 // it shares with the arc have been traced already.
-fn landing_by(room: Room, arc: Arc, ending: [Vec3], marker: Marker, settings: Settings) -> Landing
-    fails Refusal {
+pub fn landing_by(
+  room: Room,
+  arc: Arc,
+  ending: [Vec3],
+  marker: Marker,
+  settings: Settings,
+) -> Landing fails Refusal {
   claim if succeeds and is_open(room, arc.points[..arc.points.size - 1]) {
     is_open(room, result.route)
   }
@@ -375,19 +198,7 @@ fn landing_by(room: Room, arc: Arc, ending: [Vec3], marker: Marker, settings: Se
   }
 }
 
-// Returns why a marker that was placed earlier won't do now, as when a door has closed on it.
-pub fn marker_refusal(room: Room, marker: Marker, headroom: F64, settings: Settings) -> Refusal? {
-  if footing_refusal(room, marker.position, headroom, settings) is some(reason) { return reason }
-  if has_spot_at(room, marker, settings) { return none }
-  if is_near_ledge(room, marker.ground(), settings) { :too_narrow } else { none }
-}
-
-// This doesn't go by the marker's own spot, which may have been in an earlier room's list.
-pub fn has_spot_at(room: Room, marker: Marker, settings: Settings) -> Bool {
-  room.has_spot_near(marker.position, settings.step_height + 2.0 * skin)
-}
-
-fn gentle_ground(hit: Hit, settings: Settings) -> Ground fails Refusal {
+pub fn gentle_ground(hit: Hit, settings: Settings) -> Ground fails Refusal {
   :ground(ground) = hit else fail :not_walkable
   is_underside = ground.normal.y < -skin
   if is_underside { fail :not_walkable }

@@ -1,5 +1,6 @@
 import ./arc { trace_arc }
 import ./geometry { forward_of, up }
+import ./help { find_landing }
 import ./helpers { Degrees, floor, is_near, mesh, pose, ramp, solid, wide_floor }
 import ./room { Spot }
 import ./solids { Triangle, quad }

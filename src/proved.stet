@@ -1,7 +1,7 @@
 // Laws about several frames, as an app sees them. This file is only here for its proofs.
 
 import ./geometry { Pose }
-import ./landing { Marker }
+import ./marker { Marker }
 import ./play_area { Origin }
 import ./room { Room }
 import ./settings { Settings }

@@ -4,8 +4,10 @@ import ./arc { trace_arc }
 import ./fade { Fade }
 import ./footing { footing_refusal, headroom_for }
 import ./geometry { Pose, Vec3, forward_of, heading_of, is_within, max_coordinate, turned, wrapped }
-import ./landing { Landing, Marker, find_landing, has_spot_at, marker_refusal }
+import ./help { find_landing }
+import ./landing { Landing }
 import ./ledges { is_near_ledge }
+import ./marker { Marker, has_spot_at, marker_refusal }
 import ./play_area { Origin, is_above }
 import ./refusal { Refusal }
 import ./room { Room }
