@@ -1,12 +1,18 @@
 import ./geometry { up }
+import ./landing { Landing }
 import ./marker { Marker }
 
-const shown = Marker { position: up, normal: up, facing: none, spot: none }
-const jump = Landing { marker: shown, route: [up], after_arc: 0, ground: none, aimed_ground: none }
+const landing_at_hand = Landing {
+  marker: Marker { position: up, normal: up, facing: none, spot: none },
+  route: [up],
+  arc_end: 0,
+}
+
+const any_jump = Jump { landing: landing_at_hand, eyes: up, ground: none, aimed_ground: none }
 
 fn begun() -> Fade {
   var fade = Fade.new()
-  fade.begin(jump)
+  fade.begin(any_jump)
   fade
 }
 
@@ -42,6 +48,6 @@ test "a canceled jump fades back in from where it was" {
 test "a second jump fades out from where the first had got to" {
   var fade = begun()
   expect fade.film(6, 50ms) == "0.5 1 1* 1 0.67 0.33"
-  fade.begin(jump)
+  fade.begin(any_jump)
   expect fade.film(3, 50ms) == "0.83 1 1*"
 }

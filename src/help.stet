@@ -31,9 +31,7 @@ pub fn find_landing(
     identical(result.route[0], arc.points[0]) and result.ends_above_marker()
   }
 
-  claim if succeeds {
-    result.ends_within(headroom) and result.remembers(room, settings)
-  }
+  claim if succeeds { result.ends_within(headroom) }
 
   claim if succeeds { result.marker.has_facing(facing, room) }
   claim if succeeds and is_open(room, arc.points[..arc.points.size - 1]) {
@@ -88,7 +86,7 @@ fn landing_stepped_clear(
   marker = Marker { position: ground.point, normal: ground.normal, facing, spot: none }
   (followed, approach) = try way_to_walk(room, arc, aimed.point, headroom, settings)
   ending = approach + trail + [waist(marker.position, headroom)]
-  landing = landing_by(room, followed, ending, marker, settings) catch _ { return none }
+  landing = landing_by(room, followed, ending, marker) catch _ { return none }
   Landing { ..landing, walk_from: aimed.point }
 }
 

@@ -1,3 +1,4 @@
+import vectors { vec3 }
 import ./arc { trace_arc }
 import ./geometry { forward_of, up }
 import ./help { find_landing }

@@ -64,12 +64,12 @@ pub fn jumps_where_shown(settings: Settings, inputs: [Input]) -> ProofOnly<Bool>
   var teleporter = Teleporter.new(settings), last_shown: Marker? = none
   spec var has_held = true
   for input in inputs {
-    invariant if teleporter.pending() is some(landing) {
-      identical(some(landing.marker), last_shown)
+    invariant if teleporter.pending() is some(jump) {
+      identical(some(jump.landing.marker), last_shown)
     }
 
-    invariant if teleporter.shown_landing() is some(landing) {
-      identical(some(landing.marker), last_shown)
+    invariant if teleporter.shown_jump() is some(jump) {
+      identical(some(jump.landing.marker), last_shown)
     }
 
     frame = next_frame(edit teleporter, input) catch _ { continue }

@@ -5,7 +5,7 @@ import ./fade { Fade }
 import ./footing { footing_refusal, headroom_for }
 import ./geometry { Pose, Vec3, forward_of, heading_of, is_within, max_coordinate, turned, wrapped }
 import ./help { find_landing }
-import ./landing { Landing }
+import ./jump { Jump }
 import ./ledges { is_near_ledge }
 import ./marker { Marker, has_spot_at, marker_refusal }
 import ./play_area { Origin, is_above }
@@ -57,12 +57,12 @@ BadInput is Shown {
   fn text(self) -> Text { "the {@name} given to the teleporter is out of range" }
 }
 
-// A target, with the route to its marker. That starts at the head.
-type Aim = landing(Landing) | refused(Refusal)
+// A target, with all that a jump to its marker needs.
+type Aim = jump(Jump) | refused(Refusal)
 
 fn Aim.target(self) -> Target {
   match self {
-    :landing(landing) => :marker(landing.marker)
+    :jump(jump) => :marker(jump.landing.marker)
     :refused(reason) => :refused(reason)
   }
 }
@@ -79,8 +79,8 @@ pub type Teleporter {
 }
   claim if @shown is not none { @fade.can_begin() and @stick.choice() is not none }
   claim if @shown is not none { @fade.level < 1.0 }
-  claim if @shown is some(:landing(landing)) { landing.ends_above_marker() }
-  claim if @fade.pending() is some(landing) { landing.ends_above_marker() }
+  claim if @shown is some(:jump(jump)) { jump.landing.ends_above_marker() }
+  claim if @fade.pending() is some(jump) { jump.landing.ends_above_marker() }
 
 pub fn Teleporter.new(settings: Settings = Settings {}) -> Teleporter {
   Teleporter {
@@ -138,17 +138,17 @@ pub fn Teleporter.update(
 
   // It's the marker that was let go at, on the ground as it is now, and an open way leads there.
   claim if succeeds and result.outcome is some(:jumped(marker)) and readings.head is some(head) {
-    (old self).pending() is some(landing)
-      and identical(landing.marker_in(room, @settings), some(marker))
-      and marker.is_in_line_with(landing.marker)
-      and landing.ends_above_marker()
-      and way_there(room, origin, head, landing, marker, @settings) is not none
+    (old self).pending() is some(jump)
+      and identical(jump.marker_in(room, @settings), some(marker))
+      and marker.is_in_line_with(jump.landing.marker)
+      and jump.landing.ends_above_marker()
+      and way_there(room, origin, head, jump, marker, @settings) is not none
   }
 
   // If it stepped clear, that walk can still be made.
   claim if succeeds and result.outcome is some(:jumped(marker)) and readings.head is some(head) {
-    (old self).pending() is some(landing)
-      and landing.can_walk_to(room, marker, headroom_for(head.at.y, @settings), @settings)
+    (old self).pending() is some(jump)
+      and jump.can_walk_to(room, marker, headroom_for(head.at.y, @settings), @settings)
   }
 
   // A pose that's tracked is the one to aim with.
@@ -188,15 +188,15 @@ pub fn Teleporter.update(
 
   // It also has an open route from the head.
   claim if succeeds and result.target is some(:marker(marker)) and @aiming_head() is some(head) {
-    @shown_landing() is some(landing)
-      and identical(landing.marker, marker)
-      and identical(landing.route[0], result.origin.to_world(head.at))
-      and is_open(room, landing.route)
-      and landing.ends_within(headroom_for(head.at.y, @settings))
+    @shown_jump() is some(jump)
+      and identical(jump.landing.marker, marker)
+      and identical(jump.route()[0], result.origin.to_world(head.at))
+      and is_open(room, jump.route())
+      and jump.landing.ends_within(headroom_for(head.at.y, @settings))
   }
 
   // The ground under it is remembered, to tell at the move whether that has moved.
-  claim if succeeds and @shown_landing() is some(landing) { landing.remembers(room, @settings) }
+  claim if succeeds and @shown_jump() is some(jump) { jump.remembers(room, @settings) }
 
   // A marker's facing is the controller's heading plus the stick's choice, unless a spot sets it.
   claim if succeeds and result.target is some(:marker(marker)) {
@@ -211,18 +211,18 @@ pub fn Teleporter.update(
 
   // Letting go at a marker starts a jump, and once the view has faded it's made or refused.
   claim if succeeds and not readings.cancel and readings.hand is not none {
-    if is_centered(readings.stick, @settings) and (old self).shown_landing() is some(landing) {
-      identical(@pending(), some(landing))
+    if is_centered(readings.stick, @settings) and (old self).shown_jump() is some(jump) {
+      identical(@pending(), some(jump))
     }
   }
 
   // Nothing else starts one.
   claim if succeeds
-      and @pending() is some(landing)
+      and @pending() is some(jump)
       and not identical(@pending(), (old self).pending()) {
     readings.stick.length() <= @settings.centered_tilt
       and readings.hand is not none
-      and identical((old self).shown_landing(), some(landing))
+      and identical((old self).shown_jump(), some(jump))
   }
 
   // After a cancel there's no jump, in this frame or on its way, and no aim.
@@ -250,8 +250,8 @@ pub fn Teleporter.update(
 
   // It's made if the landing and the route still pass. If they don't, the outcome says why.
   claim if succeeds and not readings.cancel and (old self).fade_level() == 1.0 {
-    if (old self).pending() is some(landing) and readings.head is some(head) {
-      match landing.marker_in(room, @settings) {
+    if (old self).pending() is some(jump) and readings.head is some(head) {
+      match jump.marker_in(room, @settings) {
         none => result.is_refused(:no_ground)
         some(marker) => match marker_refusal(
           room,
@@ -260,7 +260,7 @@ pub fn Teleporter.update(
           @settings,
         ) {
           some(reason) => result.is_refused(reason)
-          none => if way_there(room, origin, head, landing, marker, @settings) is none {
+          none => if way_there(room, origin, head, jump, marker, @settings) is none {
             result.is_refused(:way_blocked)
           } else {
             result.has_jumped()
@@ -307,9 +307,9 @@ pub fn Teleporter.update(
   }
 
   var frame = Frame { arc: [], target: none, fade: 0.0, origin, outcome: none }
-  if @fade.advance(elapsed, @settings) is some(landing) {
+  if @fade.advance(elapsed, @settings) is some(jump) {
     // A kept pose won't do here, since the person may have stepped, turned or stood up since.
-    (frame.origin, frame.outcome) = arrive(room, origin, landing, checked.head, @settings)
+    (frame.origin, frame.outcome) = arrive(room, origin, jump, checked.head, @settings)
   }
 
   // No jump is on its way after a cancel, or while an aim is shown.
@@ -327,7 +327,7 @@ pub fn Teleporter.update(
     match released {
       // A controller that drops out reads as a centered stick, which nobody meant as a release.
       // So a kept pose never starts a jump.
-      :landing(landing) if checked.hand is not none => @fade.begin(landing)
+      :jump(jump) if checked.hand is not none => @fade.begin(jump)
       :refused(reason) if hand is not none => frame.outcome = :refused(reason)
       else => frame.outcome = :refused(:not_tracked)
     }
@@ -375,13 +375,7 @@ fn aim(
     return (arc.points, :refused(reason))
   }
 
-  (arc.points, :landing(Landing { ..landing, route: route_from(eyes, landing) }))
-}
-
-fn route_from(eyes: Vec3, landing: Landing) -> List<Vec3> {
-  claim identical(result, [eyes] + landing.route)
-
-  [eyes] + landing.route
+  (arc.points, :jump(Jump.new(room, eyes, landing, settings)))
 }
 
 // The person may have moved and the room may have changed during the fade, so this goes by how both
@@ -389,18 +383,18 @@ fn route_from(eyes: Vec3, landing: Landing) -> List<Vec3> {
 fn arrive(
   room: Room,
   origin: Origin,
-  landing: Landing,
+  jump: Jump,
   tracked_head: Pose?,
   settings: Settings,
 ) -> (Origin, Outcome) {
   head = tracked_head else return (origin, :refused(:not_tracked))
-  marker = landing.marker_in(room, settings) else return (origin, :refused(:no_ground))
+  marker = jump.marker_in(room, settings) else return (origin, :refused(:no_ground))
   headroom = headroom_for(head.at.y, settings)
   if marker_refusal(room, marker, headroom, settings) is some(reason) {
     return (origin, :refused(reason))
   }
 
-  if landing.open_way(room, origin.to_world(head.at), marker, headroom, settings) is none {
+  if jump.open_way(room, origin.to_world(head.at), marker, headroom, settings) is none {
     return (origin, :refused(:way_blocked))
   }
 
@@ -413,17 +407,11 @@ spec fn way_there(
   room: Room,
   origin: Origin,
   head: Pose,
-  landing: Landing,
+  jump: Jump,
   marker: Marker,
   settings: Settings,
 ) -> List<Vec3>? {
-  landing.open_way(
-    room,
-    origin.to_world(head.at),
-    marker,
-    headroom_for(head.at.y, settings),
-    settings,
-  )
+  jump.open_way(room, origin.to_world(head.at), marker, headroom_for(head.at.y, settings), settings)
 }
 
 spec fn Teleporter.shows_aim(self, frame: Frame, room: Room, angle: F64) -> Bool {
@@ -433,7 +421,7 @@ spec fn Teleporter.shows_aim(self, frame: Frame, room: Room, angle: F64) -> Bool
 
 internal spec fn Teleporter.head_tracking(self) -> Tracking { @head }
 internal spec fn Teleporter.hand_tracking(self) -> Tracking { @hand }
-internal spec fn Teleporter.pending(self) -> Landing? { @fade.pending() }
+internal spec fn Teleporter.pending(self) -> Jump? { @fade.pending() }
 internal spec fn Teleporter.fade_level(self) -> F64 { @fade.level }
 internal spec fn Teleporter.shown_target(self) -> Target? { @shown?.target() }
 internal spec fn Teleporter.choice(self) -> F64? { @stick.choice() }
@@ -448,6 +436,6 @@ internal spec fn Teleporter.is_new(self, angle: F64, age: Duration) -> Bool {
   @stick.is_new(angle, age)
 }
 
-internal spec fn Teleporter.shown_landing(self) -> Landing? {
-  if @shown is some(:landing(landing)) { landing } else { none }
+internal spec fn Teleporter.shown_jump(self) -> Jump? {
+  if @shown is some(:jump(jump)) { jump } else { none }
 }
