@@ -5,7 +5,7 @@ import vectors { vec3 }
 import ./geometry { Vec3, up }
 import ./landing { Landing }
 import ./marker { Marker, is_at_body_height, waist }
-import ./rising { Rise, over_risen_ground }
+import ./rising { Rise, RisenRoute }
 import ./room { Ground, Room }
 import ./route { is_open }
 import ./settings { Settings }
@@ -114,7 +114,7 @@ pub fn Jump.open_way(
   // Nothing hangs low over ground that has risen.
   spec is_hung_over = @rise_to(room, marker, settings) is some(rise)
     and rise.height > 0.0
-    and over_risen_ground(room, @route(), @arc_end(), rise, settings) is none
+    and RisenRoute.new(room, @route(), @arc_end(), rise, settings).is_hung_over(room)
   claim if is_hung_over { result is none }
 
   // Otherwise the route that was shown will do if it's open, and no other will unless the ground
@@ -127,16 +127,31 @@ pub fn Jump.open_way(
     (result is not none) == is_still_open
   }
 
+  if not @can_walk_to(room, marker, headroom, settings) { return none }
+
   end = waist(marker.position, headroom)
   as_shown = [eyes] + @route() + [end]
-  if not @can_walk_to(room, marker, headroom, settings) { return none }
-  is_as_shown = is_open(room, as_shown)
-  moved = @rise_to(room, marker, settings)
-  has_risen = moved is some(ground) and ground.height > 0.0
-  if is_as_shown and not has_risen { return as_shown }
+  if is_open(room, as_shown) {
+    // An open route isn't enough, since rising ground may have carried the gap under a door up to
+    // it.
+    return if @is_hung_over(room, marker, settings) { none } else { as_shown }
+  }
 
-  lifted = [eyes] + (try over_risen_ground(room, @route(), @arc_end(), try moved, settings)) + [end]
-  if is_as_shown { as_shown } else if is_open(room, lifted) { lifted } else { none }
+  // All that blocks it may be ground that has moved, which the route is allowed to go over.
+  moved = @over_risen_ground(room, try @rise_to(room, marker, settings), settings)
+  if moved.is_hung_over(room) { return none }
+  lifted = [eyes] + moved.lifted() + [end]
+  if is_open(room, lifted) { lifted } else { none }
+}
+
+// Whether the ground has risen, and something hangs less than a step over it on the way.
+fn Jump.is_hung_over(self, room: Room, marker: Marker, settings: Settings) -> Bool {
+  rise = @rise_to(room, marker, settings) else return false
+  rise.height > 0.0 and @over_risen_ground(room, rise, settings).is_hung_over(room)
+}
+
+fn Jump.over_risen_ground(self, room: Room, rise: Rise, settings: Settings) -> RisenRoute {
+  RisenRoute.new(room, @route(), @arc_end(), rise, settings)
 }
 
 pub spec fn Jump.remembers(self, room: Room, settings: Settings) -> Bool {

@@ -16,76 +16,74 @@ const most_paces = 1000
 // Ground that's this near below a point may cut the route before the next one.
 const near = 2.0 * pace
 
-const no_floor = -F64.infinity()
+// A route is kept this far above the ground. An obstacle may stand a skin above that, a leg reaches
+// a skin past its end, and the third skin is to spare.
+const clearance = 3.0 * skin
+
+// No point is lifted by more than a step and this, however long the paces are. These 4 cm leave
+// room for the clearance, and for a floor that's a pace or two farther up a slope.
+const most_extra_lift = 2.0 * near
+
+// It's lower than any height, so it never wins a `max`.
+const no_height = -F64.infinity()
 
 // How the ground has moved: it `was` one way at the marker and is `now` another. The `height` is
 // how far it rose there or at the arc's end, whichever is more, as the two differ if a boat rocks.
 pub data Rise { was: Ground, now: Ground, height: F64 }
 
-// Returns none if something hangs too low over the risen ground. `route[arc_end]` is the point just
-// before the arc's hit.
-pub fn over_risen_ground(
+// A route in paces, with the risen ground that was found along it. The first `arc_size` waypoints
+// lead to the arc's end, and the rest go on from there to the marker.
+pub type RisenRoute { waypoints: List<Waypoint>, arc_size: Int, rise: Rise, step_height: F64 }
+
+// The ground is looked for at `sample`, which is the point itself except at the arc's end.
+data Waypoint { point: Vec3, sample: Vec3, flush: Ground?, covering: Ground? }
+
+// Finding the risen ground
+
+// `route[arc_end]` is the point just before the arc's hit.
+pub fn RisenRoute.new(
   room: Room,
   route: [Vec3],
   arc_end: Int,
   rise: Rise,
   settings: Settings,
-) -> List<Vec3>? {
-  arc = in_paces(route[..arc_end + 1])
-  points = arc + in_paces(route[arc_end..])[1..]
-
-  // An arc that hit the very edge of a lift stops just outside it, so this looks at the hit itself.
-  var probes = copy points
-  if arc is [.., before, end] {
-    probes[arc.size - 1] += (end - before).normalize_or_zero() * (2.0 * skin)
-  }
-
-  // The allowance keeps rounding from refusing a gap of exactly a step.
-  step = settings.step_height - 1e-6
-
-  // The last part goes back from the arc's end for as long as the ground covers it. `tops` has the
-  // height up to which the way has to be clear over each point.
-  var floors = List.filled(points.size, no_floor), tops = List.filled(points.size, no_floor)
-  for at, probe in reverse probes {
-    is_last_part = at >= arc.size - 1 or floors[at + 1] > no_floor
-    covering = if is_last_part { covering_ground(room, probe, rise) } else { none }
-    for found in [flush_ground(room, probe, rise, near), covering] {
-      ground = found else continue
-      floors[at] = max(floors[at], floor_over(ground))
-      if ground.point.y > probe.y { tops[at] = max(tops[at], ground.point.y + step) }
-    }
-
-    // The way on from the arc's end was laid out from the ground, which may have brought the gap
-    // under a door up to it. So it also needs the height that it would have had on a still floor.
-    if at >= arc.size and flush_ground(room, probe, rise, step) is some(ground) {
-      height = -depth_under(rise.was, probe)
-      tops[at] = max(tops[at], ground.point.y + min(height, step))
-    }
-  }
-
-  // Each point clears the floors beside it too, so the route is up before it gets to a lift's side.
-  // None goes up by much more than a step, however long the paces are.
-  lifted = List.filled_by(points.size, at => {
-    floor = max(floors[max(at - 1, 0)], max(floors[at], floors[min(at + 1, points.size - 1)]))
-    points[at] + up * (floor - points[at].y).clamp(0.0, settings.step_height + 2.0 * near)
+) -> RisenRoute {
+  arc = along_arc(room, in_paces(route[..arc_end + 1]), rise)
+  onward = in_paces(route[arc_end..])[1..].map(point => Waypoint {
+    point,
+    sample: point,
+    flush: flush_ground(room, point, rise, near),
+    covering: covering_ground(room, point, rise),
   })
 
-  is_clear = every at in 1..lifted.size {
-    is_clear_over(room, lifted[at - 1], lifted[at], max(tops[at - 1], tops[at]))
+  RisenRoute {
+    arc_size: arc.size,
+    waypoints: arc + onward,
+    rise,
+    step_height: settings.step_height,
   }
-
-  if is_clear { lifted } else { none }
 }
 
-// Whether nothing is over one pace, from its higher end up to `top`.
-fn is_clear_over(room: Room, from: Vec3, to: Vec3, top: F64) -> Bool {
-  bottom = max(from.y, to.y)
-  if top <= bottom or (to - from).xz().length() == 0.0 { return true }
-  not room.crosses(Sheet {
-    from: vec3(from.x, bottom, from.z),
-    to: vec3(to.x, bottom, to.z),
-    height: top - bottom,
-  })
+// Ground that only covers the arc counts if it goes back from the arc's end without a break. Any
+// other is a separate thing that has got in the way.
+fn along_arc(room: Room, arc: [Vec3], rise: Rise) -> List<Waypoint> {
+  var waypoints = List<Waypoint>(), is_unbroken = true
+  for at, point in reverse arc {
+    // An arc that hit the very edge of a lift stops just outside it, so this looks at the hit
+    // itself.
+    var sample = point
+    if at == arc.size - 1 and arc is [.., before, _] {
+      sample += (point - before).normalize_or_zero() * (2.0 * skin)
+    }
+
+    flush = flush_ground(room, sample, rise, near)
+    covering = if is_unbroken { covering_ground(room, sample, rise) } else { none }
+    is_unbroken = flush is not none or covering is not none
+    waypoints.push(Waypoint { point, sample, flush, covering })
+  }
+
+  waypoints.reverse()
+  waypoints
 }
 
 fn in_paces(route: [Vec3]) -> List<Vec3> {
@@ -97,11 +95,6 @@ fn in_paces(route: [Vec3]) -> List<Vec3> {
   }
 
   points
-}
-
-// A floor is the least height at which the route clears some ground.
-fn floor_over(ground: Ground) -> F64 {
-  ground.point.y + 3.0 * skin + pace * ground.normal.xz().length()
 }
 
 fn covering_ground(room: Room, point: Vec3, rise: Rise) -> Ground? {
@@ -124,4 +117,78 @@ fn flush_ground(room: Room, point: Vec3, rise: Rise, below: F64) -> Ground? {
 // Returns how far a point is straight below the plane of some gentle ground.
 fn depth_under(ground: Ground, point: Vec3) -> F64 {
   (ground.point - point).dot(ground.normal) / ground.normal.y
+}
+
+// Lifting the route onto it
+
+pub fn RisenRoute.lifted(self) -> List<Vec3> {
+  List.filled_by(@waypoints.size, at => @lifted_point(at))
+}
+
+// Each point clears the floors beside it too, so the route is up before it gets to a lift's side.
+fn RisenRoute.lifted_point(self, at: Int) -> Vec3 {
+  (before, after) = (max(at - 1, 0), min(at + 1, @waypoints.size - 1))
+  floor = max(@waypoints[before].floor(), max(@waypoints[at].floor(), @waypoints[after].floor()))
+  point = @waypoints[at].point
+  point + up * (floor - point.y).clamp(0.0, @step_height + most_extra_lift)
+}
+
+// A floor is the least height at which the route clears the ground, which may slope up for a pace.
+fn Waypoint.floor(self) -> F64 {
+  var floor = no_height
+  for found in [@flush, @covering] {
+    ground = found else continue
+    floor = max(floor, ground.point.y + clearance + pace * ground.normal.xz().length())
+  }
+
+  floor
+}
+
+// Checking what hangs over it
+
+// Whether anything is above the lifted route, and less than a step above the risen ground.
+pub fn RisenRoute.is_hung_over(self, room: Room) -> Bool {
+  tops = List.filled_by(@waypoints.size, at => @top_at(room, at))
+  any at in 1..tops.size { @is_crossed_over(room, at, max(tops[at - 1], tops[at])) }
+}
+
+// Returns the height up to which the way has to be clear over a waypoint.
+fn RisenRoute.top_at(self, room: Room, at: Int) -> F64 {
+  // The allowance keeps rounding from refusing a gap of exactly a step.
+  step = @step_height - 1e-6
+  waypoint = @waypoints[at]
+  top = waypoint.buried_to() + step
+  if at < @arc_size { top } else { max(top, height_kept(room, waypoint.point, @rise, step)) }
+}
+
+// Returns the height of the ground that has risen over it, if any has.
+fn Waypoint.buried_to(self) -> F64 {
+  var height = no_height
+  for found in [@flush, @covering] {
+    if found is some(ground) and ground.point.y > @sample.y { height = max(height, ground.point.y) }
+  }
+
+  height
+}
+
+// The way on from the arc's end was laid out from the ground, which may have brought the gap under
+// a door up to it. So it also needs the height that it would have had on a still floor, up to a
+// step.
+fn height_kept(room: Room, point: Vec3, rise: Rise, step: F64) -> F64 {
+  ground = flush_ground(room, point, rise, step) else return no_height
+  ground.point.y + min(-depth_under(rise.was, point), step)
+}
+
+// Whether anything is over the lifted pace that ends at this waypoint, from its higher end up to
+// `top`.
+fn RisenRoute.is_crossed_over(self, room: Room, at: Int, top: F64) -> Bool {
+  if top == no_height { return false }
+  (from, to) = (@lifted_point(at - 1), @lifted_point(at))
+  bottom = max(from.y, to.y)
+  if top <= bottom or (to - from).xz().length() == 0.0 { return false }
+  room.crosses(Sheet {
+    from: vec3(from.x, bottom, from.z),
+    to: vec3(to.x, bottom, to.z),
+    height: top - bottom,
+  })
 }
