@@ -6,9 +6,10 @@
 import math { tau }
 import ./footing { footing_refusal }
 import ./geometry { Vec3 }
-import ./ledges { Nudged, is_near_ledge }
+import ./ledges { is_near_ledge }
 import ./probe { Probe, Site, stride_length }
 import ./room { Room, skin }
+import ./route { Walked }
 import ./settings { Settings }
 import ./snags { Snags }
 import ./walking { can_walk, first_footstep, walk_straight }
@@ -26,7 +27,7 @@ const tie = 0.01
 const precision = 1e-6
 
 // Returns the walk to the nearest place within the help reach that passes every check.
-pub fn step_clear(room: Room, from: Vec3, headroom: F64, settings: Settings) -> Nudged? {
+pub fn step_clear(room: Room, from: Vec3, headroom: F64, settings: Settings) -> Walked? {
   claim if result is some(walk) {
     settings.help_reach > 0.0
       and (walk.ground.point - from).xz().length() <= settings.help_reach
@@ -64,7 +65,7 @@ pub fn step_clear(room: Room, from: Vec3, headroom: F64, settings: Settings) -> 
         and (ground.point - from).xz().length() <= settings.help_reach
         and snags.check_ledges(room, ground, settings)
         and footing_refusal(room, ground.point, headroom, settings) is none
-      if is_good { return Nudged { ground, trail: walk.trail } }
+      if is_good { return Walked { ground, trail: walk.trail } }
     }
 
     fan.probes[nearest].pass_over(site, snags)

@@ -7,11 +7,11 @@ import ./clearing { step_clear }
 import ./footing { is_covered, is_gentle }
 import ./geometry { Vec3, up }
 import ./landing { Landing, gentle_ground, landing_by, unhelped_landing }
-import ./ledges { Nudged, is_near_ledge }
+import ./ledges { is_near_ledge }
 import ./marker { Marker, marker_refusal, waist }
 import ./refusal { Refusal }
 import ./room { Room, skin }
-import ./route { is_open }
+import ./route { Walked, is_open }
 import ./settings { Settings }
 import ./walking { can_walk, first_footstep }
 
@@ -82,7 +82,7 @@ fn landing_stepped_clear(
   }
 
   aimed = gentle_ground(try arc.hit, settings) catch _ { return none }
-  Nudged { ground, trail } = try step_clear(room, aimed.point, headroom, settings)
+  Walked { ground, trail } = try step_clear(room, aimed.point, headroom, settings)
   marker = Marker { position: ground.point, normal: ground.normal, facing, spot: none }
   (followed, approach) = try way_to_walk(room, arc, aimed.point, headroom, settings)
   ending = approach + trail + [waist(marker.position, headroom)]

@@ -4,11 +4,11 @@
 import ./arc { Arc }
 import ./footing { footing_refusal, is_gentle }
 import ./geometry { Vec3 }
-import ./ledges { Nudged, away_from_ledges, is_near_ledge }
+import ./ledges { away_from_ledges, is_near_ledge }
 import ./marker { Marker, is_at_body_height, marker_refusal, waist }
 import ./refusal { Refusal }
 import ./room { Ground, Hit, Room, skin }
-import ./route { hit_on_leg, is_open }
+import ./route { Walked, hit_on_leg, is_open }
 import ./settings { Settings }
 
 pub data Landing {
@@ -58,7 +58,7 @@ pub fn unhelped_landing(
     return landing_by(room, arc, [aim, waist(marker.position, headroom)], marker)
   }
 
-  Nudged { ground, trail } = away_from_ledges(room, gentle_ground(hit, settings), settings)
+  Walked { ground, trail } = away_from_ledges(room, gentle_ground(hit, settings), settings)
   if footing_refusal(room, ground.point, headroom, settings) is some(reason) { fail reason }
   marker = Marker { position: ground.point, normal: ground.normal, facing, spot: none }
   landing_by(room, arc, [aim] + trail + [waist(marker.position, headroom)], marker)

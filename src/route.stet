@@ -1,7 +1,11 @@
 // The way by which a marker is reached: a chain of straight legs, with no gaps between them.
 
 import ./geometry { Vec3 }
-import ./room { Hit, Room, skin }
+import ./room { Ground, Hit, Room, skin }
+
+// Where a walk ended, and the legs that it adds to a route. Those are in the air over the ground,
+// at a height that each kind of walk chooses.
+pub data Walked { ground: Ground, trail: List<Vec3> }
 
 // A leg reaches a little past its end, or rounding could let a route slip through a surface where
 // two legs meet.

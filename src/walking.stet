@@ -1,11 +1,16 @@
 // Whether a person could walk along a straight line. It has to follow walkable ground by at most a
 // step at once, with nothing over it between the step height and the headroom.
+//
+// Stepping clear goes by this walk, and so does the search in a corner. It takes strides of 3 cm
+// and checks all the space over each, so it's stricter and slower than the walk in pacing.stet,
+// which only looks for drops. If it's stopped, it doesn't say where or why.
 
 import vectors { vec3 }
+import ./brink { is_over_brink }
 import ./footing { is_gentle }
 import ./geometry { Vec3, up }
-import ./ledges { Nudged, is_over_brink }
 import ./room { Ground, Room, skin }
+import ./route { Walked }
 import ./settings { Settings }
 import ./sheet { Sheet }
 
@@ -33,7 +38,7 @@ pub fn walk_straight(
   headroom: F64,
   settings: Settings,
   stride: F64 = longest_stride,
-) -> Nudged? {
+) -> Walked? {
   strides = ((to - from).xz().length() / stride).ceil().to_int()
     else panic("a walk is a few meters at most")
   lift = up * ((settings.step_height + headroom) / 2.0)
@@ -46,7 +51,7 @@ pub fn walk_straight(
     trail.push(here.ground.point + lift)
   }
 
-  Nudged { ground: here.ground, trail }
+  Walked { ground: here.ground, trail }
 }
 
 pub fn can_walk(room: Room, from: Vec3, to: Vec3, headroom: F64, settings: Settings) -> Bool {
