@@ -4,8 +4,9 @@
 import ./arc { Arc }
 import ./footing { footing_refusal, is_gentle }
 import ./geometry { Vec3 }
-import ./ledges { away_from_ledges, is_near_ledge }
+import ./ledges { is_near_ledge }
 import ./marker { Marker, is_at_body_height, marker_refusal, waist }
+import ./nudging { away_from_ledges }
 import ./refusal { Refusal }
 import ./room { Ground, Hit, Room, skin }
 import ./route { Walked, hit_on_leg, is_open }

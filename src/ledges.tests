@@ -1,5 +1,6 @@
 import ./geometry { turned }
 import ./helpers { Degrees, floor, is_near, radians, ramp, room_of, solid, stairs }
+import ./nudging { away_from_ledges }
 import ./solids { Block, Obstacle, Triangle, quad }
 
 fn nudged(room: Room, point: Vec3, settings: Settings = Settings {}) -> Vec3 {
