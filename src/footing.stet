@@ -16,6 +16,10 @@ pub fn headroom_for(eye_height: F64, settings: Settings) -> F64 {
   max(settings.headroom, eye_height + crown)
 }
 
+// A step, and the skin that counts as touching it. What's no higher than this can be stepped over,
+// and ground that's this far above or below the feet can be stepped to.
+pub fn knee_height(settings: Settings) -> F64 { settings.step_height + skin }
+
 pub fn is_gentle(ground: Ground, settings: Settings) -> Bool {
   // The allowance keeps rounding from refusing a ramp that was built at exactly the limit.
   ground.normal.y >= settings.max_slope_degrees.to_radians().cos() - 1e-9
@@ -26,7 +30,7 @@ pub fn footing_refusal(room: Room, feet: Vec3, headroom: F64, settings: Settings
   ground = room.ground_near(feet, skin) else return :no_ground
   if not is_gentle(ground, settings) { return :too_steep }
   if is_covered(room, feet, headroom) {
-    knee = settings.step_height + skin
+    knee = knee_height(settings)
     is_overhead = knee < headroom and room.is_blocked(feet + up * knee, feet + up * headroom)
     return if is_overhead { :no_headroom } else { :too_tight }
   }

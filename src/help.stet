@@ -4,13 +4,13 @@
 import vectors { vec3 }
 import ./arc { Arc }
 import ./clearing { step_clear }
-import ./footing { is_covered, is_gentle }
+import ./footing { is_covered, is_gentle, knee_height }
 import ./geometry { Vec3, up }
 import ./landing { Landing, gentle_ground, landing_by, unhelped_landing }
 import ./ledges { is_near_ledge }
 import ./marker { Marker, marker_refusal, waist }
 import ./refusal { Refusal }
-import ./room { Room, skin }
+import ./room { Room }
 import ./route { Walked, is_open }
 import ./settings { Settings }
 import ./walking { can_walk, first_footstep }
@@ -103,7 +103,7 @@ fn way_to_walk(
   if not is_covered(room, from, headroom) { return (arc, [arc.just_before_end()]) }
 
   start = try first_footstep(room, from, settings)
-  knee = start.ground.point + up * (settings.step_height + skin)
+  knee = start.ground.point + up * knee_height(settings)
   outside = try arc.backed_out(room, knee.y)
   end = outside.points[outside.points.size - 1]
   (outside, [end, vec3(end.x, knee.y, end.z), knee])

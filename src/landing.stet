@@ -2,7 +2,7 @@
 // at some of those that are refused.
 
 import ./arc { Arc }
-import ./footing { footing_refusal, is_gentle }
+import ./footing { footing_refusal, is_gentle, knee_height }
 import ./geometry { Vec3 }
 import ./ledges { is_near_ledge }
 import ./marker { Marker, is_at_body_height, marker_refusal, waist }
@@ -99,7 +99,7 @@ fn marker_on_spot(
   claim if result is some(marker) { marker_refusal(room, marker, headroom, settings) is none }
 
   for (index, spot) in room.spots_reaching(aim) {
-    ground = room.ground_near(spot.position, settings.step_height + skin) else continue
+    ground = room.ground_near(spot.position, knee_height(settings)) else continue
     if hit_on_leg(room, aim, waist(ground.point, headroom)) is not none { continue }
     marker = Marker {
       position: ground.point,

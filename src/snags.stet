@@ -4,7 +4,7 @@
 import vectors { vec3 }
 import extra/space/shapes { closest_point_on_segment }
 import ./column { Column }
-import ./footing { body_on, is_covered, is_gentle }
+import ./footing { body_on, is_covered, is_gentle, knee_height }
 import ./geometry { Vec3, up }
 import ./ledges { brink_near }
 import ./room { Ground, Room, skin }
@@ -92,7 +92,7 @@ fn Brink.is_near(self, room: Room, ground: Ground, settings: Settings) -> Bool {
   if distance >= settings.ledge_margin + spare { return false }
 
   // Where the body fits, there's no wall within its radius.
-  knee = up * (settings.step_height + skin)
+  knee = up * knee_height(settings)
   distance <= settings.body_radius
     or (feet - @seen_from.point).length() <= same_place
     or not room.is_blocked(

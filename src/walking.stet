@@ -7,7 +7,7 @@
 
 import vectors { vec3 }
 import ./brink { is_over_brink }
-import ./footing { is_gentle }
+import ./footing { is_gentle, knee_height }
 import ./geometry { Vec3, up }
 import ./room { Ground, Room, skin }
 import ./route { Walked }
@@ -25,7 +25,7 @@ pub data Footstep { ground: Ground, level: F64 }
 
 // Starts on the highest ground that's within a step of the point.
 pub fn first_footstep(room: Room, point: Vec3, settings: Settings) -> Footstep? {
-  ground = try room.ground_near(point, settings.step_height + skin)
+  ground = try room.ground_near(point, knee_height(settings))
   Footstep { ground, level: ground.point.y }
 }
 
@@ -91,7 +91,7 @@ fn Footstep.cross_to(
   (from, to) = (@ground.point, next.point)
   (rise, fall) = (height_over(@ground, to, settings), height_over(next, from, settings))
   unevenness = max(rise.abs(), fall.abs())
-  knee = settings.step_height + skin
+  knee = knee_height(settings)
   space = Sheet {
     from: from + up * (knee - max(fall, 0.0)),
     to: to + up * (knee - max(rise, 0.0)),
