@@ -26,7 +26,7 @@ pub fn Stick.choice(self) -> F64? {
   if @phase is :aiming(angle) { angle } else { none }
 }
 
-// Whether it's still waiting to be centered after a cancel.
+// Whether it's still waiting, after a cancel, to be centered on a tracked controller.
 pub fn Stick.is_canceled(self) -> Bool { @phase is :canceled }
 
 // Whether this angle is the choice, and no reading of another has waited for longer than `age`.
@@ -47,11 +47,21 @@ pub fn is_centered(tilt: Tilt, settings: Settings) -> Bool {
   tilt.length() <= settings.centered_tilt
 }
 
-// Takes one reading, and returns whether it's the release that ends an aim.
-pub fn Stick.update(edit self, tilt: Tilt, elapsed: Duration, settings: Settings) -> Bool {
+// Takes one reading, and returns whether it's the release that ends an aim. `is_tracked` says
+// whether the controller is really tracked in this frame.
+pub fn Stick.update(
+  edit self,
+  tilt: Tilt,
+  is_tracked: Bool,
+  elapsed: Duration,
+  settings: Settings,
+) -> Bool {
   claim result == ((old self).choice() is not none and is_centered(tilt, settings))
   claim if is_centered(tilt, settings) { @choice() is none }
-  claim @is_canceled() == ((old self).is_canceled() and not is_centered(tilt, settings))
+
+  // A cancel holds until the stick is centered on a tracked controller.
+  claim @is_canceled()
+    == ((old self).is_canceled() and not (is_tracked and is_centered(tilt, settings)))
 
   // On the way back from the rim, the choice stays as it was.
   claim if not is_pushed(tilt, settings) and not is_centered(tilt, settings) {
@@ -77,6 +87,9 @@ pub fn Stick.update(edit self, tilt: Tilt, elapsed: Duration, settings: Settings
       @is_new(angle, age + elapsed)
     }
   }
+
+  // A controller that drops out may read as a centered stick, which mustn't undo a cancel.
+  if @is_canceled() and not is_tracked { return false }
 
   if is_centered(tilt, settings) {
     was_aiming = @phase is :aiming(_)

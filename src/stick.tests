@@ -1,10 +1,10 @@
 import ./helpers { Degrees, centered, is_heading, tilted }
 
 // Gives the same reading every 10 ms, and returns how many releases that made.
-fn Stick.hold(edit self, tilt: Tilt, ms: Int) -> Int {
+fn Stick.hold(edit self, tilt: Tilt, ms: Int, is_tracked: Bool = true) -> Int {
   var releases = 0
   for _ in 0..ms / 10 {
-    if @update(tilt, 10ms, Settings {}) { releases += 1 }
+    if @update(tilt, is_tracked, 10ms, Settings {}) { releases += 1 }
   }
 
   releases
@@ -70,16 +70,27 @@ test "at the start or after a cancel, the stick has to be centered before it aim
   expect stick.hold(tilted(0), 50) + stick.hold(centered, 10) == 1
 }
 
+test "an untracked controller's centered stick counts at the start, but not after a cancel" {
+  var stick = Stick.new()
+  is_canceled = each(true, false)
+  if is_canceled { stick.cancel() }
+  _ = stick.hold(centered, 10, is_tracked: false) + stick.hold(tilted(0), 100)
+  expect (stick.choice() is none) == is_canceled
+}
+
 test "readings don't pile up, even while the clock stands still" {
   var stick = aiming_at(0)
   elapsed = each(0s, 10ms)
-  for _ in 0..1000 { _ = stick.update(tilted(0), elapsed, Settings {}) }
+  for _ in 0..1000 { _ = stick.update(tilted(0), true, elapsed, Settings {}) }
   expect stick.unsettled.size == 4
 }
 
 test "with no settle time, the stick aims even while the clock stands still" {
   var stick = Stick.new()
-  for tilt in [centered, tilted(0)] { _ = stick.update(tilt, 0s, Settings { settle_time: 0s }) }
+  for tilt in [centered, tilted(0)] {
+    _ = stick.update(tilt, true, 0s, Settings { settle_time: 0s })
+  }
+
   expect stick.choice() is some(angle) and is_heading(angle, 0)
 }
 
@@ -93,7 +104,7 @@ test "a held angle is chosen just when it's been held for the settle time" (
   settings = Settings { settle_time: 10ms * settle }
   var stick = aiming_at(0), held = 0
   for at, ticks in frames {
-    _ = stick.update(tilted(degrees), 10ms * ticks, settings)
+    _ = stick.update(tilted(degrees), true, 10ms * ticks, settings)
     if at > 0 { held += ticks }
     expect stick.choice() is some(angle)
       and is_heading(angle, if held >= settle { degrees } else { 0 })

@@ -22,7 +22,8 @@ pub data Readings {
   head: Pose?,
   hand: Pose?,
   stick: Tilt,
-  // Ends the aim, and any jump that hasn't been made yet.
+  // Ends the aim, and any jump that hasn't been made yet. There's no new aim until the stick has
+  // been centered in a frame in which the hand is tracked, which may be this one.
   cancel: Bool = false,
 }
 
@@ -292,16 +293,18 @@ pub fn Teleporter.update(
     }
   }
 
-  checked = checked_readings(readings)
+  Readings { head: tracked_head, hand: tracked_hand, .. } = checked_readings(readings)
   if not origin.is_in_range() { fail :origin }
   if elapsed < 0s { fail :elapsed }
 
-  @head.update(checked.head, elapsed)
-  @hand.update(checked.hand, elapsed)
-  (head, hand) = (@aiming_head(), @aiming_hand())
+  // An aiming pose may have been kept from an earlier frame. Only a tracked one starts or makes a
+  // jump.
+  @head.update(tracked_head, elapsed)
+  @hand.update(tracked_hand, elapsed)
+  (aiming_head, aiming_hand) = (@aiming_head(), @aiming_hand())
 
   last_aim = @shown.take()
-  if checked.cancel {
+  if readings.cancel {
     @stick.cancel()
     @fade.cancel()
   }
@@ -309,7 +312,7 @@ pub fn Teleporter.update(
   var frame = Frame { arc: [], target: none, fade: 0.0, origin, outcome: none }
   if @fade.advance(elapsed, @settings) is some(jump) {
     // A kept pose won't do here, since the person may have stepped, turned or stood up since.
-    (frame.origin, frame.outcome) = arrive(room, origin, jump, checked.head, @settings)
+    (frame.origin, frame.outcome) = arrive(room, origin, jump, tracked_head, @settings)
   }
 
   // No jump is on its way after a cancel, or while an aim is shown.
@@ -320,22 +323,20 @@ pub fn Teleporter.update(
 
   frame.fade = @fade.level
 
-  // A controller that drops out may read as a centered stick, which mustn't undo a cancel.
-  is_heeded = checked.hand is not none or not @stick.is_canceled()
-  is_released = is_heeded and @stick.update(checked.stick, elapsed, @settings)
+  is_released = @stick.update(readings.stick, tracked_hand is not none, elapsed, @settings)
   if is_released and last_aim is some(released) {
     match released {
       // A controller that drops out reads as a centered stick, which nobody meant as a release.
       // So a kept pose never starts a jump.
-      :jump(jump) if checked.hand is not none => @fade.begin(jump)
-      :refused(reason) if hand is not none => frame.outcome = :refused(reason)
+      :jump(jump) if tracked_hand is not none => @fade.begin(jump)
+      :refused(reason) if aiming_hand is not none => frame.outcome = :refused(reason)
       else => frame.outcome = :refused(:not_tracked)
     }
   }
 
   // Nobody can see a marker in the dark, so there's none to let go at.
   if @stick.choice() is some(angle) and @fade.can_begin() and @fade.level < 1.0 {
-    (frame.arc, @shown) = aim(room, frame.origin, head, hand, angle, @settings)
+    (frame.arc, @shown) = aim(room, frame.origin, aiming_head, aiming_hand, angle, @settings)
     frame.target = @shown?.target()
   }
 
