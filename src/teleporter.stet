@@ -107,23 +107,167 @@ pub fn Teleporter.update(
   readings: Readings,
   elapsed: Duration,
 ) -> Frame fails BadInput {
-  claim if fails { identical(self, old self) }
-  claim if succeeds and not result.has_jumped() { identical(result.origin, origin) }
+  // --- Bad input ---
 
-  // The head ends up above the marker, with the real floor at the marker's height.
-  claim if succeeds and result.outcome is some(:jumped(marker)) {
-    readings.head is some(head)
-      and identical(result.origin.position.y, marker.position.y)
-      and if is_within(marker.position, 2.0 * max_coordinate) {
-        is_above(result.origin.to_world(head.at), marker.position)
+  // A call that fails changes nothing.
+  claim if fails { identical(self, old self) }
+
+  // --- The poses to aim with ---
+
+  // A headset that's tracked is the one to aim with.
+  claim if succeeds and readings.head is some(head) {
+    @aiming_head() is some(pose)
+      and identical(checked_pose(head), some(pose))
+      and identical(pose.at, head.at)
+  }
+
+  // So is a controller.
+  claim if succeeds and readings.hand is some(hand) {
+    @aiming_hand() is some(pose) and identical(checked_pose(hand), some(pose))
+  }
+
+  // With a grace of 0, there's no other.
+  claim if succeeds and @settings.tracking_grace == 0s {
+    (readings.head is none) == (@aiming_head() is none)
+      and (readings.hand is none) == (@aiming_hand() is none)
+  }
+
+  // --- What's shown while aiming ---
+
+  // With no aim and no jump on its way, nothing happens until the stick is pushed.
+  claim if succeeds and not (old self).is_aiming() and (old self).pending() is none {
+    result.outcome is none
+      and @pending() is none
+      and if @is_aiming() { is_pushed(readings.stick, @settings) }
+  }
+
+  // Nothing is shown without an aim.
+  claim if succeeds and not @is_aiming() { result.arc.is_empty() and result.target is none }
+
+  // An aim goes on until a release or a cancel, whatever is tracked.
+  claim if succeeds and not readings.cancel and not is_centered(readings.stick, @settings) {
+    if (old self).shown_target() is not none {
+      result.target is not none and result.outcome is none
+    }
+  }
+
+  // The arc and the target are traced anew from the aiming poses, in this frame's room and play
+  // area.
+  claim if succeeds and result.target is not none {
+    @choice() is some(angle) and @shows_aim(result, room, angle)
+  }
+
+  // A marker is only shown if it passes the checks of a jump, for a person of this height.
+  claim if succeeds and result.target is some(:marker(marker)) {
+    @aiming_head() is some(head)
+      and marker_refusal(room, marker, headroom_for(head.at.y, @settings), @settings) is none
+  }
+
+  // It also has an open route from the head.
+  claim if succeeds and result.target is some(:marker(marker)) and @aiming_head() is some(head) {
+    @shown_jump() is some(jump)
+      and identical(jump.landing.marker, marker)
+      and identical(jump.route()[0], result.origin.to_world(head.at))
+      and is_open(room, jump.route())
+      and jump.landing.ends_within(headroom_for(head.at.y, @settings))
+  }
+
+  // The ground under it is remembered, to tell at the move whether that has moved.
+  claim if succeeds and @shown_jump() is some(jump) { jump.remembers(room, @settings) }
+
+  // Its facing is the controller's heading plus the stick's choice, unless a spot sets it.
+  claim if succeeds and result.target is some(:marker(marker)) {
+    @aiming_hand() is some(pose)
+      and @choice() is some(angle)
+      and if @settings.turns {
+        marker.has_facing(wrapped(result.origin.yaw + heading_of(pose) + angle), room)
+      } else {
+        marker.facing is none
       }
   }
 
-  // The head is turned to the marker's facing, or isn't turned if the marker has none.
-  claim if succeeds and result.outcome is some(:jumped(marker)) and readings.head is some(head) {
-    match marker.facing {
-      some(facing) => checked_pose(head) is some(pose) and result.origin.turns_head_to(pose, facing)
-      none => identical(result.origin.yaw, origin.yaw)
+  // What the teleporter remembers showing is what the last frame showed.
+  claim identical(@shown_target(), if succeeds { result.target } else { (old self).shown_target() })
+
+  // --- Letting go ---
+
+  // Letting go at a marker starts a jump, if the controller is tracked.
+  claim if succeeds and not readings.cancel and readings.hand is not none {
+    if is_centered(readings.stick, @settings) and (old self).shown_jump() is some(jump) {
+      identical(@pending(), some(jump))
+    }
+  }
+
+  // Nothing else starts one.
+  claim if succeeds
+      and @pending() is some(jump)
+      and not identical(@pending(), (old self).pending()) {
+    readings.stick.length() <= @settings.centered_tilt
+      and readings.hand is not none
+      and identical((old self).shown_jump(), some(jump))
+  }
+
+  // Letting go at a refused target gives the reason that was shown, and starts no jump.
+  claim if succeeds and not readings.cancel and is_centered(readings.stick, @settings) {
+    if (old self).shown_target() is some(:refused(reason)) {
+      result.is_refused(if @aiming_hand() is none { :not_tracked } else { reason })
+        and @pending() is none
+    }
+  }
+
+  // --- Canceling ---
+
+  // After a cancel there's no jump, in this frame or on its way, and no aim.
+  claim if succeeds and readings.cancel {
+    result.outcome is none and @pending() is none and not @is_aiming()
+  }
+
+  // That holds until the stick is centered on a tracked controller.
+  claim if succeeds and (readings.cancel or (old self).is_canceled()) {
+    @is_canceled() == (readings.hand is none or not is_centered(readings.stick, @settings))
+  }
+
+  // --- The fade ---
+
+  // Nothing is offered in the dark.
+  claim if succeeds and result.fade == 1.0 { result.arc.is_empty() and result.target is none }
+
+  // An aim has its target as soon as the view starts to clear, unless a jump is on its way.
+  claim if succeeds and result.fade < 1.0 and @is_aiming() and @pending() is none {
+    result.target is not none
+  }
+
+  // Straight after a fully faded frame, a release does nothing.
+  claim if succeeds and (old self).fade_level() == 1.0 and (old self).pending() is none {
+    result.outcome is none and @pending() is none
+  }
+
+  // A jump waits until the view has fully faded, and is then made or refused.
+  claim if succeeds and not readings.cancel and (old self).pending() is not none {
+    if (old self).fade_level() == 1.0 { result.outcome is not none } else { @pending() is not none }
+  }
+
+  // --- The checks at the move ---
+
+  // A jump is made if its landing and its route still pass. If they don't, the outcome says why.
+  claim if succeeds and not readings.cancel and (old self).fade_level() == 1.0 {
+    if (old self).pending() is some(jump) and readings.head is some(head) {
+      match jump.marker_in(room, @settings) {
+        none => result.is_refused(:no_ground)
+        some(marker) => match marker_refusal(
+          room,
+          marker,
+          headroom_for(head.at.y, @settings),
+          @settings,
+        ) {
+          some(reason) => result.is_refused(reason)
+          none => if way_there(room, origin, head, jump, marker, @settings) is none {
+            result.is_refused(:way_blocked)
+          } else {
+            result.has_jumped()
+          }
+        }
+      }
     }
   }
 
@@ -152,146 +296,29 @@ pub fn Teleporter.update(
       and jump.can_walk_to(room, marker, headroom_for(head.at.y, @settings), @settings)
   }
 
-  // A pose that's tracked is the one to aim with.
-  claim if succeeds and readings.head is some(head) {
-    @aiming_head() is some(pose)
-      and identical(checked_pose(head), some(pose))
-      and identical(pose.at, head.at)
-  }
+  // --- Where the person arrives ---
 
-  claim if succeeds and readings.hand is some(hand) {
-    @aiming_hand() is some(pose) and identical(checked_pose(hand), some(pose))
-  }
+  // Only a jump moves the play area.
+  claim if succeeds and not result.has_jumped() { identical(result.origin, origin) }
 
-  // With a grace of 0, there's no other.
-  claim if succeeds and @settings.tracking_grace == 0s {
-    (readings.head is none) == (@aiming_head() is none)
-      and (readings.hand is none) == (@aiming_hand() is none)
-  }
-
-  // The arc and the target are traced anew from those poses, in this frame's room and play area.
-  claim if succeeds and result.target is not none {
-    @choice() is some(angle) and @shows_aim(result, room, angle)
-  }
-
-  // An aim goes on until a release or a cancel, whatever is tracked.
-  claim if succeeds and not readings.cancel and not is_centered(readings.stick, @settings) {
-    if (old self).shown_target() is not none {
-      result.target is not none and result.outcome is none
-    }
-  }
-
-  // A marker is only shown if it passes the checks of a jump, for a person of this height.
-  claim if succeeds and result.target is some(:marker(marker)) {
-    @aiming_head() is some(head)
-      and marker_refusal(room, marker, headroom_for(head.at.y, @settings), @settings) is none
-  }
-
-  // It also has an open route from the head.
-  claim if succeeds and result.target is some(:marker(marker)) and @aiming_head() is some(head) {
-    @shown_jump() is some(jump)
-      and identical(jump.landing.marker, marker)
-      and identical(jump.route()[0], result.origin.to_world(head.at))
-      and is_open(room, jump.route())
-      and jump.landing.ends_within(headroom_for(head.at.y, @settings))
-  }
-
-  // The ground under it is remembered, to tell at the move whether that has moved.
-  claim if succeeds and @shown_jump() is some(jump) { jump.remembers(room, @settings) }
-
-  // A marker's facing is the controller's heading plus the stick's choice, unless a spot sets it.
-  claim if succeeds and result.target is some(:marker(marker)) {
-    @aiming_hand() is some(pose)
-      and @choice() is some(angle)
-      and if @settings.turns {
-        marker.has_facing(wrapped(result.origin.yaw + heading_of(pose) + angle), room)
-      } else {
-        marker.facing is none
+  // The head ends up above the marker, with the real floor at the marker's height.
+  claim if succeeds and result.outcome is some(:jumped(marker)) {
+    readings.head is some(head)
+      and identical(result.origin.position.y, marker.position.y)
+      and if is_within(marker.position, 2.0 * max_coordinate) {
+        is_above(result.origin.to_world(head.at), marker.position)
       }
   }
 
-  // Letting go at a marker starts a jump, and once the view has faded it's made or refused.
-  claim if succeeds and not readings.cancel and readings.hand is not none {
-    if is_centered(readings.stick, @settings) and (old self).shown_jump() is some(jump) {
-      identical(@pending(), some(jump))
+  // The head is turned to the marker's facing, or isn't turned if the marker has none.
+  claim if succeeds and result.outcome is some(:jumped(marker)) and readings.head is some(head) {
+    match marker.facing {
+      some(facing) => checked_pose(head) is some(pose) and result.origin.turns_head_to(pose, facing)
+      none => identical(result.origin.yaw, origin.yaw)
     }
   }
 
-  // Nothing else starts one.
-  claim if succeeds
-      and @pending() is some(jump)
-      and not identical(@pending(), (old self).pending()) {
-    readings.stick.length() <= @settings.centered_tilt
-      and readings.hand is not none
-      and identical((old self).shown_jump(), some(jump))
-  }
-
-  // After a cancel there's no jump, in this frame or on its way, and no aim.
-  claim if succeeds and readings.cancel {
-    result.outcome is none and @pending() is none and not @is_aiming()
-  }
-
-  claim if succeeds and not @is_aiming() { result.arc.is_empty() and result.target is none }
-
-  // It holds until the stick is centered on a tracked controller.
-  claim if succeeds and (readings.cancel or (old self).is_canceled()) {
-    @is_canceled() == (readings.hand is none or not is_centered(readings.stick, @settings))
-  }
-
-  // With no aim and no jump on its way, nothing happens until the stick is pushed.
-  claim if succeeds and not (old self).is_aiming() and (old self).pending() is none {
-    result.outcome is none
-      and @pending() is none
-      and if @is_aiming() { is_pushed(readings.stick, @settings) }
-  }
-
-  claim if succeeds and not readings.cancel and (old self).pending() is not none {
-    if (old self).fade_level() == 1.0 { result.outcome is not none } else { @pending() is not none }
-  }
-
-  // It's made if the landing and the route still pass. If they don't, the outcome says why.
-  claim if succeeds and not readings.cancel and (old self).fade_level() == 1.0 {
-    if (old self).pending() is some(jump) and readings.head is some(head) {
-      match jump.marker_in(room, @settings) {
-        none => result.is_refused(:no_ground)
-        some(marker) => match marker_refusal(
-          room,
-          marker,
-          headroom_for(head.at.y, @settings),
-          @settings,
-        ) {
-          some(reason) => result.is_refused(reason)
-          none => if way_there(room, origin, head, jump, marker, @settings) is none {
-            result.is_refused(:way_blocked)
-          } else {
-            result.has_jumped()
-          }
-        }
-      }
-    }
-  }
-
-  // Nothing is offered in the dark, and an aim has its target as soon as the view starts to clear.
-  claim if succeeds and result.fade == 1.0 { result.arc.is_empty() and result.target is none }
-  claim if succeeds and result.fade < 1.0 and @is_aiming() and @pending() is none {
-    result.target is not none
-  }
-
-  // Straight after a fully faded frame, a release does nothing.
-  claim if succeeds and (old self).fade_level() == 1.0 and (old self).pending() is none {
-    result.outcome is none and @pending() is none
-  }
-
-  // What it remembers showing is what the last frame showed.
-  claim identical(@shown_target(), if succeeds { result.target } else { (old self).shown_target() })
-
-  // Letting go at a refused target gives the reason that was shown, and starts no jump.
-  claim if succeeds and not readings.cancel and is_centered(readings.stick, @settings) {
-    if (old self).shown_target() is some(:refused(reason)) {
-      result.is_refused(if @aiming_hand() is none { :not_tracked } else { reason })
-        and @pending() is none
-    }
-  }
+  // --- The code ---
 
   Readings { head: tracked_head, hand: tracked_hand, .. } = checked_readings(readings)
   if not origin.is_in_range() { fail :origin }
