@@ -21,13 +21,16 @@ pub data Jump {
 }
 
 pub fn Jump.new(room: Room, eyes: Vec3, take landing: Landing, settings: Settings) -> Jump {
+  claim identical(result.landing, landing) and identical(result.eyes, eyes)
+  claim result.remembers(room, settings)
+
   ground = ground_within_step(room, landing.marker.position, settings)
   aimed_ground = ground_within_step(room, landing.aimed_point(), settings)
   Jump { landing, eyes, ground, aimed_ground }
 }
 
 // Returns the route that was shown, from the head.
-pub fn Jump.route(self) -> List<Vec3> {
+fn Jump.route(self) -> List<Vec3> {
   claim identical(result, [@eyes] + @landing.route)
 
   [@eyes] + @landing.route
@@ -127,10 +130,9 @@ pub fn Jump.open_way(
     (result is not none) == is_still_open
   }
 
-  if not @can_walk_to(room, marker, headroom, settings) { return none }
-
   end = waist(marker.position, headroom)
   as_shown = [eyes] + @route() + [end]
+  if not @can_walk_to(room, marker, headroom, settings) { return none }
   if is_open(room, as_shown) {
     // An open route isn't enough, since rising ground may have carried the gap under a door up to
     // it.

@@ -163,12 +163,13 @@ pub fn Teleporter.update(
       and marker_refusal(room, marker, headroom_for(head.at.y, @settings), @settings) is none
   }
 
-  // It also has an open route from the head.
+  // It also has an open route, from the head to the hand and on from there.
   claim if succeeds and result.target is some(:marker(marker)) and @aiming_head() is some(head) {
     @shown_jump() is some(jump)
       and identical(jump.landing.marker, marker)
-      and identical(jump.route()[0], result.origin.to_world(head.at))
-      and is_open(room, jump.route())
+      and identical(jump.eyes, result.origin.to_world(head.at))
+      and hit_on_leg(room, jump.eyes, jump.landing.route[0]) is none
+      and is_open(room, jump.landing.route)
       and jump.landing.ends_within(headroom_for(head.at.y, @settings))
   }
 
