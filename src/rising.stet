@@ -31,12 +31,20 @@ const no_height = -F64.infinity()
 // how far it rose there or at the arc's end, whichever is more, as the two differ if a boat rocks.
 pub data Rise { was: Ground, now: Ground, height: F64 }
 
-// A route in paces, with the risen ground that was found along it. The first `arc_size` waypoints
-// lead to the arc's end, and the rest go on from there to the marker.
-pub type RisenRoute { waypoints: List<Waypoint>, arc_size: Int, rise: Rise, step_height: F64 }
+// A route in paces, with the risen ground that was found along it.
+pub type RisenRoute {
+  waypoints: List<Waypoint>,
+  // Those before this one aren't near any risen ground, so they needn't be lifted or checked.
+  start: Int,
+  // How many lead to the arc's end. The rest go on from there to the marker.
+  arc_size: Int,
+  rise: Rise,
+  step_height: F64,
+}
 
-// The ground is looked for at `sample`, which is the point itself except at the arc's end.
-data Waypoint { point: Vec3, sample: Vec3, flush: Ground?, covering: Ground? }
+// The `floor` is the least height at which the route clears the ground at this point, and
+// `buried_to` is the height of any ground that has risen over it.
+data Waypoint { point: Vec3, floor: F64 = no_height, buried_to: F64 = no_height }
 
 // Finding the risen ground
 
@@ -48,17 +56,17 @@ pub fn RisenRoute.new(
   rise: Rise,
   settings: Settings,
 ) -> RisenRoute {
-  arc = along_arc(room, in_paces(route[..arc_end + 1]), rise)
-  onward = in_paces(route[arc_end..])[1..].map(point => Waypoint {
-    point,
-    sample: point,
-    flush: flush_ground(room, point, rise, near),
-    covering: covering_ground(room, point, rise),
-  })
+  var arc = in_paces(route[..arc_end + 1]), onward = in_paces(route[arc_end..])
+  find_ground_along(room, edit arc, rise)
+  for edit waypoint in onward[1..] { waypoint.find_ground(room, rise) }
 
+  arc_size = arc.size
+  first_met = arc.find_where(waypoint => waypoint.floor > no_height) else arc_size
+  arc.extend(onward[1..])
   RisenRoute {
-    arc_size: arc.size,
-    waypoints: arc + onward,
+    waypoints: arc,
+    start: max(first_met - 1, 0),
+    arc_size,
     rise,
     step_height: settings.step_height,
   }
@@ -66,35 +74,52 @@ pub fn RisenRoute.new(
 
 // Ground that only covers the arc counts if it goes back from the arc's end without a break. Any
 // other is a separate thing that has got in the way.
-fn along_arc(room: Room, arc: [Vec3], rise: Rise) -> List<Waypoint> {
-  var waypoints = List<Waypoint>(), is_unbroken = true
-  for at, point in reverse arc {
-    // An arc that hit the very edge of a lift stops just outside it, so this looks at the hit
-    // itself.
-    var sample = point
-    if at == arc.size - 1 and arc is [.., before, _] {
-      sample += (point - before).normalize_or_zero() * (2.0 * skin)
-    }
-
-    flush = flush_ground(room, sample, rise, near)
-    covering = if is_unbroken { covering_ground(room, sample, rise) } else { none }
-    is_unbroken = flush is not none or covering is not none
-    waypoints.push(Waypoint { point, sample, flush, covering })
+fn find_ground_along(room: Room, edit arc: [Waypoint], rise: Rise) {
+  // An arc that hit the very edge of a lift stops just outside it, so this looks at the hit itself.
+  [.., before, end] = arc else panic("a route has the head and the hand")
+  var hit = Waypoint {
+    point: end.point + (end.point - before.point).normalize_or_zero() * (2.0 * skin),
   }
 
-  waypoints.reverse()
-  waypoints
+  hit.find_ground(room, rise)
+  arc[arc.size - 1] = Waypoint { ..hit, point: end.point }
+
+  for at in reverse 0..arc.size - 1 {
+    is_unbroken = arc[at + 1].floor > no_height
+    if is_unbroken {
+      arc[at].find_ground(room, rise)
+    } else {
+      arc[at].find_flush_ground(room, rise)
+    }
+  }
 }
 
-fn in_paces(route: [Vec3]) -> List<Vec3> {
-  var points: List<Vec3> = [route[0]]
+fn Waypoint.find_ground(edit self, room: Room, rise: Rise) {
+  @find_flush_ground(room, rise)
+  if covering_ground(room, @point, rise) is some(ground) { @add_ground(ground) }
+}
+
+fn Waypoint.find_flush_ground(edit self, room: Room, rise: Rise) {
+  if flush_ground(room, @point, rise, near) is some(ground) { @add_ground(ground) }
+}
+
+fn Waypoint.add_ground(edit self, ground: Ground) {
+  // The ground may slope up for a pace before it's next looked at.
+  @floor = max(@floor, ground.point.y + clearance + pace * ground.normal.xz().length())
+  if ground.point.y > @point.y { @buried_to = max(@buried_to, ground.point.y) }
+}
+
+fn in_paces(route: [Vec3]) -> List<Waypoint> {
+  var waypoints: List<Waypoint> = [Waypoint { point: route[0] }]
   for at in 1..route.size {
     (from, to) = (route[at - 1], route[at])
     paces = ((to - from).length() / pace).ceil().to_int_clamped(1, most_paces)
-    for done in 1..=paces { points.push(from.mix(to, F64(done) / F64(paces))) }
+    for done in 1..=paces {
+      waypoints.push(Waypoint { point: from.mix(to, F64(done) / F64(paces)) })
+    }
   }
 
-  points
+  waypoints
 }
 
 fn covering_ground(room: Room, point: Vec3, rise: Rise) -> Ground? {
@@ -122,34 +147,32 @@ fn depth_under(ground: Ground, point: Vec3) -> F64 {
 // Lifting the route onto it
 
 pub fn RisenRoute.lifted(self) -> List<Vec3> {
-  List.filled_by(@waypoints.size, at => @lifted_point(at))
+  List.filled_by(@waypoints.size, at => {
+    if at < @start { @waypoints[at].point } else { @lifted_point(at) }
+  })
 }
 
 // Each point clears the floors beside it too, so the route is up before it gets to a lift's side.
 fn RisenRoute.lifted_point(self, at: Int) -> Vec3 {
   (before, after) = (max(at - 1, 0), min(at + 1, @waypoints.size - 1))
-  floor = max(@waypoints[before].floor(), max(@waypoints[at].floor(), @waypoints[after].floor()))
+  floor = max(@waypoints[before].floor, max(@waypoints[at].floor, @waypoints[after].floor))
   point = @waypoints[at].point
   point + up * (floor - point.y).clamp(0.0, @step_height + most_extra_lift)
-}
-
-// A floor is the least height at which the route clears the ground, which may slope up for a pace.
-fn Waypoint.floor(self) -> F64 {
-  var floor = no_height
-  for found in [@flush, @covering] {
-    ground = found else continue
-    floor = max(floor, ground.point.y + clearance + pace * ground.normal.xz().length())
-  }
-
-  floor
 }
 
 // Checking what hangs over it
 
 // Whether anything is above the lifted route, and less than a step above the risen ground.
 pub fn RisenRoute.is_hung_over(self, room: Room) -> Bool {
-  tops = List.filled_by(@waypoints.size, at => @top_at(room, at))
-  any at in 1..tops.size { @is_crossed_over(room, at, max(tops[at - 1], tops[at])) }
+  var last_top = @top_at(room, @start)
+  for at in @start + 1..@waypoints.size {
+    top = @top_at(room, at)
+    highest = max(last_top, top)
+    if highest > no_height and @is_crossed_over(room, at, highest) { return true }
+    last_top = top
+  }
+
+  false
 }
 
 // Returns the height up to which the way has to be clear over a waypoint.
@@ -157,18 +180,8 @@ fn RisenRoute.top_at(self, room: Room, at: Int) -> F64 {
   // The allowance keeps rounding from refusing a gap of exactly a step.
   step = @step_height - 1e-6
   waypoint = @waypoints[at]
-  top = waypoint.buried_to() + step
+  top = waypoint.buried_to + step
   if at < @arc_size { top } else { max(top, height_kept(room, waypoint.point, @rise, step)) }
-}
-
-// Returns the height of the ground that has risen over it, if any has.
-fn Waypoint.buried_to(self) -> F64 {
-  var height = no_height
-  for found in [@flush, @covering] {
-    if found is some(ground) and ground.point.y > @sample.y { height = max(height, ground.point.y) }
-  }
-
-  height
 }
 
 // The way on from the arc's end was laid out from the ground, which may have brought the gap under
@@ -182,7 +195,6 @@ fn height_kept(room: Room, point: Vec3, rise: Rise, step: F64) -> F64 {
 // Whether anything is over the lifted pace that ends at this waypoint, from its higher end up to
 // `top`.
 fn RisenRoute.is_crossed_over(self, room: Room, at: Int, top: F64) -> Bool {
-  if top == no_height { return false }
   (from, to) = (@lifted_point(at - 1), @lifted_point(at))
   bottom = max(from.y, to.y)
   if top <= bottom or (to - from).xz().length() == 0.0 { return false }
