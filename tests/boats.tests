@@ -192,7 +192,7 @@ fn duck(seed: Int) -> (Place, Bool)? {
     end.mix(shown.position, share)
   }
 
-  // README.md allows a centimeter or two, so nothing that's nearer than this to a limit is judged.
+  // NOTES.md allows a centimeter or two, so nothing that's nearer than this to a limit is judged.
   slack = 0.02
   gap = between(edit rng, 0.004, 1.5 * step)
   is_near_ends = point.z < shown.position.z + 0.03 or (point.z - end.z).abs() < slack

@@ -177,7 +177,7 @@ fn aim_in(seed: Int) -> Ending {
   expect marker.position.y.is_near(scene.height_at(place), 1e-9)
   expect scene.fits_at(place)
 
-  // README.md says that a walk may miss ground that it crosses in under 3 cm.
+  // NOTES.md says that a walk may miss ground that it crosses in under 3 cm.
   (enter, leave) = scene.platform.crossing(place)
   is_clipped = 0.0 < (leave - enter) * place.length() < 0.03
   level = Scene { ..scene, platform: Item { ..scene.platform, high: 0.0 } }
